@@ -1,10 +1,25 @@
 // These tests run the real server on a simulated network, disk and clock.
+import json
 import server/scenarios { TestClient, anonymous, as_user }
 
 fn with_server(scene: fn()) { scenarios.run(main, scene) }
 
+fn credentials(email: Str) -> Text {
+  json.object().put("email", email).put("password", "a long password").finish()
+}
+
 fn sign_up(name: Str) -> TestClient {
-  as_user(name).with_login(anonymous().post("/join", "name={name}&password={name}+password", :form))
+  as_user(name).with_login(anonymous().post("/join", credentials("{name}@example.com")))
+}
+
+test "an address has one account, however it's spelled" with scenarios {
+  with_server(() => {
+    _ = sign_up("zoë")
+    respelled = credentials(" ZOE\u{308}@Example.com")
+    expect anonymous().post("/join", respelled).status() == 409
+    expect anonymous().post("/login", respelled).text_at("email") == "zoë@example.com"
+    expect anonymous().post("/join", credentials("zoë")).status() == 400
+  })
 }
 
 test "a workspace needs an account, a name and at least one place" with scenarios {

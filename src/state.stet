@@ -1,6 +1,7 @@
 // The stored data, and the rules that every change has to follow.
 import server/saved_state { Tx }
 import server/store
+import ./address { Address }
 
 pub const max_places = 10_000
 
@@ -16,6 +17,7 @@ pub WorkspaceIndexes is store.Indexes<Text, Workspace> {
 }
 
 pub type State {
+  pub addresses: store.Table<Text, Address> = store.Table(),  // by account id
   pub workspaces: store.Table<Text, Workspace, store.InMemory, WorkspaceIndexes> = store.Table(),
 }
 
@@ -28,7 +30,7 @@ pub State is saved_state.Stored {
 
   fn rules(_before: State, after: State, edit tx: Tx) {
     // A new table won't compile until it's listed here.
-    State { workspaces } = after
+    State { addresses: _, workspaces } = after
 
     tx.guard_rule(
       "an account founds at most 20 workspaces",

@@ -20,7 +20,8 @@ fn start() -> exec.Child {
 fn main() {
   url = settings.url("URL") else panic("URL isn't set")
   var api = web.Client { site: web.site(url) }, server = start()
-  token = api.post_json<Joined>("/join", `{"name":"ann","password":"a long password"}`).token
+  token =
+    api.post_json<Joined>("/join", `{"email":"ann@example.com","password":"a long password"}`).token
   api.auth = web.bearer_from_secret(copy token, url)
 
   // The session is really on the disk.

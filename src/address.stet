@@ -1,0 +1,17 @@
+// An email address is what identifies a person, so it has one spelling.
+import unicode
+import server/account
+
+pub type Address = distinct Text
+
+// Returns none if `text` isn't an email address. All outside text goes through this.
+pub fn Address.read(text: Str) -> Address? {
+  var visible = ""
+  for char in unicode.trim(text).chars {
+    if not unicode.is_default_ignorable(char) { visible.push_char(char) }
+  }
+
+  // Folding can split a letter from its accent or leave two that combine, so it's composed twice.
+  spelling = unicode.nfc(unicode.fold_simple(unicode.nfc(visible)))
+  if account.is_email(spelling) { Address(spelling) } else { none }
+}
