@@ -41,3 +41,42 @@ test "an account creates at most 20 workspaces" with scenarios {
     }
   })
 }
+
+// Creates a workspace with the teams "design" and "sales", and returns its path.
+fn found(admin: TestClient, places: Int) -> Text {
+  created = admin.post(
+    "/workspaces",
+    json.object().put("name", "{admin.name}'s").put("places", places).finish(),
+  )
+  path = "/workspaces/{created.text_at("id")}"
+  for team in ["design", "sales"] {
+    expect admin.post("{path}/teams", json.object().put("name", team).finish()).status() == 201
+  }
+
+  path
+}
+
+test "the founder is a workspace's first member, and outsiders can't see it" with scenarios {
+  with_server(() => {
+    (ann, bo) = (sign_up("ann"), sign_up("bo"))
+    acme = found(ann, 3)
+    expect ann.get(acme).int_at("members") == 1
+    expect ann.get("/workspaces").json_at("items.0.teams") == `["design","sales"]`
+    expect bo.get(acme).status() == 404
+    expect bo.post("{acme}/teams", `{"name":"legal"}`).status() == 404
+    expect bo.get("/workspaces").int_at("items.size") == 0
+  })
+}
+
+test "a workspace has up to 200 teams, with distinct plain names" with scenarios {
+  with_server(() => {
+    ann = sign_up("ann")
+    teams = "{found(ann, 3)}/teams"
+    expect ann.post(teams, `{"name":"design"}`).text_at("error") == "team_exists"
+    expect ann.post(teams, `{"name":"Design"}`).status() == 400
+    for count in 3..=201 {
+      status = ann.post(teams, json.object().put("name", "team-{count}").finish()).status()
+      expect status == if count <= 200 { 201 } else { 409 }
+    }
+  })
+}

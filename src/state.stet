@@ -1,14 +1,17 @@
-// The stored data, and the rules that every change has to follow.
+// The stored data. rules.stet has the rules that every change to it has to follow.
+part rules
+
 import server/saved_state { Tx }
 import server/store
 import ./address { Address }
+import ./roles { Membership, Team }
 
 pub const max_places = 10_000
 
 pub type Places = Int where 1 <= it <= max_places
 pub type WorkspaceName = Text where not it.is_blank() and it.char_count() <= 100
 
-pub data Workspace { name: WorkspaceName, places: Places, founder_id: Text }
+pub data Workspace { name: WorkspaceName, places: Places, founder_id: Text, teams: List<Team> = [] }
 
 pub data WorkspaceIndexes { founder: store.Index<Text> }
 
@@ -16,26 +19,48 @@ pub WorkspaceIndexes is store.Indexes<Text, Workspace> {
   fn add_keys(edit self, _id: Text, workspace: Workspace) { @founder.add(workspace.founder_id) }
 }
 
+// Someone in one workspace. The key is the workspace's id and their address, so nobody can be there
+// twice.
+pub data Person { membership: Membership }
+
+// All but `member_address` are by the workspace's id.
+pub data PersonIndexes {
+  members: store.Index<Text>,
+  admins: store.Index<Text>,
+  member_address: store.Index<Address>,
+}
+
+pub PersonIndexes is store.Indexes<(Text, Address), Person> {
+  fn add_keys(edit self, key: (Text, Address), person: Person) {
+    (workspace_id, address) = key
+    @members.add(workspace_id)
+    @member_address.add(address)
+    if person.membership.is_admin { @admins.add(workspace_id) }
+  }
+}
+
 pub type State {
   pub addresses: store.Table<Text, Address> = store.Table(),  // by account id
   pub workspaces: store.Table<Text, Workspace, store.InMemory, WorkspaceIndexes> = store.Table(),
+  pub people: store.Table<(Text, Address), Person, store.InMemory, PersonIndexes> = store.Table(),
 }
 
 pub State is store.Tables
 
 pub const database = saved_state.Database<State>.new()
 
-pub State is saved_state.Stored {
-  keeps_members = true
+pub fn State.address_of(self, user_id: Str) -> Address {
+  @addresses.get(user_id) else panic("signing up saves the address")
+}
 
-  fn rules(_before: State, after: State, edit tx: Tx) {
-    // A new table won't compile until it's listed here.
-    State { addresses: _, workspaces } = after
+pub fn State.workspace(self, id: Str) -> Workspace {
+  @workspaces.get(id) else panic("a workspace that has people exists")
+}
 
-    tx.guard_rule(
-      "an account founds at most 20 workspaces",
-      workspaces.count_by(it => it.founder, tx.user_id) <= 20,
-      message: "An account can create at most 20 workspaces.",
-    )
-  }
+pub fn State.membership(self, workspace_id: Str, address: Address) -> Membership? {
+  (try @people.get((workspace_id, address))).membership
+}
+
+pub fn State.admin_count(self, workspace_id: Str) -> Int {
+  @people.count_by(it => it.admins, workspace_id)
 }

@@ -1,13 +1,28 @@
-// The routes for a workspace itself.
+// The routes for a workspace itself, and its teams.
+import error
 import json { Json }
 import server/http { Created, Reply, Request, Response, SignedIn }
 import server/verbs { Verbs }
-import ./state { database, Places, Workspace, WorkspaceName }
+import ./access
+import ./paging { Listing, Wanted }
+import ./roles { max_teams, Membership, Team }
+import ./state { database, Person, Places, State, Workspace, WorkspaceName }
 
-pub fn add_routes(edit router: http.Router<Text>) { router.write("POST /workspaces", create) }
+pub fn add_routes(edit router: http.Router<Text>) {
+  router.write("POST /workspaces", create)
+  router.read("GET /workspaces", list)
+  router.read("GET /workspaces/:id", show)
+  router.write("POST /workspaces/:id/teams", add_team)
+}
+
+data WorkspaceView is Json { id: Text, name: Text, teams: List<Team>, places: Int, members: Int }
+
+fn view(state: State, id: Str) -> WorkspaceView {
+  Workspace { name, teams, places, .. } = state.workspace(id)
+  WorkspaceView { id, name, teams, places, members: state.people.count_by(it => it.members, id) }
+}
 
 data NewWorkspace is Json { name: WorkspaceName, places: Places }
-data WorkspaceView is Json { id: Text, name: Text, places: Int }
 
 fn create(caller: SignedIn<Text>, request: Request, new: NewWorkspace) -> Response {
   database.write(request, caller, (state, tx) => {
@@ -18,6 +33,39 @@ fn create(caller: SignedIn<Text>, request: Request, new: NewWorkspace) -> Respon
       founder_id: tx.user_id,
     })
 
-    Created(WorkspaceView { id, name: new.name, places: new.places }).respond()
+    founder = Person { membership: Membership { is_admin: true } }
+    state.people.insert((id, state.address_of(tx.user_id)), founder)
+    Created(view(state, id)).respond()
+  })
+}
+
+fn list(caller: SignedIn<Text>, request: Request, wanted: Wanted) -> Listing<WorkspaceView> {
+  database.read(request, state => {
+    mine = state.people.all_with_key(it => it.member_address, state.address_of(caller.id))
+    paging.listing(mine.page(wanted.from, wanted.limit, ((id, _), _) => view(state, id)))
+  })
+}
+
+fn show(caller: SignedIn<Text>, request: Request, id: Str) -> WorkspaceView {
+  database.read(request, state => view(state, access.member(state, caller.id, id).workspace_id))
+}
+
+data NewTeam is Json { name: Team }
+
+fn add_team(caller: SignedIn<Text>, request: Request, id: Str, new: NewTeam) -> Response {
+  database.write(request, caller, (state, tx) => {
+    _ = access.admin(state, tx.user_id, id)
+    var workspace = state.workspace(id)
+    if workspace.teams.has(new.name) {
+      fail error.conflict("That team exists.", code: "team_exists")
+    }
+
+    if workspace.teams.size >= max_teams {
+      fail error.conflict("A workspace can have at most {max_teams} teams.", code: "too_many_teams")
+    }
+
+    workspace.teams.push(new.name)
+    state.workspaces.put(id, workspace)
+    Created(view(state, id)).respond()
   })
 }

@@ -1,0 +1,15 @@
+// How every list is asked for and sent.
+import json { Json }
+import server/http
+import server/store
+
+type PageSize = Int where 1 <= it <= 200
+
+pub data Wanted is http.Query { from: Text = "", limit: PageSize = 50 }
+
+pub data Listing<T> { items: List<T>, next: Text? }
+pub Listing<T: Json> is Json { writes_null = true }
+
+pub fn listing<T: Owned>(take page: store.Page<T>) -> Listing<T> {
+  Listing { items: page.items, next: page.next }
+}

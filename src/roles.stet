@@ -1,0 +1,20 @@
+// What a member of a workspace holds: perhaps the admin's rights, and a role in some teams.
+import json { Json }
+
+pub const max_teams = 200
+
+pub type Team = Text where is_team_name(it), "must be 1 to 40 lower-case letters, digits or hyphens"
+
+fn is_team_name(name: Str) -> Bool {
+  1 <= name.size <= 40 and name.bytes.all(byte => byte is 'a'..='z' | '0'..='9' | '-')
+}
+
+pub table Role | rank: Int {
+  viewer       | 1
+  editor       | 2
+  lead         | 3
+}
+
+pub Role is Json
+
+pub data Membership { is_admin: Bool = false, roles: Map<Team, Role> = Map() }
