@@ -1,0 +1,145 @@
+// Reads a pasted list of names and addresses, as it comes from a mail program, a spreadsheet or a
+// chat. Whatever isn't understood becomes an entry too, so that the lead hears about it.
+import json { Json }
+import unicode
+import ./address { Address }
+
+const max_name_chars = 200
+
+pub data Guest { address: Address, name: Text }  // The name is "" if the list has none.
+
+pub type Problem = no_address | bad_address | name_too_long
+pub Problem is Json
+
+pub type Reading = guest(Guest) | unreadable(Problem)
+
+// `line` counts from 1, and `text` is the entry's words, without their brackets and quotes.
+pub data Entry { line: Int, text: Text, reading: Reading }
+
+// A candidate is a word with an @, which is meant to be an address.
+type Token = word(Text) | candidate(Text) | comma | semicolon
+
+pub fn read_list(list: Str) -> List<Entry> {
+  var entries = List<Entry>()
+  for index, line in list.lines() {
+    for tokens in split_people(tokenize(line)) {
+      if tokens.any(token => token is :word(_) | :candidate(_)) {
+        entries.push(read_entry(index + 1, tokens))
+      }
+    }
+  }
+
+  entries
+}
+
+fn tokenize(line: Str) -> List<Token> {
+  var tokens = List<Token>(), rest = line, is_in_quotes = false
+  while rest.chars.first() is some(first) {
+    if not is_in_quotes and display_name(rest) is some((name, after)) {
+      if not name.is_blank() { tokens.push(:word(unicode.trim(name))) }
+      rest = after
+    } else if is_separator(first) {
+      if first == '"' { is_in_quotes = not is_in_quotes }
+      if first == ',' { tokens.push(:comma) }
+      if first == ';' { tokens.push(:semicolon) }
+      rest = rest[first.utf8_size()..]
+    } else {
+      (word, after) = unicode.split_prefix_where(rest, char => not is_separator(char))
+      if classify(word) is some(token) { tokens.push(token) }
+      rest = after
+    }
+  }
+
+  tokens
+}
+
+// In `"Lee, Ann" <ann@example.com>`, what's quoted is a name even if it has a comma or an @.
+// Returns it, and the text that follows.
+fn display_name(text: Str) -> (Str, Str)? {
+  (name, after_quote) = (try text.strip_prefix("\"")).cut('"')
+  after = try after_quote
+  if after.trim_start().starts_with("<") { (name, after) } else { none }
+}
+
+fn is_separator(char: Char) -> Bool {
+  char.is_space()
+    or char is ',' | ';' | ':' | '|' | '"' | '“' | '”' | '<' | '>' | '(' | ')' | '[' | ']'
+}
+
+// Returns none for decoration, such as a bullet or an item's number.
+fn classify(word: Str) -> Token? {
+  if word.has('@') {
+    return :candidate(
+      unicode.trim_where(
+        word,
+        char => char is '.' | '!' | '?' | '-' | '*' | '•' | '\'' | '‘' | '’' | '`',
+      )
+    )
+  }
+
+  if word.equals_no_case_ascii("mailto") or not word.chars.any(char => unicode.is_letter(char)) {
+    return none
+  }
+
+  :word(word)
+}
+
+fn count_candidates(tokens: [Token]) -> Int { tokens.count(token => token is :candidate(_)) }
+
+// Splits a line into parts with at most one address each. It splits no further than it has to,
+// since a comma may also stand inside a name, or between a name and its address.
+fn split_people(line: [Token]) -> List<List<Token>> {
+  split_if_several(line, :semicolon)
+    .flat_map(part => split_if_several(part, :comma))
+    .flat_map(part => split_at_addresses(part))
+}
+
+fn split_if_several(tokens: [Token], separator: Token) -> List<List<Token>> {
+  if count_candidates(tokens) <= 1 { return [copy tokens] }
+  tokens.split_where(token => token == separator).map(part => copy part)
+}
+
+// Names follow their addresses if an address comes first, and otherwise precede them.
+fn split_at_addresses(tokens: [Token]) -> List<List<Token>> {
+  names_follow = tokens.first() is some(:candidate(_))
+  var parts = List<List<Token>>(), start = 0, previous: Int? = none
+  for at, token in tokens {
+    if token is not :candidate(_) { continue }
+    if previous is some(previous_at) {
+      end = if names_follow { at } else { previous_at + 1 }
+      parts.push(copy tokens[start..end])
+      start = end
+    }
+
+    previous = at
+  }
+
+  parts.push(copy tokens[start..])
+  parts
+}
+
+fn read_entry(line: Int, tokens: [Token]) -> Entry {
+  var words = List<Text>(), name_words = List<Text>(), candidate: Text? = none
+  for token in tokens {
+    match token {
+      :word(word) => {
+        words.push(word)
+        name_words.push(word)
+      }
+      :candidate(word) => {
+        words.push(word)
+        candidate = word
+      }
+      :comma | :semicolon => {}
+    }
+  }
+
+  Entry { line, text: words.join(" "), reading: read_guest(candidate, name_words.join(" ")) }
+}
+
+fn read_guest(candidate: Text?, name: Str) -> Reading {
+  text = candidate else return :unreadable(:no_address)
+  address = Address.read(text) else return :unreadable(:bad_address)
+  if name.char_count() > max_name_chars { return :unreadable(:name_too_long) }
+  :guest(Guest { address, name })
+}
