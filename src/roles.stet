@@ -18,3 +18,6 @@ pub table Role | rank: Int {
 pub Role is Json
 
 pub data Membership { is_admin: Bool = false, roles: Map<Team, Role> = Map() }
+
+// It's 0 for someone who isn't in the team.
+pub fn Membership.rank_in(self, team: Team) -> Int { @roles.get(team)?.rank else 0 }
