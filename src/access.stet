@@ -1,7 +1,8 @@
 // Who may do what. Every route about a workspace starts from a Viewer.
 import error
 import ./address { Address }
-import ./roles { Membership }
+import ./offers { Offer }
+import ./roles { Membership, Role, Team }
 import ./state { State }
 
 // A current member of one workspace. It can't be saved, so each read or change makes its own.
@@ -25,4 +26,14 @@ pub fn admin(state: State, user_id: Str, workspace_id: Str) -> Viewer {
   }
 
   viewer
+}
+
+// Fails unless the sender may make every one of these offers.
+pub fn make_offers(state: State, sender: Viewer, choice: Map<Team, Role>) -> List<Offer> {
+  state.workspace(sender.workspace_id).check_teams(choice)
+  if choice.any((team, _) => offers.lapse(sender.membership, team) is not none) {
+    fail error.forbidden("Only a team's leads and the admins can invite to it.", code: "not_lead")
+  }
+
+  choice.map((team, role) => Offer { sender: sender.address, team, role })
 }

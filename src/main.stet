@@ -9,12 +9,14 @@ import server/http
 import server/members
 import server/saved_state
 import ./accounts
+import ./inviting
 import ./state { database }
 import ./workspaces
 
 fn add_routes(edit router: http.Router<Text>) {
   accounts.add_routes(edit router)
   workspaces.add_routes(edit router)
+  inviting.add_routes(edit router)
   router.health("/healthz", () => true)
 }
 

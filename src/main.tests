@@ -1,6 +1,6 @@
 // These tests run the real server on a simulated network, disk and clock.
 import json
-import server/scenarios { TestClient, anonymous, as_user }
+import server/scenarios { Reply, TestClient, anonymous, as_user }
 
 fn with_server(scene: fn()) { scenarios.run(main, scene) }
 
@@ -77,6 +77,83 @@ test "a workspace has up to 200 teams, with distinct plain names" with scenarios
     for count in 3..=201 {
       status = ann.post(teams, json.object().put("name", "team-{count}").finish()).status()
       expect status == if count <= 200 { 201 } else { 409 }
+    }
+  })
+}
+
+fn paste(
+  sender: TestClient,
+  workspace: Str,
+  list: Str,
+  team: Str,
+  role: Str,
+  new_codes: Bool = false,
+) -> Reply {
+  body = json.object()
+    .put("list", list)
+    .object("roles", json.object().put(team, role))
+    .put("new_codes", new_codes)
+  sender.post("{workspace}/invitations", body.finish())
+}
+
+// One field of each item in a list, such as "invited duplicate".
+fn column(reply: Reply, list: Str, field: Str) -> Text {
+  List.filled_by(reply.int_at("{list}.size"), at => reply.text_at("{list}.{at}.{field}")).join(" ")
+}
+
+// Members, pending guests and queued guests.
+fn counts(member: TestClient, workspace: Str) -> (Int, Int, Int) {
+  shown = member.get(workspace)
+  (shown.int_at("members"), shown.int_at("pending"), shown.int_at("queued"))
+}
+
+test "a paste spots duplicates and mistakes, holds places and queues the overflow" with scenarios {
+  with_server(() => {
+    ann = sign_up("ann")
+    acme = found(ann, 3)
+    list = "bo@example.com\nCy <cy@example.com>; BO@Example.com\nDee\ndee@example\neve@example.com fay@example.com"
+    pasted = paste(ann, acme, list, "design", "editor")
+    expect column(pasted, "entries", "result")
+      == "invited invited duplicate no_address bad_address invited invited"
+    expect pasted.int_at("entries.2.first_line") == 1
+    expect pasted.text_at("entries.1.status") == "pending"
+    expect pasted.text_at("entries.5.status") == "queued"
+    expect pasted.int_at("entries.6.queue_position") == 2
+    expect counts(ann, acme) == (1, 2, 2)
+
+    // Nobody takes a second place, or loses their turn.
+    again = paste(ann, acme, "Bo@example.com eve@example.com ann@example.com", "sales", "lead")
+    expect column(again, "entries", "result") == "combined combined invited"
+    expect column(again, "entries", "status") == "pending queued member"
+    expect again.int_at("entries.1.queue_position") == 1
+    expect counts(ann, acme) == (1, 2, 2)
+  })
+}
+
+test "a paste needs real teams and roles, and 1 to 1,000 entries" with scenarios {
+  with_server(() => {
+    ann = sign_up("ann")
+    acme = found(ann, 3)
+    expect paste(ann, acme, "bo@example.com", "legal", "editor").text_at("error") == "unknown_team"
+    expect paste(ann, acme, "bo@example.com", "design", "boss").status() == 400
+    expect ann.post("{acme}/invitations", `{"list":"bo@example.com","roles":{}}`).status() == 400
+    expect paste(ann, acme, " \n", "design", "editor").text_at("error") == "list_size"
+    expect paste(ann, acme, "bo@example.com\n".repeat(1_001), "design", "editor").text_at("error")
+      == "list_size"
+    expect counts(ann, acme) == (1, 0, 0)
+    expect paste(ann, acme, "bo@example.com\n".repeat(1_000), "design", "editor").status() == 200
+  })
+}
+
+test "a person has at most 50 open offers" with scenarios {
+  with_server(() => {
+    ann = sign_up("ann")
+    acme = found(ann, 3)
+    for count in 1..=51 {
+      _ = ann.post("{acme}/teams", json.object().put("name", "team-{count}").finish())
+      result =
+        paste(ann, acme, "bo@example.com", "team-{count}", "viewer").text_at("entries.0.result")
+      expect (result == "too_many_offers") == (count == 51)
     }
   })
 }

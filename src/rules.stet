@@ -21,6 +21,12 @@ pub State is saved_state.Stored {
     kept_only_admins = tx.keeps_rule("only an admin changes a workspace", only_admins)
     proved require kept_only_admins
 
+    within_places = workspaces.all_changes(
+      before.workspaces,
+      (id, _, _) => after.is_within_places(id),
+    ) and people.all_changes(before.people, ((id, _), _, _) => after.is_within_places(id))
+    tx.guard_rule("members and pending guests never outnumber the places", within_places)
+
     has_admin = workspaces.all_changes(before.workspaces, (id, _, _) => after.admin_count(id) > 0)
       and people.all_changes(before.people, ((id, _), _, _) => after.admin_count(id) > 0)
     tx.guard_rule("a workspace has an admin", has_admin, message: "A workspace needs an admin.")
@@ -38,4 +44,9 @@ fn manages(before: State, actor: Address?, workspace_id: Str) -> Bool {
   address = actor else return false
   not before.workspaces.has(workspace_id)
     or before.membership(workspace_id, address)?.is_admin == true
+}
+
+fn State.is_within_places(self, id: Str) -> Bool {
+  @workspaces.get(id) is some(workspace)
+    and @people.count_by(it => it.holders, id) <= workspace.places
 }

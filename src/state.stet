@@ -1,10 +1,12 @@
 // The stored data. rules.stet has the rules that every change to it has to follow.
 part rules
 
+import error
 import server/saved_state { Tx }
 import server/store
 import ./address { Address }
-import ./roles { Membership, Team }
+import ./invitation { Invitation }
+import ./roles { Membership, Role, Team }
 
 pub const max_places = 10_000
 
@@ -13,29 +15,66 @@ pub type WorkspaceName = Text where not it.is_blank() and it.char_count() <= 100
 
 pub data Workspace { name: WorkspaceName, places: Places, founder_id: Text, teams: List<Team> = [] }
 
+pub fn Workspace.check_teams(self, roles: Map<Team, Role>) {
+  if not roles.all((team, _) => @teams.has(team)) {
+    fail error.bad_request("The workspace has no such team.", code: "unknown_team")
+  }
+}
+
 pub data WorkspaceIndexes { founder: store.Index<Text> }
 
 pub WorkspaceIndexes is store.Indexes<Text, Workspace> {
   fn add_keys(edit self, _id: Text, workspace: Workspace) { @founder.add(workspace.founder_id) }
 }
 
-// Someone in one workspace. The key is the workspace's id and their address, so nobody can be there
-// twice.
-pub data Person { membership: Membership }
+// A member or a pending guest holds a place. A guest in the queue has a ticket, and the lowest is
+// next.
+pub type Standing = member(Membership) | pending | queued(Int)
 
-// All but `member_address` are by the workspace's id.
+pub table Standing.label(self) -> Str {
+  :member(_) => "member"
+  :pending   => "pending"
+  :queued(_) => "queued"
+}
+
+// Someone in one workspace. The key is the workspace's id and their address, so nobody can be there
+// twice. A member can have an invitation too, to further teams or higher roles.
+pub data Person { standing: Standing, name: Text = "", invitation: Invitation = Invitation {} }
+
+pub fn Person.membership(self) -> Membership? {
+  if @standing is :member(membership) { membership } else { none }
+}
+
+pub fn Person.ticket(self) -> Int? {
+  if @standing is :queued(ticket) { ticket } else { none }
+}
+
+// An index of Text is by the workspace's id.
 pub data PersonIndexes {
+  holders: store.Index<Text>,
   members: store.Index<Text>,
   admins: store.Index<Text>,
+  waiting: store.Index<Text>,
+  queue: store.Index<(Text, Int)>,
   member_address: store.Index<Address>,
 }
 
 pub PersonIndexes is store.Indexes<(Text, Address), Person> {
   fn add_keys(edit self, key: (Text, Address), person: Person) {
     (workspace_id, address) = key
-    @members.add(workspace_id)
-    @member_address.add(address)
-    if person.membership.is_admin { @admins.add(workspace_id) }
+    match person.standing {
+      :member(membership) => {
+        @holders.add(workspace_id)
+        @members.add(workspace_id)
+        @member_address.add(address)
+        if membership.is_admin { @admins.add(workspace_id) }
+      }
+      :pending => @holders.add(workspace_id)
+      :queued(ticket) => {
+        @waiting.add(workspace_id)
+        @queue.add((workspace_id, ticket))
+      }
+    }
   }
 }
 
@@ -58,7 +97,7 @@ pub fn State.workspace(self, id: Str) -> Workspace {
 }
 
 pub fn State.membership(self, workspace_id: Str, address: Address) -> Membership? {
-  (try @people.get((workspace_id, address))).membership
+  (try @people.get((workspace_id, address))).membership()
 }
 
 pub fn State.admin_count(self, workspace_id: Str) -> Int {

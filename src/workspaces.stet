@@ -5,6 +5,7 @@ import server/http { Created, Reply, Request, Response, SignedIn }
 import server/verbs { Verbs }
 import ./access
 import ./paging { Listing, Wanted }
+import ./places { places_taken, queue_length }
 import ./roles { max_teams, Membership, Team }
 import ./state { database, Person, Places, State, Workspace, WorkspaceName }
 
@@ -15,11 +16,21 @@ pub fn add_routes(edit router: http.Router<Text>) {
   router.write("POST /workspaces/:id/teams", add_team)
 }
 
-data WorkspaceView is Json { id: Text, name: Text, teams: List<Team>, places: Int, members: Int }
+data WorkspaceView is Json {
+  id: Text,
+  name: Text,
+  teams: List<Team>,
+  places: Int,
+  members: Int,
+  pending: Int,
+  queued: Int,
+}
 
 fn view(state: State, id: Str) -> WorkspaceView {
   Workspace { name, teams, places, .. } = state.workspace(id)
-  WorkspaceView { id, name, teams, places, members: state.people.count_by(it => it.members, id) }
+  members = state.people.count_by(it => it.members, id)
+  pending = places_taken(state, id) - members
+  WorkspaceView { id, name, teams, places, members, pending, queued: queue_length(state, id) }
 }
 
 data NewWorkspace is Json { name: WorkspaceName, places: Places }
@@ -33,7 +44,7 @@ fn create(caller: SignedIn<Text>, request: Request, new: NewWorkspace) -> Respon
       founder_id: tx.user_id,
     })
 
-    founder = Person { membership: Membership { is_admin: true } }
+    founder = Person { standing: :member(Membership { is_admin: true }) }
     state.people.insert((id, state.address_of(tx.user_id)), founder)
     Created(view(state, id)).respond()
   })

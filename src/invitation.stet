@@ -1,0 +1,20 @@
+// All the open offers to one person, combined.
+import ./address { Address }
+import ./codes { CodeHash }
+import ./offers { Offer }
+
+pub const max_offers = 50
+
+// Each sender has a code of their own, so that it can end with their offers.
+pub data Invitation { offers: List<Offer> = [], codes: Map<Address, CodeHash> = Map() }
+
+pub fn Invitation.is_empty(self) -> Bool { @offers.is_empty() }
+
+// This replaces what the same sender offered in the same team. Other senders' offers stay, even if
+// they're lower, since this one may lapse.
+pub fn Invitation.add(edit self, offer: Offer) {
+  claim every kept in @offers { kept == offer or (old @offers).has(kept) }
+
+  @offers.retain(earlier => earlier.sender != offer.sender or earlier.team != offer.team)
+  @offers.push(offer)
+}

@@ -1,0 +1,138 @@
+// The route that invites a pasted list of people.
+import error
+import json { Json }
+import server/http { Request, Response, SignedIn }
+import server/verbs { Verbs }
+import ./access { Viewer }
+import ./address { Address }
+import ./codes
+import ./invitation { max_offers }
+import ./offers { Offer }
+import ./paste { Entry, Guest }
+import ./places
+import ./roles { Role, Team }
+import ./state { database, Person, State }
+
+const max_entries = 1_000
+
+pub fn add_routes(edit router: http.Router<Text>) {
+  router.with(http.Options { max_body: 1 << 20 }, group => {
+    group.write("POST /workspaces/:id/invitations", invite_list)
+  })
+}
+
+type Choice = Map<Team, Role> where 1 <= it.size <= 20, "must have 1 to 20 teams"
+
+// `new_codes` replaces the codes that the sender already has for these people, as when they're
+// lost.
+data Paste is Json { list: Text, roles: Choice, new_codes: Bool = false }
+
+type Result =
+  | invited
+  | combined
+  | duplicate
+  | no_address
+  | bad_address
+  | name_too_long
+  | queue_full
+  | too_many_offers
+
+data EntryView is Json {
+  line: Int,
+  text: Text,
+  result: Result,
+  email: Address? = none,
+  first_line: Int? = none,  // where a duplicate was first seen
+  status: Text? = none,
+  queue_position: Int? = none,
+  code: Text? = none,
+}
+
+data PasteView is Json { entries: List<EntryView> }
+
+fn invite_list(caller: SignedIn<Text>, request: Request, id: Str, sent: Paste) -> Response {
+  // Other writers wait for a change, so the list is read before it.
+  entries = request.compute(() => paste.read_list(sent.list))
+  if not 1 <= entries.size <= max_entries {
+    fail error.bad_request("The list must have 1 to {max_entries} entries.", code: "list_size")
+  }
+
+  names = first_names(entries)
+  database.write(request, caller, (state, tx) => {
+    sender = access.member(state, tx.user_id, id)
+    offers = access.make_offers(state, sender, sent.roles)
+    var views = List<EntryView>(), first_lines = Map<Address, Int>()
+    for entry in entries {
+      var view = EntryView { line: entry.line, text: entry.text, result: :duplicate }
+      match entry.reading {
+        :unreadable(:no_address) => view.result = :no_address
+        :unreadable(:bad_address) => view.result = :bad_address
+        :unreadable(:name_too_long) => view.result = :name_too_long
+        :guest(Guest { address, .. }) => {
+          view.email = address
+          view.first_line = first_lines.get(address)
+          if view.first_line is none {
+            first_lines[address] = entry.line
+            guest = Guest { address, name: names.get(address) else "" }
+            invite(edit state, sender, guest, offers, sent.new_codes, edit view)
+          }
+        }
+      }
+
+      views.push(view)
+    }
+
+    tx.mark_response_secret()
+    http.json_of(200, PasteView { entries: views })
+  })
+}
+
+// A duplicate may have the name that the first entry lacks.
+fn first_names(entries: [Entry]) -> Map<Address, Text> {
+  var names = Map<Address, Text>()
+  for entry in entries {
+    if entry.reading is :guest(guest) and guest.name != "" and not names.has(guest.address) {
+      names[guest.address] = guest.name
+    }
+  }
+
+  names
+}
+
+// Adds the offers to the guest's invitation, and says in `view` what happened.
+fn invite(
+  edit state: State,
+  sender: Viewer,
+  guest: Guest,
+  offers: [Offer],
+  wants_new_code: Bool,
+  edit view: EntryView,
+) {
+  id = sender.workspace_id
+  var person = state.people.get((id, guest.address)) else newcomer(state, id) else {
+    view.result = :queue_full
+    return
+  }
+
+  view.result = if person.invitation.is_empty() { :invited } else { :combined }
+  for offer in offers { person.invitation.add(offer) }
+  if person.invitation.offers.size > max_offers {
+    view.result = :too_many_offers
+    return
+  }
+
+  if wants_new_code or not person.invitation.codes.has(sender.address) {
+    code = codes.new_code(id)
+    person.invitation.codes[sender.address] = codes.hash(code)
+    view.code = code
+  }
+
+  if person.name == "" { person.name = guest.name }
+  state.people.put((id, guest.address), person)
+  view.status = person.standing.label()
+  view.queue_position = places.queue_position(state, id, person.standing)
+}
+
+fn newcomer(state: State, workspace_id: Str) -> Person? {
+  Person { standing: try places.newcomer_standing(state, workspace_id) }
+}
