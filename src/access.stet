@@ -1,6 +1,7 @@
-// Who may do what. Every route about a workspace starts from a Viewer.
+// Who may do what. Every route about a workspace starts from a Viewer or a Guest.
 import error
 import ./address { Address }
+import ./codes
 import ./offers { Offer }
 import ./roles { Membership, Role, Team }
 import ./state { State }
@@ -36,4 +37,19 @@ pub fn make_offers(state: State, sender: Viewer, choice: Map<Team, Role>) -> Lis
   }
 
   choice.map((team, role) => Offer { sender: sender.address, team, role })
+}
+
+// Someone who has shown both the invited account and a code of its invitation.
+pub check Guest {
+  pub readonly workspace_id: Text,
+  pub readonly address: Address,
+  pub readonly code_sender: Address,
+}
+
+// A code that's wrong, used up or meant for someone else gets the same 404.
+pub fn guest(state: State, user_id: Str, code: Str) -> Guest {
+  (workspace_id, address) = (codes.workspace_id(code), state.address_of(user_id))
+  person = error.found(state.people.get((workspace_id, address)))
+  code_sender = error.found(person.invitation.sender_of(codes.hash(code)))
+  Guest { workspace_id, address, code_sender }
 }

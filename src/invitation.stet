@@ -18,3 +18,17 @@ pub fn Invitation.add(edit self, offer: Offer) {
   @offers.retain(earlier => earlier.sender != offer.sender or earlier.team != offer.team)
   @offers.push(offer)
 }
+
+// A sender who has no offers left loses their code.
+pub fn Invitation.retain(edit self, keeps: fn(Offer) -> Bool) {
+  @offers.retain(keeps)
+  @codes.retain((sender, _) => @offers.any(offer => offer.sender == sender))
+}
+
+pub fn Invitation.sender_of(self, code: CodeHash) -> Address? {
+  for sender, hash in @codes {
+    if hash == code { return sender }
+  }
+
+  none
+}

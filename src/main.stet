@@ -8,6 +8,7 @@ import server/config
 import server/http
 import server/members
 import server/saved_state
+import ./accepting
 import ./accounts
 import ./inviting
 import ./state { database }
@@ -17,6 +18,7 @@ fn add_routes(edit router: http.Router<Text>) {
   accounts.add_routes(edit router)
   workspaces.add_routes(edit router)
   inviting.add_routes(edit router)
+  accepting.add_routes(edit router)
   router.health("/healthz", () => true)
 }
 

@@ -157,3 +157,74 @@ test "a person has at most 50 open offers" with scenarios {
     }
   })
 }
+
+// Returns the code to hand out.
+fn invite(sender: TestClient, workspace: Str, name: Str, team: Str, role: Str) -> Text {
+  paste(sender, workspace, "{name}@example.com", team, role).text_at("entries.0.code")
+}
+
+fn accept(guest: TestClient, code: Str) -> Reply {
+  guest.post("/accept", json.object().put("code", code).finish())
+}
+
+fn hire(sender: TestClient, workspace: Str, name: Str, team: Str, role: Str) -> TestClient {
+  guest = sign_up(name)
+  expect accept(guest, invite(sender, workspace, name, team, role)).status() == 200
+  guest
+}
+
+test "one code accepts every lead's offer, once, and only for the invited account" with scenarios {
+  with_server(() => {
+    (ann, cy) = (sign_up("ann"), sign_up("cy"))
+    acme = found(ann, 3)
+    bo = hire(ann, acme, "bo", "design", "lead")
+    expect paste(bo, acme, "cy@example.com", "sales", "viewer").text_at("error") == "not_lead"
+    from_bo = invite(bo, acme, "cy", "design", "viewer")
+    from_ann = invite(ann, acme, "cy", "design", "editor")
+    expect not paste(ann, acme, "cy@example.com", "sales", "viewer").contains(`"code"`)
+    expect cy.get(acme).status() == 404
+    expect accept(bo, from_bo).status() == 404
+    expect accept(cy, each("", "{from_bo}0", "a".repeat(20_000))).status() == 404
+
+    report = accept(cy, from_bo)
+    expect column(report, "offers", "outcome") == "outranked granted granted"
+    expect report.json_at("roles") == `{"design":"editor","sales":"viewer"}`
+    expect counts(cy, acme) == (3, 0, 0)
+    expect accept(cy, from_bo).status() == 404 and accept(cy, from_ann).status() == 404
+  })
+}
+
+test "a member who accepts keeps their higher roles, even in a full workspace" with scenarios {
+  with_server(() => {
+    ann = sign_up("ann")
+    acme = found(ann, 2)
+    bo = hire(ann, acme, "bo", "design", "lead")
+    code = invite(ann, acme, "bo", "design", "viewer")
+    _ = paste(ann, acme, "bo@example.com", "sales", "editor")
+    report = accept(bo, code)
+    expect column(report, "offers", "outcome") == "already_held granted"
+    expect report.json_at("roles") == `{"design":"lead","sales":"editor"}`
+    expect counts(ann, acme) == (2, 0, 0)
+  })
+}
+
+test "a queued guest can't accept yet" with scenarios {
+  with_server(() => {
+    ann = sign_up("ann")
+    acme = found(ann, 1)
+    refused = accept(sign_up("bo"), invite(ann, acme, "bo", "design", "viewer"))
+    expect refused.text_at("error") == "queued" and refused.contains("number 1")
+    expect counts(ann, acme) == (1, 0, 1)
+  })
+}
+
+test "a lost code can be replaced" with scenarios {
+  with_server(() => {
+    (ann, bo) = (sign_up("ann"), sign_up("bo"))
+    acme = found(ann, 2)
+    lost = invite(ann, acme, "bo", "design", "viewer")
+    replaced = paste(ann, acme, "bo@example.com", "design", "viewer", new_codes: true)
+    expect accept(bo, lost).status() == 404
+    expect column(accept(bo, replaced.text_at("entries.0.code")), "offers", "outcome") == "granted"
+  })
+}

@@ -36,17 +36,27 @@ pub fn honor(held: Membership, offers: [Offer]) -> Membership {
   raised
 }
 
-pub type Outcome = granted | already_held | outranked | sender_left | sender_not_lead
+pub type Outcome =
+  | granted
+  | already_held
+  | outranked
+  | sender_left
+  | sender_not_lead
+  | needs_own_code
+
 pub Outcome is Json
 
-// What became of an offer, given the guest's membership before and after they accepted. If two
-// senders offered the winning role, both offers are granted.
-pub fn outcome(offer: Offer, lapsed: Lapse?, before: Membership, after: Membership) -> Outcome {
+// What became of an offer, given the guest's membership before and after they accepted. `after` is
+// none if their code didn't open the invitation. If two senders offered the winning role, both
+// offers are granted.
+pub fn outcome(offer: Offer, lapsed: Lapse?, before: Membership, after: Membership?) -> Outcome {
   match lapsed {
     some(:sender_left) => :sender_left
     some(:sender_not_lead) => :sender_not_lead
-    none if before.rank_in(offer.team) >= offer.role.rank => :already_held
-    none if after.rank_in(offer.team) > offer.role.rank => :outranked
-    none => :granted
+    none => {
+      raised = after else return :needs_own_code
+      if before.rank_in(offer.team) >= offer.role.rank { return :already_held }
+      if raised.rank_in(offer.team) > offer.role.rank { :outranked } else { :granted }
+    }
   }
 }

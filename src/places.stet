@@ -29,3 +29,15 @@ pub fn queue_position(state: State, workspace_id: Str, standing: Standing) -> In
   :queued(ticket) = standing else return none
   state.people.all_by(it => it.queue).under(workspace_id).through((workspace_id, ticket)).count()
 }
+
+// Gives the free places to the front of the queue. Call it in each change that may free one.
+pub fn fill(edit state: State, workspace_id: Str) {
+  while queue_length(state, workspace_id) > 0 and has_free_place(state, workspace_id) {
+    front = state.people.all_by(it => it.queue).under(workspace_id).limit(1).keys()
+    (_, address) = front.first() else panic("the queue isn't empty")
+    var person = state.person(workspace_id, address)
+    if person.standing is not :queued(_) { panic("the queue has only queued guests") }
+    person.standing = :pending
+    state.people.put((workspace_id, address), person)
+  }
+}

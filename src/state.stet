@@ -6,6 +6,7 @@ import server/saved_state { Tx }
 import server/store
 import ./address { Address }
 import ./invitation { Invitation }
+import ./offers { Lapse, Offer }
 import ./roles { Membership, Role, Team }
 
 pub const max_places = 10_000
@@ -102,4 +103,22 @@ pub fn State.membership(self, workspace_id: Str, address: Address) -> Membership
 
 pub fn State.admin_count(self, workspace_id: Str) -> Int {
   @people.count_by(it => it.admins, workspace_id)
+}
+
+pub fn State.person(self, workspace_id: Str, address: Address) -> Person {
+  @people.get((workspace_id, address)) else panic("the caller has just found this person")
+}
+
+// A guest who has no offers left gives up their place or their turn.
+pub fn State.save_person(edit self, workspace_id: Str, address: Address, take person: Person) {
+  if person.standing is not :member(_) and person.invitation.is_empty() {
+    @people.remove((workspace_id, address))
+  } else {
+    @people.put((workspace_id, address), person)
+  }
+}
+
+// Returns none if the sender could make this offer now.
+pub fn State.lapse(self, workspace_id: Str, offer: Offer) -> Lapse? {
+  offers.lapse(@membership(workspace_id, offer.sender), offer.team)
 }

@@ -1,0 +1,73 @@
+// Accepting an invitation, which is when each sender's authority is checked again.
+import error
+import json { Json }
+import server/http { Request, Response, SignedIn }
+import server/verbs { Verbs }
+import ./access
+import ./address { Address }
+import ./invitation { Invitation }
+import ./offers { Offer, Outcome }
+import ./places
+import ./roles { Membership, Role, Team }
+import ./state { database, State }
+
+pub fn add_routes(edit router: http.Router<Text>) {
+  router.with(http.Options { sensitive: true }, group => group.write("POST /accept", accept_code))
+}
+
+data Acceptance is Json { code: Text }
+data Verdict is Json { sender: Address, team: Team, role: Role, outcome: Outcome }
+
+data Report is Json {
+  workspace_id: Text,
+  is_member: Bool,
+  roles: Map<Team, Role>,
+  offers: List<Verdict>,
+}
+
+fn accept_code(caller: SignedIn<Text>, request: Request, sent: Acceptance) -> Response {
+  database.write(request, caller, (state, tx) => {
+    guest = access.guest(state, tx.user_id, sent.code)
+    (id, address) = (guest.workspace_id, guest.address)
+    if places.queue_position(state, id, state.person(id, address).standing) is some(position) {
+      fail error.conflict("You're number {position} in the queue. Keep your code.", code: "queued")
+    }
+
+    verdicts = accept(edit state, id, address, guest.code_sender)
+    membership = state.membership(id, address)
+    roles = (membership else Membership {}).roles
+    places.fill(edit state, id)
+    http.json_of(200, Report {
+      workspace_id: id,
+      is_member: membership is not none,
+      roles,
+      offers: verdicts,
+    })
+  })
+}
+
+// Settles the guest's invitation, and says what became of each offer.
+//
+// A code opens the invitation only while one of its own sender's offers stands. Otherwise a lead
+// who was removed could use a code that they kept to get back in on someone else's offer.
+fn accept(edit state: State, id: Str, guest: Address, code_sender: Address) -> List<Verdict> {
+  var person = state.person(id, guest)
+  held = person.membership() else Membership {}
+  standing = person.invitation.offers.filter(offer => state.lapse(id, offer) is none)
+  is_opened = standing.any(offer => offer.sender == code_sender)
+  raised: Membership? = if is_opened { offers.honor(held, standing) } else { none }
+  verdicts = person.invitation.offers.map(offer => {
+    outcome = offers.outcome(offer, state.lapse(id, offer), held, raised)
+    Verdict { sender: offer.sender, team: offer.team, role: offer.role, outcome }
+  })
+
+  if raised is some(membership) {
+    person.standing = :member(membership)
+    person.invitation = Invitation {}
+  } else {
+    person.invitation.retain(offer => standing.has(offer))
+  }
+
+  state.save_person(id, guest, person)
+  verdicts
+}
