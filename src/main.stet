@@ -11,6 +11,7 @@ import server/saved_state
 import ./accepting
 import ./accounts
 import ./inviting
+import ./membership
 import ./state { database }
 import ./workspaces
 
@@ -19,6 +20,7 @@ fn add_routes(edit router: http.Router<Text>) {
   workspaces.add_routes(edit router)
   inviting.add_routes(edit router)
   accepting.add_routes(edit router)
+  membership.add_routes(edit router)
   router.health("/healthz", () => true)
 }
 

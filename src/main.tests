@@ -228,3 +228,103 @@ test "a lost code can be replaced" with scenarios {
     expect column(accept(bo, replaced.text_at("entries.0.code")), "offers", "outcome") == "granted"
   })
 }
+
+fn set_roles(
+  admin: TestClient,
+  workspace: Str,
+  name: Str,
+  roles: Str,
+  is_admin: Bool = false,
+) -> Reply {
+  admin.put(
+    "{workspace}/members/{name}@example.com",
+    "\{\"is_admin\":{is_admin},\"roles\":{roles}}",
+  )
+}
+
+fn remove(sender: TestClient, workspace: Str, name: Str) -> Reply {
+  sender.delete("{workspace}/members/{name}@example.com")
+}
+
+test "offers lapse if their senders were demoted or have left" with scenarios {
+  with_server(() => {
+    ann = sign_up("ann")
+    acme = found(ann, 4)
+    (bo, cy) = (hire(ann, acme, "bo", "design", "lead"), hire(ann, acme, "cy", "sales", "lead"))
+    from_bo = invite(bo, acme, "dee", "design", "lead")
+    _ = invite(cy, acme, "dee", "sales", "editor")
+    from_ann = invite(ann, acme, "dee", "design", "viewer")
+    expect set_roles(ann, acme, "bo", `{"design":"editor"}`).status() == 200
+    expect remove(cy, acme, "cy").status() == 204
+
+    dee = sign_up("dee")
+    report = accept(dee, from_ann)
+    expect column(report, "offers", "outcome") == "sender_not_lead sender_left granted"
+    expect report.json_at("roles") == `{"design":"viewer"}`
+    expect accept(dee, from_bo).status() == 404
+  })
+}
+
+test "a removed lead's code doesn't open the other leads' offers" with scenarios {
+  with_server(() => {
+    (ann, cy) = (sign_up("ann"), sign_up("cy"))
+    acme = found(ann, 3)
+    bo = hire(ann, acme, "bo", "design", "lead")
+    (from_bo, from_ann) =
+      (invite(bo, acme, "cy", "design", "lead"), invite(ann, acme, "cy", "sales", "lead"))
+    expect remove(ann, acme, "bo").status() == 204
+
+    report = accept(cy, from_bo)
+    expect column(report, "offers", "outcome") == "sender_left needs_own_code"
+    expect report.json_at("is_member") == "false" and counts(ann, acme) == (1, 1, 0)
+    expect accept(cy, from_bo).status() == 404
+    expect accept(cy, from_ann).json_at("roles") == `{"sales":"lead"}`
+  })
+}
+
+test "if every offer lapses, the place goes to the front of the queue" with scenarios {
+  with_server(() => {
+    ann = sign_up("ann")
+    acme = found(ann, 3)
+    bo = hire(ann, acme, "bo", "design", "lead")
+    from_bo = invite(bo, acme, "cy", "design", "editor")
+    (first, second) =
+      (invite(ann, acme, "zed", "sales", "viewer"), invite(ann, acme, "dee", "sales", "viewer"))
+    expect set_roles(ann, acme, "bo", "\{}").status() == 200
+
+    expect accept(sign_up("cy"), from_bo).json_at("is_member") == "false"
+    expect accept(sign_up("dee"), second).contains("number 1")
+    expect accept(sign_up("zed"), first).json_at("is_member") == "true"
+  })
+}
+
+test "a removed member can't get back in with a spare invitation" with scenarios {
+  with_server(() => {
+    ann = sign_up("ann")
+    acme = found(ann, 2)
+    bo = hire(ann, acme, "bo", "design", "lead")
+    spares = [invite(ann, acme, "bo", "sales", "viewer"), invite(bo, acme, "bo", "design", "lead")]
+    expect remove(ann, acme, "bo").status() == 204
+    for code in spares { expect accept(bo, code).status() == 404 }
+    expect bo.get(acme).status() == 404
+  })
+}
+
+test "only an admin manages members, and the last admin stays" with scenarios {
+  with_server(() => {
+    ann = sign_up("ann")
+    acme = found(ann, 3)
+    bo = hire(ann, acme, "bo", "design", "lead")
+    _ = invite(ann, acme, "cy", "design", "viewer")
+    expect set_roles(bo, acme, "bo", "\{}", is_admin: true).status() == 403
+    expect remove(bo, acme, "ann").status() == 403
+    expect set_roles(ann, acme, "cy", "\{}").status() == 404
+    expect set_roles(ann, acme, "bo", `{"legal":"lead"}`).status() == 400
+    expect set_roles(ann, acme, "ann", "\{}").status() == 409
+      and remove(ann, acme, "ann").status() == 409
+    expect column(bo.get("{acme}/members"), "items", "email") == "ann@example.com bo@example.com"
+
+    expect set_roles(ann, acme, "BO", "\{}", is_admin: true).status() == 200
+    expect remove(ann, acme, "ann").status() == 204
+  })
+}
