@@ -29,6 +29,19 @@ pub fn admin(state: State, user_id: Str, workspace_id: Str) -> Viewer {
   viewer
 }
 
+pub fn lead_or_admin(state: State, user_id: Str, workspace_id: Str) -> Viewer {
+  viewer = member(state, user_id, workspace_id)
+  if not (viewer.membership.is_admin or viewer.membership.roles.any((_, role) => role == :lead)) {
+    fail error.forbidden("Only a lead or an admin can do that.", code: "not_lead")
+  }
+
+  viewer
+}
+
+pub fn Viewer.may_withdraw(self, offer: Offer) -> Bool {
+  @membership.is_admin or offer.sender == @address
+}
+
 // Fails unless the sender may make every one of these offers.
 pub fn make_offers(state: State, sender: Viewer, choice: Map<Team, Role>) -> List<Offer> {
   state.workspace(sender.workspace_id).check_teams(choice)

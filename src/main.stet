@@ -12,6 +12,7 @@ import ./accepting
 import ./accounts
 import ./inviting
 import ./membership
+import ./open_invitations
 import ./state { database }
 import ./workspaces
 
@@ -21,6 +22,7 @@ fn add_routes(edit router: http.Router<Text>) {
   inviting.add_routes(edit router)
   accepting.add_routes(edit router)
   membership.add_routes(edit router)
+  open_invitations.add_routes(edit router)
   router.health("/healthz", () => true)
 }
 

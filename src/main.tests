@@ -328,3 +328,68 @@ test "only an admin manages members, and the last admin stays" with scenarios {
     expect remove(ann, acme, "ann").status() == 204
   })
 }
+
+fn withdraw(sender: TestClient, workspace: Str, name: Str) -> Reply {
+  sender.delete("{workspace}/invitations/{name}@example.com")
+}
+
+fn set_places(admin: TestClient, workspace: Str, places: Int) -> Reply {
+  admin.put("{workspace}/places", json.object().put("places", places).finish())
+}
+
+test "leads see the open invitations, and which offers would lapse" with scenarios {
+  with_server(() => {
+    ann = sign_up("ann")
+    acme = found(ann, 3)
+    bo = hire(ann, acme, "bo", "design", "lead")
+    _ = paste(
+      bo,
+      acme,
+      "dee@example.com\ncy@example.com\nCy Young <CY@example.com>",
+      "design",
+      "viewer",
+    )
+    first = bo.get("{acme}/invitations?limit=1")
+    expect first.text_at("items.0.name") == "Cy Young"
+      and first.int_at("items.0.queue_position") == 1
+    expect not first.contains("would_lapse")
+    expect column(bo.get("{acme}/invitations?from={first.text_at("next")}"), "items", "email")
+      == "dee@example.com"
+
+    expect set_roles(ann, acme, "bo", `{"design":"editor"}`).status() == 200
+    expect bo.get("{acme}/invitations").status() == 403
+    expect ann.get("{acme}/invitations").text_at("items.0.offers.0.would_lapse")
+      == "sender_not_lead"
+  })
+}
+
+test "a lead withdraws their own offers, and an admin everyone's" with scenarios {
+  with_server(() => {
+    (ann, cy) = (sign_up("ann"), sign_up("cy"))
+    acme = found(ann, 3)
+    bo = hire(ann, acme, "bo", "design", "lead")
+    _ = invite(ann, acme, "cy", "sales", "viewer")
+    from_bo = invite(bo, acme, "cy", "design", "viewer")
+    _ = invite(bo, acme, "a/b", "design", "viewer")
+    expect withdraw(bo, acme, "cy").status() == 204 and withdraw(bo, acme, "cy").status() == 404
+    expect accept(cy, from_bo).status() == 404 and counts(ann, acme) == (2, 1, 1)
+
+    _ = invite(bo, acme, "cy", "design", "viewer")
+    expect withdraw(ann, acme, "cy").status() == 204 and counts(ann, acme) == (2, 1, 0)
+    expect withdraw(ann, acme, "a%2Fb").status() == 204 and counts(ann, acme) == (2, 0, 0)
+  })
+}
+
+test "new places go to the queue in order, and places that are held can't be taken away"
+    with scenarios {
+  with_server(() => {
+    ann = sign_up("ann")
+    acme = found(ann, 1)
+    _ = paste(ann, acme, "c@example.com b@example.com a@example.com", "design", "viewer")
+    expect set_places(ann, acme, 3).int_at("pending") == 2
+    expect column(ann.get("{acme}/invitations"), "items", "status") == "queued pending pending"
+    expect set_places(ann, acme, 2).text_at("error") == "places_taken"
+    expect set_places(ann, acme, 9).int_at("pending") == 3
+    expect set_places(ann, acme, 4).int_at("places") == 4
+  })
+}

@@ -7,6 +7,7 @@ pub data Offer { sender: Address, team: Team, role: Role }
 
 // Why someone can't make an offer. It's also why an offer that they once made lapses.
 pub type Lapse = sender_left | sender_not_lead
+pub Lapse is Json
 
 // `sender` is what the sender holds now, or none if they aren't a member.
 pub fn lapse(sender: Membership?, team: Team) -> Lapse? {

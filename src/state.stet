@@ -55,6 +55,7 @@ pub data PersonIndexes {
   holders: store.Index<Text>,
   members: store.Index<Text>,
   admins: store.Index<Text>,
+  invited: store.Index<Text>,
   waiting: store.Index<Text>,
   queue: store.Index<(Text, Int)>,
   member_address: store.Index<Address>,
@@ -63,6 +64,7 @@ pub data PersonIndexes {
 pub PersonIndexes is store.Indexes<(Text, Address), Person> {
   fn add_keys(edit self, key: (Text, Address), person: Person) {
     (workspace_id, address) = key
+    if not person.invitation.is_empty() { @invited.add(workspace_id) }
     match person.standing {
       :member(membership) => {
         @holders.add(workspace_id)

@@ -5,7 +5,7 @@ import server/http { Created, Reply, Request, Response, SignedIn }
 import server/verbs { Verbs }
 import ./access
 import ./paging { Listing, Wanted }
-import ./places { places_taken, queue_length }
+import ./places { fill, places_taken, queue_length }
 import ./roles { max_teams, Membership, Team }
 import ./state { database, Person, Places, State, Workspace, WorkspaceName }
 
@@ -13,6 +13,7 @@ pub fn add_routes(edit router: http.Router<Text>) {
   router.write("POST /workspaces", create)
   router.read("GET /workspaces", list)
   router.read("GET /workspaces/:id", show)
+  router.write("PUT /workspaces/:id/places", set_places)
   router.write("POST /workspaces/:id/teams", add_team)
 }
 
@@ -59,6 +60,22 @@ fn list(caller: SignedIn<Text>, request: Request, wanted: Wanted) -> Listing<Wor
 
 fn show(caller: SignedIn<Text>, request: Request, id: Str) -> WorkspaceView {
   database.read(request, state => view(state, access.member(state, caller.id, id).workspace_id))
+}
+
+data NewPlaces is Json { places: Places }
+
+fn set_places(caller: SignedIn<Text>, request: Request, id: Str, new: NewPlaces) -> Response {
+  database.write(request, caller, (state, tx) => {
+    _ = access.admin(state, tx.user_id, id)
+    taken = places_taken(state, id)
+    if new.places < taken {
+      fail error.conflict("Members and pending guests hold {taken} places.", code: "places_taken")
+    }
+
+    state.workspaces.put(id, Workspace { ..state.workspace(id), places: new.places })
+    fill(edit state, id)
+    http.json_of(200, view(state, id))
+  })
 }
 
 data NewTeam is Json { name: Team }

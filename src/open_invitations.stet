@@ -1,0 +1,76 @@
+// The routes that list and withdraw invitations.
+import error
+import json { Json }
+import server/http { Request, Response, SignedIn, WithSlashes }
+import server/verbs { Verbs }
+import ./access
+import ./address { Address }
+import ./offers { Lapse }
+import ./paging { Listing, Wanted }
+import ./places
+import ./roles { Role, Team }
+import ./state { database, Person, State }
+
+pub fn add_routes(edit router: http.Router<Text>) {
+  router.read("GET /workspaces/:id/invitations", list)
+  router.write("DELETE /workspaces/:id/invitations/:email*", withdraw)
+}
+
+data OfferView is Json { sender: Address, team: Team, role: Role, would_lapse: Lapse? }
+
+data InvitationView is Json {
+  email: Address,
+  name: Text,
+  status: Text,
+  queue_position: Int?,
+  offers: List<OfferView>,
+}
+
+fn view(state: State, id: Str, email: Address, person: Person) -> InvitationView {
+  InvitationView {
+    email,
+    name: person.name,
+    status: person.standing.label(),
+    queue_position: places.queue_position(state, id, person.standing),
+    offers: person.invitation.offers.map(offer => {
+      OfferView {
+        sender: offer.sender,
+        team: offer.team,
+        role: offer.role,
+        would_lapse: state.lapse(id, offer),
+      }
+    }),
+  }
+}
+
+fn list(
+  caller: SignedIn<Text>,
+  request: Request,
+  id: Str,
+  wanted: Wanted,
+) -> Listing<InvitationView> {
+  database.read(request, state => {
+    viewer = access.lead_or_admin(state, caller.id, id)
+    rows = state.people.all_with_key(it => it.invited, viewer.workspace_id)
+    paging.listing(
+      rows.page(wanted.from, wanted.limit, ((_, email), person) => view(state, id, email, person))
+    )
+  })
+}
+
+// Withdraws all the offers to this person that the caller may.
+fn withdraw(caller: SignedIn<Text>, request: Request, id: Str, email: WithSlashes) -> Response {
+  database.write(request, caller, (state, tx) => {
+    viewer = access.member(state, tx.user_id, id)
+    address = error.found(Address.read(email.text))
+    var person = error.found(state.people.get((id, address)))
+    if not person.invitation.offers.any(offer => viewer.may_withdraw(offer)) {
+      fail error.not_found()
+    }
+
+    person.invitation.retain(offer => not viewer.may_withdraw(offer))
+    state.save_person(id, address, person)
+    places.fill(edit state, id)
+    http.empty(204)
+  })
+}
