@@ -1,16 +1,12 @@
 // These tests run the real server on a simulated network, disk and clock.
 import json
 import server/scenarios { Reply, TestClient, anonymous, as_user }
+import ./requests {
+  accept, column, counts, credentials, found, hire, invite, paste, remove, set_places, set_roles,
+  sign_up, withdraw,
+}
 
 fn with_server(scene: fn()) { scenarios.run(main, scene) }
-
-fn credentials(email: Str) -> Text {
-  json.object().put("email", email).put("password", "a long password").finish()
-}
-
-fn sign_up(name: Str) -> TestClient {
-  as_user(name).with_login(anonymous().post("/join", credentials("{name}@example.com")))
-}
 
 test "an address has one account, however it's spelled" with scenarios {
   with_server(() => {
@@ -42,20 +38,6 @@ test "an account creates at most 20 workspaces" with scenarios {
   })
 }
 
-// Creates a workspace with the teams "design" and "sales", and returns its path.
-fn found(admin: TestClient, places: Int) -> Text {
-  created = admin.post(
-    "/workspaces",
-    json.object().put("name", "{admin.name}'s").put("places", places).finish(),
-  )
-  path = "/workspaces/{created.text_at("id")}"
-  for team in ["design", "sales"] {
-    expect admin.post("{path}/teams", json.object().put("name", team).finish()).status() == 201
-  }
-
-  path
-}
-
 test "the founder is a workspace's first member, and outsiders can't see it" with scenarios {
   with_server(() => {
     (ann, bo) = (sign_up("ann"), sign_up("bo"))
@@ -79,32 +61,6 @@ test "a workspace has up to 200 teams, with distinct plain names" with scenarios
       expect status == if count <= 200 { 201 } else { 409 }
     }
   })
-}
-
-fn paste(
-  sender: TestClient,
-  workspace: Str,
-  list: Str,
-  team: Str,
-  role: Str,
-  new_codes: Bool = false,
-) -> Reply {
-  body = json.object()
-    .put("list", list)
-    .object("roles", json.object().put(team, role))
-    .put("new_codes", new_codes)
-  sender.post("{workspace}/invitations", body.finish())
-}
-
-// One field of each item in a list, such as "invited duplicate".
-fn column(reply: Reply, list: Str, field: Str) -> Text {
-  List.filled_by(reply.int_at("{list}.size"), at => reply.text_at("{list}.{at}.{field}")).join(" ")
-}
-
-// Members, pending guests and queued guests.
-fn counts(member: TestClient, workspace: Str) -> (Int, Int, Int) {
-  shown = member.get(workspace)
-  (shown.int_at("members"), shown.int_at("pending"), shown.int_at("queued"))
 }
 
 test "a paste spots duplicates and mistakes, holds places and queues the overflow" with scenarios {
@@ -156,21 +112,6 @@ test "a person has at most 50 open offers" with scenarios {
       expect (result == "too_many_offers") == (count == 51)
     }
   })
-}
-
-// Returns the code to hand out.
-fn invite(sender: TestClient, workspace: Str, name: Str, team: Str, role: Str) -> Text {
-  paste(sender, workspace, "{name}@example.com", team, role).text_at("entries.0.code")
-}
-
-fn accept(guest: TestClient, code: Str) -> Reply {
-  guest.post("/accept", json.object().put("code", code).finish())
-}
-
-fn hire(sender: TestClient, workspace: Str, name: Str, team: Str, role: Str) -> TestClient {
-  guest = sign_up(name)
-  expect accept(guest, invite(sender, workspace, name, team, role)).status() == 200
-  guest
 }
 
 test "one code accepts every lead's offer, once, and only for the invited account" with scenarios {
@@ -227,23 +168,6 @@ test "a lost code can be replaced" with scenarios {
     expect accept(bo, lost).status() == 404
     expect column(accept(bo, replaced.text_at("entries.0.code")), "offers", "outcome") == "granted"
   })
-}
-
-fn set_roles(
-  admin: TestClient,
-  workspace: Str,
-  name: Str,
-  roles: Str,
-  is_admin: Bool = false,
-) -> Reply {
-  admin.put(
-    "{workspace}/members/{name}@example.com",
-    "\{\"is_admin\":{is_admin},\"roles\":{roles}}",
-  )
-}
-
-fn remove(sender: TestClient, workspace: Str, name: Str) -> Reply {
-  sender.delete("{workspace}/members/{name}@example.com")
 }
 
 test "offers lapse if their senders were demoted or have left" with scenarios {
@@ -327,14 +251,6 @@ test "only an admin manages members, and the last admin stays" with scenarios {
     expect set_roles(ann, acme, "BO", "\{}", is_admin: true).status() == 200
     expect remove(ann, acme, "ann").status() == 204
   })
-}
-
-fn withdraw(sender: TestClient, workspace: Str, name: Str) -> Reply {
-  sender.delete("{workspace}/invitations/{name}@example.com")
-}
-
-fn set_places(admin: TestClient, workspace: Str, places: Int) -> Reply {
-  admin.put("{workspace}/places", json.object().put("places", places).finish())
 }
 
 test "leads see the open invitations, and which offers would lapse" with scenarios {

@@ -1,0 +1,91 @@
+// The requests that the scenes and the model send.
+import json
+import server/scenarios { Reply, TestClient, anonymous, as_user }
+
+pub fn credentials(email: Str) -> Text {
+  json.object().put("email", email).put("password", "a long password").finish()
+}
+
+pub fn sign_up(name: Str) -> TestClient {
+  as_user(name).with_login(anonymous().post("/join", credentials("{name}@example.com")))
+}
+
+// Creates a workspace with the teams "design" and "sales", and returns its path.
+pub fn found(admin: TestClient, places: Int) -> Text {
+  created = admin.post(
+    "/workspaces",
+    json.object().put("name", "{admin.name}'s").put("places", places).finish(),
+  )
+  path = "/workspaces/{created.text_at("id")}"
+  for team in ["design", "sales"] {
+    expect admin.post("{path}/teams", json.object().put("name", team).finish()).status() == 201
+  }
+
+  path
+}
+
+pub fn paste(
+  sender: TestClient,
+  workspace: Str,
+  list: Str,
+  team: Str,
+  role: Str,
+  new_codes: Bool = false,
+) -> Reply {
+  body = json.object()
+    .put("list", list)
+    .object("roles", json.object().put(team, role))
+    .put("new_codes", new_codes)
+  sender.post("{workspace}/invitations", body.finish())
+}
+
+// One field of each item in a list, such as "invited duplicate".
+pub fn column(reply: Reply, list: Str, field: Str) -> Text {
+  List.filled_by(reply.int_at("{list}.size"), at => reply.text_at("{list}.{at}.{field}")).join(" ")
+}
+
+// Members, pending guests and queued guests.
+pub fn counts(member: TestClient, workspace: Str) -> (Int, Int, Int) {
+  shown = member.get(workspace)
+  (shown.int_at("members"), shown.int_at("pending"), shown.int_at("queued"))
+}
+
+// Returns the code to hand out.
+pub fn invite(sender: TestClient, workspace: Str, name: Str, team: Str, role: Str) -> Text {
+  paste(sender, workspace, "{name}@example.com", team, role).text_at("entries.0.code")
+}
+
+pub fn accept(guest: TestClient, code: Str) -> Reply {
+  guest.post("/accept", json.object().put("code", code).finish())
+}
+
+pub fn hire(sender: TestClient, workspace: Str, name: Str, team: Str, role: Str) -> TestClient {
+  guest = sign_up(name)
+  expect accept(guest, invite(sender, workspace, name, team, role)).status() == 200
+  guest
+}
+
+pub fn set_roles(
+  admin: TestClient,
+  workspace: Str,
+  name: Str,
+  roles: Str,
+  is_admin: Bool = false,
+) -> Reply {
+  admin.put(
+    "{workspace}/members/{name}@example.com",
+    "\{\"is_admin\":{is_admin},\"roles\":{roles}}",
+  )
+}
+
+pub fn remove(sender: TestClient, workspace: Str, name: Str) -> Reply {
+  sender.delete("{workspace}/members/{name}@example.com")
+}
+
+pub fn withdraw(sender: TestClient, workspace: Str, name: Str) -> Reply {
+  sender.delete("{workspace}/invitations/{name}@example.com")
+}
+
+pub fn set_places(admin: TestClient, workspace: Str, places: Int) -> Reply {
+  admin.put("{workspace}/places", json.object().put("places", places).finish())
+}
