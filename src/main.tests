@@ -1,6 +1,7 @@
 // These tests run the real server on a simulated network, disk and clock.
 import json
 import server/scenarios { Reply, TestClient, anonymous, as_user }
+import ./model
 import ./requests {
   accept, column, counts, credentials, found, hire, invite, paste, remove, set_places, set_roles,
   sign_up, withdraw,
@@ -308,4 +309,9 @@ test "new places go to the queue in order, and places that are held can't be tak
     expect set_places(ann, acme, 9).int_at("pending") == 3
     expect set_places(ann, acme, 4).int_at("places") == 4
   })
+}
+
+test "the server agrees with a plain model" (actions: [model.Action; 30]) with scenarios {
+  set_time_limit(5m)
+  with_server(() => model.compare_with_server(actions))
 }

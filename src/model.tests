@@ -1,0 +1,238 @@
+// A slow, plain model of one workspace, which calls none of the server's code. It has no tickets
+// and no promotions: guests stand in one line, and those at the front have the places that are
+// left.
+import json
+import server/scenarios { Reply, TestClient, kill, start }
+import ./requests
+
+pub type Name = ann | bo | cy | dee | eve
+pub type Team = design | sales
+pub type Role = viewer | editor | lead
+pub type Places = Int where 1 <= it <= 5
+
+// `accept` uses the nth code that the guest was ever given, counting back from the latest.
+pub type Action =
+  | invite(sender: Name, guest: Name, team: Team, role: Role)
+  | accept(guest: Name, nth: u8)
+  | withdraw(sender: Name, guest: Name)
+  | set_roles(sender: Name, member: Name, team: Team, role: Role, is_admin: Bool)
+  | remove(sender: Name, member: Name)
+  | set_places(sender: Name, places: Places)
+  | crash
+
+data Offer { sender: Name, guest: Name, team: Team, role: Role }
+data Code { sender: Name, guest: Name, text: Text, works: Bool = true }
+
+data Model {
+  path: Text,
+  places: Int = 4,
+  members: List<Name> = [:ann],
+  admins: List<Name> = [:ann],
+  grants: List<(Name, Team, Role)> = [],  // The highest in a team counts.
+  line: List<Name> = [],
+  offers: List<Offer> = [],
+  codes: List<Code> = [],
+}
+
+// It's -1 for no role.
+fn Model.level(self, name: Name, team: Team) -> Int {
+  @grants.filter(grant => grant.0 == name and grant.1 == team).map(grant => Int(grant.2)).max()
+    else -1
+}
+
+fn Model.may_invite(self, name: Name, team: Team) -> Bool {
+  @admins.has(name) or @grants.has((name, team, :lead))
+}
+
+fn Model.pending(self) -> Int { min(@line.size, @places - @members.size) }
+
+// It's 0 for someone who isn't queued.
+fn Model.queue_position(self, name: Name) -> Int {
+  max((@line.find(name) else -1) + 1 - @pending(), 0)
+}
+
+fn Model.admin_refusal(self, sender: Name) -> Int? {
+  if not @members.has(sender) { 404 } else if not @admins.has(sender) { 403 } else { none }
+}
+
+// Each action returns the status that its reply has to have.
+fn Model.invite(edit self, offer: Offer, reply: Reply) -> Int {
+  Offer { sender, guest, team, .. } = offer
+  if not @members.has(sender) { return 404 }
+  if not @may_invite(sender, team) { return 403 }
+
+  is_first = not @offers.any(other => other.sender == sender and other.guest == guest)
+  expect reply.contains(`"code"`) == is_first
+  if is_first {
+    @codes.push(Code { sender, guest, text: reply.text_at("entries.0.code") })
+  }
+
+  @offers.retain(other => Offer { ..other, role: offer.role } != offer)
+  @offers.push(offer)
+  if not @members.has(guest) { @line.push_unique(guest) }
+  200
+}
+
+fn Model.accept(edit self, code: Code, reply: Reply) -> Int {
+  guest = code.guest
+  if not code.works { return 404 }
+  if @queue_position(guest) > 0 { return 409 }
+
+  all = @offers.filter(offer => offer.guest == guest)
+  good = all.filter(offer => @may_invite(offer.sender, offer.team))
+  opens = good.any(offer => offer.sender == code.sender)
+  outcomes = all.map<Text>(offer => {
+    if not @members.has(offer.sender) { return "sender_left" }
+    if not good.has(offer) { return "sender_not_lead" }
+    if not opens { return "needs_own_code" }
+    if @level(guest, offer.team) >= Int(offer.role) { return "already_held" }
+    is_beaten = good.any(other => other.team == offer.team and Int(other.role) > Int(offer.role))
+    if is_beaten { "outranked" } else { "granted" }
+  })
+
+  expect requests.column(reply, "offers", "outcome") == outcomes.join(" ")
+  @offers.retain(offer => offer.guest != guest or (not opens and good.has(offer)))
+  if opens {
+    @members.push_unique(guest)
+    for offer in good { @grants.push((guest, offer.team, offer.role)) }
+  }
+
+  200
+}
+
+fn Model.withdraw(edit self, sender: Name, guest: Name) -> Int {
+  if not @members.has(sender) { return 404 }
+  count = @offers.size
+  @offers.retain(
+    offer => offer.guest != guest or not (offer.sender == sender or @admins.has(sender))
+  )
+  if @offers.size < count { 204 } else { 404 }
+}
+
+fn Model.set_roles(edit self, sender: Name, grant: (Name, Team, Role), is_admin: Bool) -> Int {
+  member = grant.0
+  if @admin_refusal(sender) is some(status) { return status }
+  if not @members.has(member) { return 404 }
+  if @admins == [member] and not is_admin { return 409 }
+  @strip(member)
+  @grants.push(grant)
+  if is_admin { @admins.push(member) }
+  200
+}
+
+fn Model.remove(edit self, sender: Name, member: Name) -> Int {
+  if not @members.has(member) { return 404 }
+  if sender != member and @admin_refusal(sender) is some(status) { return status }
+  if @admins == [member] { return 409 }
+  @strip(member)
+  @members.retain(name => name != member)
+  @offers.retain(offer => offer.guest != member)
+  204
+}
+
+fn Model.strip(edit self, member: Name) {
+  @admins.retain(name => name != member)
+  @grants.retain(grant => grant.0 != member)
+}
+
+fn Model.set_places(edit self, sender: Name, places: Int) -> Int {
+  if @admin_refusal(sender) is some(status) { return status }
+  if places < @members.size + @pending() { return 409 }
+  @places = places
+  200
+}
+
+// Takes the action in both the server and the model.
+fn Model.step(edit self, clients: [TestClient], action: Action) {
+  match action {
+    :invite(sender, guest, team, role) => {
+      reply = requests.paste(
+        clients[Int(sender)],
+        @path,
+        "{guest.name}@Example.com",
+        team.name,
+        role.name,
+      )
+      expect reply.status() == @invite(Offer { sender, guest, team, role }, reply)
+    }
+    :accept(guest, nth) => {
+      given = @codes.filter(code => code.guest == guest).reversed()
+      if given.is_empty() { return }
+      code = given[nth % given.size]
+      reply = requests.accept(clients[Int(guest)], code.text)
+      expect reply.status() == @accept(code, reply)
+    }
+    :withdraw(sender, guest) => {
+      reply = requests.withdraw(clients[Int(sender)], @path, guest.name)
+      expect reply.status() == @withdraw(sender, guest)
+    }
+    :set_roles(sender, member, team, role, is_admin) => {
+      roles = json.object().put(team.name, role.name).finish()
+      reply = requests.set_roles(clients[Int(sender)], @path, member.name, roles, is_admin)
+      expect reply.status() == @set_roles(sender, (member, team, role), is_admin)
+    }
+    :remove(sender, member) => {
+      reply = requests.remove(clients[Int(sender)], @path, member.name)
+      expect reply.status() == @remove(sender, member)
+    }
+    :set_places(sender, places) => {
+      reply = requests.set_places(clients[Int(sender)], @path, places)
+      expect reply.status() == @set_places(sender, places)
+    }
+    :crash => {
+      kill()
+      start([])
+    }
+  }
+
+  @line.retain(name => not @members.has(name) and @offers.any(offer => offer.guest == name))
+  for edit code in @codes {
+    if not @offers.any(offer => offer.sender == code.sender and offer.guest == code.guest) {
+      code.works = false
+    }
+  }
+}
+
+fn Model.compare(self, admin: TestClient) {
+  expect requests.counts(admin, @path) == (@members.size, @pending(), @line.size - @pending())
+
+  // Both lists are in the order of the addresses, which is Name's.
+  members = json.parse(admin.get("{@path}/members").body)
+  for at, name in Name.all.filter(name => @members.has(name)) {
+    shown = members.at("items").item(at)
+    expect shown.at("email").text() == "{name.name}@example.com"
+    expect shown.at("is_admin").bool() == @admins.has(name)
+    for team in Team.all {
+      expect shown.at("roles").at(team.name).opt_text()
+        == Role.all.get(@level(name, team)).map<Text>(role => role.name)
+    }
+  }
+
+  invitations = json.parse(admin.get("{@path}/invitations").body)
+  for at, name in Name.all.filter(name => @offers.any(offer => offer.guest == name)) {
+    shown = invitations.at("items").item(at)
+    expect shown.at("email").text() == "{name.name}@example.com"
+    expect (shown.at("queue_position").opt_int() else 0) == @queue_position(name)
+  }
+}
+
+// Few random actions do anything without some leads, overlapping offers and a queue.
+const opening: List<Action> = [
+  :invite(:ann, :bo, :design, :lead),
+  :accept(:bo, 0),
+  :invite(:ann, :cy, :sales, :lead),
+  :accept(:cy, 0),
+  :invite(:bo, :dee, :design, :editor),
+  :invite(:cy, :dee, :sales, :viewer),
+  :invite(:cy, :eve, :sales, :lead),
+]
+
+// Call this in a scene.
+pub fn compare_with_server(actions: [Action]) {
+  clients = Name.all.map(name => requests.sign_up(name.name))
+  var model = Model { path: requests.found(clients[0], 4) }
+  for action in opening + actions {
+    model.step(clients, action)
+    model.compare(clients[Int(model.admins[0])])
+  }
+}
