@@ -1,6 +1,10 @@
 // These tests run the real server on a simulated network, disk and clock.
 import json
+import tasks
+import server/access_test { Customer }
+import server/request_search
 import server/scenarios { Reply, TestClient, anonymous, as_user }
+import server/two_worlds
 import ./model
 import ./requests {
   accept, column, counts, credentials, found, hire, invite, paste, remove, set_places, set_roles,
@@ -314,4 +318,124 @@ test "new places go to the queue in order, and places that are held can't be tak
 test "the server agrees with a plain model" (actions: [model.Action; 30]) with scenarios {
   set_time_limit(5m)
   with_server(() => model.compare_with_server(actions))
+}
+
+test "leads who paste at the same time share the last places, and combine their offers"
+    with scenarios {
+  with_server(() => {
+    ann = sign_up("ann")
+    acme = found(ann, 4)
+    senders = [ann, hire(ann, acme, "bo", "design", "lead")]
+    replies = simulate(only: [], () => tasks.map_index(2, at => {
+      paste(senders[at], acme, "shared@example.com own-{at}@example.com", "design", "editor")
+    }))
+
+    expect replies.map(reply => reply.text_at("entries.0.result")).sorted()
+      == ["combined", "invited"]
+    expect counts(ann, acme) == (2, 2, 1)
+  })
+}
+
+test "a demotion that races two acceptances falls before or after the one that counts"
+    with scenarios {
+  with_server(() => {
+    (ann, cy) = (sign_up("ann"), sign_up("cy"))
+    acme = found(ann, 3)
+    code = invite(hire(ann, acme, "bo", "design", "lead"), acme, "cy", "design", "editor")
+    _ = invite(ann, acme, "dee", "sales", "viewer")
+    replies = simulate(only: [], () => tasks.map_index(3, at => {
+      if at < 2 { accept(cy, code) } else { set_roles(ann, acme, "bo", "\{}") }
+    }))
+
+    expect replies.map(reply => Int(reply.status())).sorted() == [200, 200, 404]
+    report = if replies[0].status() == 200 { replies[0] } else { replies[1] }
+    outcome = column(report, "offers", "outcome")
+    expect outcome == "granted" or outcome == "sender_not_lead"
+    expect counts(ann, acme) == if outcome == "granted" { (3, 0, 1) } else { (2, 1, 0) }
+  })
+}
+
+// This runs many times, with a crash, a power loss, a full disk or a failed sync at each write.
+test "whatever fails, a paste and an acceptance are each saved whole or not at all" with scenarios {
+  with_server(() => {
+    (ann, bo) = (sign_up("ann"), sign_up("bo"))
+    acme = found(ann, 3)
+    code = invite(ann, acme, "bo", "design", "lead")
+    list = "cy@example.com dee@example.com"
+    (accepted, pasted) =
+      simulate(() => (accept(bo, code), paste(ann, acme, list, "sales", "viewer")))
+
+    (members, pending, queued) = counts(ann, acme)
+    if accepted.end is :status(200) { expect members == 2 }
+    if pasted.end is :status(200) { expect queued == 1 }
+    expect (members + pending, queued) == (2, 0) or (members + pending, queued) == (3, 1)
+
+    // Someone who got no reply tries again.
+    expect accept(bo, code).status() == if members == 2 { 404 } else { 200 }
+    again = paste(ann, acme, list, "sales", "viewer", new_codes: true)
+    expect accept(sign_up("cy"), again.text_at("entries.0.code")).status() == 200
+    expect counts(ann, acme) == (3, 0, 1)
+  })
+}
+
+test "a reply with codes isn't stored for a repeat" with scenarios {
+  with_server(() => {
+    ann = sign_up("ann")
+    acme = found(ann, 2)
+    keyed = ann.with_header("idempotency-key", "k")
+    _ = invite(keyed, acme, "bo", "design", "lead")
+    expect paste(keyed, acme, "bo@example.com", "design", "lead").text_at("error") == "already_done"
+  })
+}
+
+// A workspace with each kind of member, a pending guest and a queued one. The next three tests find
+// each route by themselves.
+fn set_up_customer(name: Str) -> Customer {
+  admin = sign_up(name)
+  path = found(admin, 5)
+  lead = hire(admin, path, "{name}-lead", "design", "lead")
+  spare = hire(admin, path, "{name}-spare", "sales", "lead")
+  viewer = hire(lead, path, "{name}-viewer", "design", "viewer")
+  _ = set_roles(admin, path, "{name}-spare", `{"sales":"lead"}`, is_admin: true)
+  _ = paste(
+    lead,
+    path,
+    "{name}-pending@example.com {name}-queued@example.com {name}-gone@example.com",
+    "design",
+    "editor",
+  )
+  _ = withdraw(admin, path, "{name}-gone")
+  _ = set_places(admin, path, 5)
+  _ = anonymous().post("/login", credentials("{name}@example.com"))
+  Customer {
+    people: [admin, spare, lead, viewer],
+    refused: [
+      (lead, "PUT POST /workspaces/:id/* except /workspaces/:id/invitations"),
+      (viewer, "GET POST PUT /workspaces/:id/* except /workspaces/:id /workspaces/:id/members"),
+    ],
+    leavers: [(spare, admin.new_request("DELETE", "{path}/members/{name}-spare@example.com", ""))],
+  }
+}
+
+test "each route keeps workspaces apart" with scenarios {
+  set_time_limit(5m)
+  access_test.run(with_server, set_up_customer)
+}
+
+test "no sequence of requests breaks a rule or panics" (seed: request_search.Seed) with scenarios {
+  set_time_limit(5m)
+  request_search.run(with_server, seed, set_up_customer)
+}
+
+test "an outsider can't tell whom a workspace has invited" with scenarios {
+  set_time_limit(5m)
+  two_worlds.run(with_server, worlds => {
+    (ann, bo) = (set_up_customer("ann").people[0], set_up_customer("bo").people[0])
+    acme = "/workspaces/{ann.get("/workspaces").text_at("items.0.id")}"
+    _ = worlds.secretly(
+      owner: ann,
+      outsiders: [bo, anonymous()],
+      () => paste(ann, acme, "cy@example.com", "design", "editor"),
+    )
+  })
 }
