@@ -315,9 +315,9 @@ test "new places go to the queue in order, and places that are held can't be tak
   })
 }
 
-test "the server agrees with a plain model" (actions: [model.Action; 30]) with scenarios {
+test "the server agrees with a plain model" (seed: u64) with scenarios {
   set_time_limit(5m)
-  with_server(() => model.compare_with_server(actions))
+  with_server(() => model.compare_with_server(seed))
 }
 
 test "leads who paste at the same time share the last places, and combine their offers"

@@ -2,22 +2,22 @@
 // and no promotions: guests stand in one line, and those at the front have the places that are
 // left.
 import json
+import random
 import server/scenarios { Reply, TestClient, kill, start }
 import ./requests
 
-pub type Name = ann | bo | cy | dee | eve
-pub type Team = design | sales
-pub type Role = viewer | editor | lead
-pub type Places = Int where 1 <= it <= 5
+type Name = ann | bo | cy | dee | eve
+type Team = design | sales
+type Role = viewer | editor | lead
 
 // `accept` uses the nth code that the guest was ever given, counting back from the latest.
-pub type Action =
+type Action =
   | invite(sender: Name, guest: Name, team: Team, role: Role)
-  | accept(guest: Name, nth: u8)
+  | accept(guest: Name, nth: Int)
   | withdraw(sender: Name, guest: Name)
   | set_roles(sender: Name, member: Name, team: Team, role: Role, is_admin: Bool)
   | remove(sender: Name, member: Name)
-  | set_places(sender: Name, places: Places)
+  | set_places(sender: Name, places: Int)
   | crash
 
 data Offer { sender: Name, guest: Name, team: Team, role: Role }
@@ -216,23 +216,41 @@ fn Model.compare(self, admin: TestClient) {
   }
 }
 
-// Few random actions do anything without some leads, overlapping offers and a queue.
-const opening: List<Action> = [
-  :invite(:ann, :bo, :design, :lead),
-  :accept(:bo, 0),
-  :invite(:ann, :cy, :sales, :lead),
-  :accept(:cy, 0),
-  :invite(:bo, :dee, :design, :editor),
-  :invite(:cy, :dee, :sales, :viewer),
-  :invite(:cy, :eve, :sales, :lead),
-]
+fn pick<T: Copy>(edit rng: random.Rng, items: [T]) -> T {
+  rng.choice(items) else panic("there's a choice")
+}
+
+// It's usually one of `likely`, since an action by or about anyone else is just refused.
+fn someone(edit rng: random.Rng, likely: [Name]) -> Name {
+  if likely.is_empty() or rng.chance(0.15) {
+    pick(edit rng, Name.all)
+  } else {
+    pick(edit rng, likely)
+  }
+}
+
+fn Model.choose(self, edit rng: random.Rng) -> Action {
+  (team, role) = (pick(edit rng, Team.all), pick(edit rng, [Role.viewer, :editor, :lead, :lead]))
+  inviter = someone(edit rng, Name.all.filter(name => @may_invite(name, team)))
+  (admin, member) = (someone(edit rng, @admins), someone(edit rng, @members))
+  guest = someone(edit rng, @offers.map(offer => offer.guest))
+  match rng.below(100) {
+    0..=39 => :invite(inviter, pick(edit rng, Name.all), team, role)
+    40..=64 => :accept(guest, rng.below(3))
+    65..=69 => :withdraw(member, guest)
+    70..=81 => :set_roles(admin, member, team, role, rng.chance(0.2))
+    82..=93 => :remove(pick(edit rng, [admin, member]), member)
+    94..=98 => :set_places(admin, rng.between(1, 5))
+    else => :crash
+  }
+}
 
 // Call this in a scene.
-pub fn compare_with_server(actions: [Action]) {
+pub fn compare_with_server(seed: u64) {
   clients = Name.all.map(name => requests.sign_up(name.name))
-  var model = Model { path: requests.found(clients[0], 4) }
-  for action in opening + actions {
-    model.step(clients, action)
+  var model = Model { path: requests.found(clients[0], 4) }, rng = random.new(seed)
+  for _ in 0..150 {
+    model.step(clients, model.choose(edit rng))
     model.compare(clients[Int(model.admins[0])])
   }
 }
