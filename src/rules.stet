@@ -27,6 +27,37 @@ pub State is saved_state.Stored {
     ) and people.all_changes(before.people, ((id, _), _, _) => after.is_within_places(id))
     tx.guard_rule("members and pending guests never outnumber the places", within_places)
 
+    nobody_waits = workspaces.all_changes(
+      before.workspaces,
+      (id, _, _) => after.is_full_or_has_no_queue(id),
+    ) and people.all_changes(before.people, ((id, _), _, _) => after.is_full_or_has_no_queue(id))
+    tx.guard_rule("nobody waits while a place is free", nobody_waits)
+
+    in_turn = people.all_changes(
+      before.people,
+      ((id, _), was, now) => is_in_turn(before, after, id, was, now),
+    )
+    tx.guard_rule("nobody jumps the queue", in_turn)
+
+    offers_are_genuine = people.all_changes(before.people, ((id, _), was, now) => {
+      offers_to(now).all(offer => {
+        offers_to(was).has(offer) or (actor == offer.sender and before.lapse(id, offer) is none)
+      })
+    })
+
+    tx.guard_rule("an offer is made by its sender, who may make it", offers_are_genuine)
+
+    roles_are_earned = people.all_changes(before.people, ((id, address), was, now) => {
+      manages(before, actor, id)
+        or keeps_roles(was, now)
+        or (actor == address and (now is none or is_fair_acceptance(before, id, was, now)))
+    })
+
+    tx.guard_rule(
+      "roles change only by an admin, by leaving or by a fair acceptance",
+      roles_are_earned,
+    )
+
     has_admin = workspaces.all_changes(before.workspaces, (id, _, _) => after.admin_count(id) > 0)
       and people.all_changes(before.people, ((id, _), _, _) => after.admin_count(id) > 0)
     tx.guard_rule("a workspace has an admin", has_admin, message: "A workspace needs an admin.")
@@ -49,4 +80,42 @@ fn manages(before: State, actor: Address?, workspace_id: Str) -> Bool {
 fn State.is_within_places(self, id: Str) -> Bool {
   @workspaces.get(id) is some(workspace)
     and @people.count_by(it => it.holders, id) <= workspace.places
+}
+
+fn State.is_full_or_has_no_queue(self, id: Str) -> Bool {
+  @people.count_by(it => it.waiting, id) == 0
+    or (@workspaces.get(id) is some(workspace)
+      and @people.count_by(it => it.holders, id) >= workspace.places)
+}
+
+// Whoever gets a place leaves nobody in the queue who came before them. Those whom the same paste
+// queued came after.
+fn is_in_turn(before: State, after: State, id: Str, was: Person?, now: Person?) -> Bool {
+  if not holds_place(now) or holds_place(was) { return true }
+  front = after.people.all_by(it => it.queue).under(id).limit(1).keys()
+  front_key = front.first() else return true
+  next_ticket = before.people.get(front_key)?.ticket() else return true
+  was?.ticket() is some(ticket) and ticket < next_ticket
+}
+
+fn holds_place(row: Person?) -> Bool { row is some(person) and person.standing is not :queued(_) }
+
+fn offers_to(row: Person?) -> List<Offer> { row?.invitation.offers else [] }
+
+fn keeps_roles(was: Person?, now: Person?) -> Bool { was?.membership() == now?.membership() }
+
+// No role goes down, and each new one was offered by someone who could still offer it.
+fn is_fair_acceptance(before: State, id: Str, was: Person?, now: Person?) -> Bool {
+  held = was?.membership() else Membership {}
+  raised = now?.membership() else return false
+  raised.is_admin == held.is_admin
+    and (every team, role in held.roles { raised.rank_in(team) >= role.rank })
+    and (every team, role in raised.roles {
+      held.roles.get(team) == role
+        or offers_to(was).any(
+          offer => offer.team == team and offer.role == role and before.lapse(id, offer) is none
+        )
+    })
+    and (was?.membership() is not none
+      or offers_to(was).any(offer => before.lapse(id, offer) is none))
 }

@@ -1,0 +1,80 @@
+// These tests break each rule in rules.stet on purpose. The routes never do, so nothing else would
+// notice if a rule were weakened.
+
+fn State.set(edit self, name: Str, standing: Standing, offers: List<Offer> = []) {
+  @people.put(("w", Address(name)), Person { standing, invitation: Invitation { offers } })
+}
+
+fn State.resize(edit self, places: Places) {
+  @workspaces.put("w", Workspace { name: "Acme", places, founder_id: "ann" })
+}
+
+fn offer(sender: Str, team: Team, role: Role) -> Offer {
+  Offer { sender: Address(sender), team, role }
+}
+
+fn holding(roles: [(Team, Role)]) -> Standing { :member(Membership { roles: Map.of_pairs(roles) }) }
+
+// Returns the rule that the edit breaks, or "". The workspace is full: Ann is its admin, Bo leads
+// design, Cy is pending, and Dee and then Eve are queued.
+fn broken_rule(user_id: Str, make_edit: fn(edit State)) -> Text {
+  var before = State {}
+  for name in ["ann", "bo", "cy", "dee", "eve"] { before.addresses.put(name, Address(name)) }
+  before.resize(3)
+  before.set("ann", :member(Membership { is_admin: true }))
+  before.set("bo", holding([("design", :lead)]), [offer("ann", "design", :viewer)])
+  before.set("cy", :pending, [offer("bo", "design", :editor), offer("bo", "sales", :editor)])
+  before.set("dee", :queued(1))
+  before.set("eve", :queued(2))
+
+  var after = copy before, tx = saved_state.fake_tx(user_id, Moment.epoch())
+  make_edit(edit after)
+  saved_state.run_rules(before, after, edit tx)
+  "{(tx.broken_rule else return "").text()}"
+}
+
+fn make_room_for(edit state: State, name: Str) {
+  state.resize(4)
+  state.set(name, :pending)
+}
+
+test "places are neither overbooked nor left empty, and go in turn" {
+  expect broken_rule("ann", state => make_room_for(edit state, "dee")) == ""
+  expect broken_rule("ann", state => state.set("dee", :pending)).contains("outnumber")
+  expect broken_rule("ann", state => state.resize(2)).contains("outnumber")
+  expect broken_rule("ann", state => state.resize(4)).contains("nobody waits")
+  expect broken_rule("ann", state => state.people.remove(("w", Address("cy"))))
+    .contains("nobody waits")
+  name = each("eve", "newcomer")
+  expect broken_rule("ann", state => make_room_for(edit state, name)).contains("jumps")
+}
+
+test "an offer can't be forged, or made without authority" {
+  design = [offer("bo", "design", :lead)]
+  expect broken_rule("bo", state => state.set("dee", :queued(1), design)) == ""
+  expect broken_rule("ann", state => state.set("dee", :queued(1), design)).contains("its sender")
+  expect broken_rule("bo", state => state.set("dee", :queued(1), [offer("bo", "sales", :lead)]))
+    .contains("its sender")
+}
+
+test "a guest gets only what a standing offer gives, and loses nothing" {
+  editor = holding([("design", :editor)])
+  expect broken_rule("cy", state => state.set("cy", editor)) == ""
+  expect broken_rule("bo", state => state.set("cy", editor)).contains("roles change")
+  expect broken_rule("bo", state => state.set("bo", holding([("design", :viewer)])))
+    .contains("roles change")
+
+  unearned = each(
+    holding([("design", :lead)]),
+    holding([("sales", :editor)]),
+    :member(Membership { is_admin: true }),
+  )
+  expect broken_rule("cy", state => state.set("cy", unearned)).contains("roles change")
+}
+
+test "a workspace keeps an admin, who alone can change it, and an account keeps its address" {
+  expect broken_rule("ann", state => state.set("ann", holding([]))).contains("needs an admin")
+  expect broken_rule("bo", state => make_room_for(edit state, "dee")).contains("only an admin")
+  expect broken_rule("bo", state => state.addresses.put("bo", Address("ann")))
+    .contains("its address")
+}
