@@ -16,7 +16,7 @@ import ./state { database, Person, State }
 const max_entries = 1_000
 
 pub fn add_routes(edit router: http.Router<Text>) {
-  router.with(http.Options { max_body: 1 << 20 }, group => {
+  router.with(http.Options { max_body: 1 << 20, cpu: 3s }, group => {
     group.write("POST /workspaces/:id/invitations", invite_list)
   })
 }

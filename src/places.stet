@@ -1,7 +1,8 @@
 // Who holds a place, and who waits for one.
 import ./state { Standing, State }
 
-const max_queue = 10_000
+// A whole queue of the largest invitations has to fit in the one change that gives it places.
+const max_queue = 2_000
 
 // Members and pending guests.
 pub fn places_taken(state: State, workspace_id: Str) -> Int {
@@ -32,11 +33,12 @@ pub fn queue_position(state: State, workspace_id: Str, standing: Standing) -> In
 
 // Gives the free places to the front of the queue. Call it in each change that may free one.
 pub fn fill(edit state: State, workspace_id: Str) {
-  while queue_length(state, workspace_id) > 0 and has_free_place(state, workspace_id) {
-    front = state.people.all_by(it => it.queue).under(workspace_id).limit(1).keys()
-    (_, address) = front.first() else panic("the queue isn't empty")
+  free = state.workspace(workspace_id).places - places_taken(state, workspace_id)
+
+  // The queue is walked once, since each new walk would pass over all the rows that have just left.
+  front = state.people.all_by(it => it.queue).under(workspace_id).limit(free).keys()
+  for (_, address) in front {
     var person = state.person(workspace_id, address)
-    if person.standing is not :queued(_) { panic("the queue has only queued guests") }
     person.standing = :pending
     state.people.put((workspace_id, address), person)
   }

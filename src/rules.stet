@@ -40,8 +40,9 @@ pub State is saved_state.Stored {
     tx.guard_rule("nobody jumps the queue", in_turn)
 
     offers_are_genuine = people.all_changes(before.people, ((id, _), was, now) => {
-      offers_to(now).all(offer => {
-        offers_to(was).has(offer) or (actor == offer.sender and before.lapse(id, offer) is none)
+      (earlier, later) = (offers_to(was), offers_to(now))
+      later == earlier or later.all(offer => {
+        earlier.has(offer) or (actor == offer.sender and before.lapse(id, offer) is none)
       })
     })
 
@@ -88,14 +89,11 @@ fn State.is_full_or_has_no_queue(self, id: Str) -> Bool {
       and @people.count_by(it => it.holders, id) >= workspace.places)
 }
 
-// Whoever gets a place leaves nobody in the queue who came before them. Those whom the same paste
-// queued came after.
+// Whoever gets a place leaves nobody in the queue who came before them.
 fn is_in_turn(before: State, after: State, id: Str, was: Person?, now: Person?) -> Bool {
   if not holds_place(now) or holds_place(was) { return true }
-  front = after.people.all_by(it => it.queue).under(id).limit(1).keys()
-  front_key = front.first() else return true
-  next_ticket = before.people.get(front_key)?.ticket() else return true
-  was?.ticket() is some(ticket) and ticket < next_ticket
+  ticket = was?.ticket() else return before.people.count_by(it => it.waiting, id) == 0
+  after.people.all_by(it => it.queue).under(id).before((id, ticket)).count() == 0
 }
 
 fn holds_place(row: Person?) -> Bool { row is some(person) and person.standing is not :queued(_) }

@@ -13,8 +13,13 @@ pub fn add_routes(edit router: http.Router<Text>) {
   router.write("POST /workspaces", create)
   router.read("GET /workspaces", list)
   router.read("GET /workspaces/:id", show)
-  router.write("PUT /workspaces/:id/places", set_places)
   router.write("POST /workspaces/:id/teams", add_team)
+
+  // This may give places to the whole queue.
+  router.with(
+    http.Options { cpu: 3s },
+    group => group.write("PUT /workspaces/:id/places", set_places),
+  )
 }
 
 data WorkspaceView is Json {

@@ -1,12 +1,16 @@
-// A short check of the built server, on real sockets and files. It runs in an empty folder, with
-// the program's path in PROGRAM, a free port in PORT, and its address in URL.
+// Runs the built server at its largest sizes, on real sockets and files. It runs in an empty
+// folder, with the program's path in PROGRAM, a free port in PORT, and its address in URL.
 import exec
 import json { Json }
 import settings
 import web
 
 data Joined is Json { token: Text }
-data Workspace is Json { id: Text, places: Int }
+data Workspace is Json { id: Text, members: Int, pending: Int, queued: Int }
+data Paste is Json { list: Text, roles: Map<Text, Text> }
+data Entry is Json { result: Text, code: Text? }
+data Pasted is Json { entries: List<Entry> }
+data Report is Json { roles: Map<Text, Text> }
 
 // Starts the server, and waits until it says that it's ready.
 fn start() -> exec.Child {
@@ -17,18 +21,85 @@ fn start() -> exec.Child {
   server
 }
 
+// These have the longest that are allowed: 254 bytes, and 40.
+fn address(number: Int) -> Text {
+  "{number.zero_pad(64)}@{"{"d".repeat(60)}.".repeat(3)}abcdef"
+}
+
+fn team(number: Int) -> Text { number.zero_pad(40) }
+
+fn sign_up(url: Url, number: Int) -> web.Client {
+  api = web.Client { site: web.site(url) }
+  login = json.object().put("email", address(number)).put("password", "a long password")
+  token = api.post_json<Joined>("/join", login.finish()).token
+  web.Client { ..api, auth: web.bearer_from_secret(token, url) }
+}
+
+// Offers some teams to a thousand people, who have the longest names.
+fn paste(
+  admin: web.Client,
+  id: Str,
+  thousand: Int,
+  first_team: Int,
+  team_count: Size,
+) -> List<Entry> {
+  list =
+    List.filled_by(1_000, at => "{"é".repeat(200)} <{address(thousand * 1_000 + at)}>").join("\n")
+  roles =
+    Map.of_pairs(List.filled_by<(Text, Text)>(team_count, at => (team(first_team + at), "lead")))
+  admin.post_json<Pasted>("/workspaces/{id}/invitations", json.encode(Paste {
+    list,
+    roles,
+  })).entries
+}
+
+fn check_counts(admin: web.Client, id: Str, members: Int, pending: Int, queued: Int) {
+  if admin.get_json<Workspace>("/workspaces/{id}") != (Workspace { id, members, pending, queued }) {
+    panic("the workspace has the wrong counts")
+  }
+}
+
 fn main() {
   url = settings.url("URL") else panic("URL isn't set")
-  var api = web.Client { site: web.site(url) }, server = start()
-  token =
-    api.post_json<Joined>("/join", `{"email":"ann@example.com","password":"a long password"}`).token
-  api.auth = web.bearer_from_secret(copy token, url)
+  var server = start()
+  admin = sign_up(url, 0)
+  id = admin.post_json<Workspace>("/workspaces", `{"name":"Acme","places":1}`).id
+  for number in 0..200 {
+    _ = admin.post_json<Workspace>(
+      "/workspaces/{id}/teams",
+      json.object().put("name", team(number)).finish(),
+    )
+  }
 
-  // The session is really on the disk.
+  // Fill the queue with people who have 50 offers each, and then give them all places at once.
+  code = paste(admin, id, 1, 0, 20)[0].code else panic("a new guest gets a code")
+  _ = paste(admin, id, 2, 0, 20)
+  for thousand in 1..=2 {
+    _ = paste(admin, id, thousand, 20, 20)
+    _ = paste(admin, id, thousand, 40, 10)
+  }
+
+  if not paste(admin, id, 3, 0, 1).all(entry => entry.result == "queue_full") {
+    panic("the queue has no limit")
+  }
+
+  check_counts(admin, id, 1, 0, 2_000)
+  _ = admin.request("/workspaces/{id}/places", web.Request {
+    method: "PUT",
+    body: :json(`{"places":10000}`),
+  })
+
+  for thousand in 3..=10 { _ = paste(admin, id, thousand, 0, 1) }
+  _ = admin.get("/workspaces/{id}/invitations?limit=200")
+
+  // It's all really on the disk.
   _ = exec.stop(server, :kill, 0s)
   server = start()
-  workspace = api.post_json<Workspace>("/workspaces", `{"name":"Acme","places":3}`)
-  if workspace.places != 3 { panic("the workspace has the wrong number of places") }
+  check_counts(admin, id, 1, 9_999, 1)
+  report =
+    sign_up(url, 1_000).post_json<Report>("/accept", json.object().put("code", code).finish())
+  if report.roles.size != 50 { panic("some offers were lost") }
+  check_counts(admin, id, 2, 9_998, 1)
 
   if exec.stop(server, :term, 10s) is not :exited(0) { panic("the server didn't stop cleanly") }
 }
