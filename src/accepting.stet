@@ -51,6 +51,42 @@ fn accept_code(caller: SignedIn<Text>, request: Request, sent: Acceptance) -> Re
 // A code opens the invitation only while one of its own sender's offers stands. Otherwise a lead
 // who was removed could use a code that they kept to get back in on someone else's offer.
 fn accept(edit state: State, id: Str, guest: Address, code_sender: Address) -> List<Verdict> {
+  spec offered = (old state).people.row((id, guest))?.invitation.offers else []
+
+  // No role goes down, not even an admin's, and no role goes up without an offer that stands.
+  claim if (old state).membership(id, guest) is some(before) {
+    state.membership(id, guest) is some(after)
+      and after.is_admin == before.is_admin
+      and every team: Team { after.rank_in(team) >= before.rank_in(team) }
+  }
+
+  claim if state.membership(id, guest) is some(after) {
+    every team, role in after.roles {
+      (old state).membership(id, guest)?.roles.get(team) == role or any offer in offered {
+        offer.team == team and offer.role == role and (old state).lapse(id, offer) is none
+      }
+    }
+  }
+
+  // A code whose sender has an offer that stands gets the guest every offer that does.
+  claim if any own in offered {
+    own.sender == code_sender and (old state).lapse(id, own) is none
+  } {
+    state.membership(id, guest) is some(after) and every offer in offered {
+      if (old state).lapse(id, offer) is none { after.rank_in(offer.team) >= offer.role.rank }
+    }
+  } else {
+    identical(state.membership(id, guest), (old state).membership(id, guest))
+  }
+
+  // The report lists every offer, and the guest has each role that it calls granted.
+  claim result.size == offered.size
+  claim every verdict in result {
+    if verdict.outcome == :granted {
+      state.membership(id, guest)?.roles.get(verdict.team) == verdict.role
+    }
+  }
+
   var person = state.person(id, guest)
   held = person.membership() else Membership {}
   standing = person.invitation.offers.filter(offer => state.lapse(id, offer) is none)

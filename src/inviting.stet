@@ -57,34 +57,53 @@ fn invite_list(caller: SignedIn<Text>, request: Request, id: Str, sent: Paste) -
     fail error.bad_request("The list must have 1 to {max_entries} entries.", code: "list_size")
   }
 
-  names = first_names(entries)
   database.write(request, caller, (state, tx) => {
     sender = access.member(state, tx.user_id, id)
     offers = access.make_offers(state, sender, sent.roles)
-    var views = List<EntryView>(), first_lines = Map<Address, Int>()
-    for entry in entries {
-      var view = EntryView { line: entry.line, text: entry.text, result: :duplicate }
-      match entry.reading {
-        :unreadable(:no_address) => view.result = :no_address
-        :unreadable(:bad_address) => view.result = :bad_address
-        :unreadable(:name_too_long) => view.result = :name_too_long
-        :guest(Guest { address, .. }) => {
-          view.email = address
-          view.first_line = first_lines.get(address)
-          if view.first_line is none {
-            first_lines[address] = entry.line
-            guest = Guest { address, name: names.get(address) else "" }
-            invite(edit state, sender, guest, offers, sent.new_codes, edit view)
-          }
-        }
-      }
-
-      views.push(view)
-    }
-
+    views = invite_all(edit state, sender, entries, offers, sent.new_codes)
     tx.mark_response_secret()
     http.json_of(200, PasteView { entries: views })
   })
+}
+
+fn invite_all(
+  edit state: State,
+  sender: Viewer,
+  entries: [Entry],
+  offers: [Offer],
+  wants_new_codes: Bool,
+) -> List<EntryView> {
+  claim if (old state).is_within_places(sender.workspace_id) {
+    state.is_within_places(sender.workspace_id)
+  }
+
+  names = first_names(entries)
+  spec id = sender.workspace_id
+  var views = List<EntryView>(), first_lines = Map<Address, Int>()
+  spec limit = max(places.holder_count(state, id), state.workspaces.row(id)?.places else 0)
+  for entry in entries {
+    invariant places.holder_count(state, id) <= limit
+
+    var view = EntryView { line: entry.line, text: entry.text, result: :duplicate }
+    match entry.reading {
+      :unreadable(:no_address) => view.result = :no_address
+      :unreadable(:bad_address) => view.result = :bad_address
+      :unreadable(:name_too_long) => view.result = :name_too_long
+      :guest(Guest { address, .. }) => {
+        view.email = address
+        view.first_line = first_lines.get(address)
+        if view.first_line is none {
+          first_lines[address] = entry.line
+          guest = Guest { address, name: names.get(address) else "" }
+          invite(edit state, sender, guest, offers, wants_new_codes, edit view)
+        }
+      }
+    }
+
+    views.push(view)
+  }
+
+  views
 }
 
 // A duplicate may have the name that the first entry lacks.
@@ -108,6 +127,11 @@ fn invite(
   wants_new_code: Bool,
   edit view: EntryView,
 ) {
+  claim places.places_taken(state, sender.workspace_id) <= max(
+    places.places_taken(old state, sender.workspace_id),
+    state.workspaces.row(sender.workspace_id)?.places else 0,
+  )
+
   id = sender.workspace_id
   var person = state.people.get((id, guest.address)) else newcomer(state, id) else {
     view.result = :queue_full

@@ -3,7 +3,7 @@ import error
 import json { Json }
 import server/http { Request, Response, SignedIn, WithSlashes }
 import server/verbs { Verbs }
-import ./access
+import ./access { Viewer }
 import ./address { Address }
 import ./offers { Lapse }
 import ./paging { Listing, Wanted }
@@ -58,19 +58,27 @@ fn list(
   })
 }
 
-// Withdraws all the offers to this person that the caller may.
 fn withdraw(caller: SignedIn<Text>, request: Request, id: Str, email: WithSlashes) -> Response {
+  address = error.found(Address.read(email.text))
   database.write(request, caller, (state, tx) => {
     viewer = access.member(state, tx.user_id, id)
-    address = error.found(Address.read(email.text))
-    var person = error.found(state.people.get((id, address)))
-    if not person.invitation.offers.any(offer => viewer.may_withdraw(offer)) {
-      fail error.not_found()
-    }
-
-    person.invitation.retain(offer => not viewer.may_withdraw(offer))
-    state.save_person(id, address, person)
+    withdraw_offers(edit state, viewer, address)
     places.fill(edit state, id)
     http.empty(204)
   })
+}
+
+// Withdraws all the offers to this person that the viewer may.
+fn withdraw_offers(edit state: State, viewer: Viewer, address: Address) {
+  claim places.places_taken(state, viewer.workspace_id)
+    <= places.places_taken(old state, viewer.workspace_id)
+
+  id = viewer.workspace_id
+  var person = error.found(state.people.get((id, address)))
+  if not person.invitation.offers.any(offer => viewer.may_withdraw(offer)) {
+    fail error.not_found()
+  }
+
+  person.invitation.retain(offer => not viewer.may_withdraw(offer))
+  state.save_person(id, address, person)
 }

@@ -1,4 +1,5 @@
 // Who holds a place, and who waits for one.
+import ./address { Address }
 import ./state { Standing, State }
 
 // A whole queue of the largest invitations has to fit in the one change that gives it places.
@@ -7,6 +8,11 @@ const max_queue = 2_000
 // Members and pending guests.
 pub fn places_taken(state: State, workspace_id: Str) -> Int {
   state.people.count_by(it => it.holders, workspace_id)
+}
+
+// The same, for an invariant, where a proof can't tell that `count_by` returns.
+pub spec fn holder_count(state: State, workspace_id: Str) -> Int {
+  state.people.rows_with(it => it.holders, workspace_id).size()
 }
 
 pub fn queue_length(state: State, workspace_id: Str) -> Int {
@@ -33,13 +39,27 @@ pub fn queue_position(state: State, workspace_id: Str, standing: Standing) -> In
 
 // Gives the free places to the front of the queue. Call it in each change that may free one.
 pub fn fill(edit state: State, workspace_id: Str) {
-  free = state.workspace(workspace_id).places - places_taken(state, workspace_id)
+  claim holder_count(state, workspace_id)
+    <= max(holder_count(old state, workspace_id), state.workspaces.row(workspace_id)?.places else 0)
+
+  taken = places_taken(state, workspace_id)
+  free = state.workspace(workspace_id).places - taken
+  if free <= 0 { return }
 
   // The queue is walked once, since each new walk would pass over all the rows that have just left.
   front = state.people.all_by(it => it.queue).under(workspace_id).limit(free).keys()
-  for (_, address) in front {
-    var person = state.person(workspace_id, address)
-    person.standing = :pending
-    state.people.put((workspace_id, address), person)
+  for done, (_, address) in front {
+    invariant holder_count(state, workspace_id) <= taken + done
+
+    promote(edit state, workspace_id, address)
   }
+}
+
+fn promote(edit state: State, workspace_id: Str, address: Address) {
+  claim places_taken(state, workspace_id) <= places_taken(old state, workspace_id) + 1
+
+  var person = state.person(workspace_id, address)
+  if person.standing is not :queued(_) { panic("the queue has only queued guests") }
+  person.standing = :pending
+  state.people.put((workspace_id, address), person)
 }

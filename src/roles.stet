@@ -20,4 +20,13 @@ pub Role is Json
 pub data Membership { is_admin: Bool = false, roles: Map<Team, Role> = Map() }
 
 // It's 0 for someone who isn't in the team.
-pub fn Membership.rank_in(self, team: Team) -> Int { @roles.get(team)?.rank else 0 }
+pub fn Membership.rank_in(self, team: Team) -> Int {
+  claim result == match @roles.get(team) {
+    none => 0
+    some(:viewer) => 1
+    some(:editor) => 2
+    some(:lead) => 3
+  }
+
+  @roles.get(team)?.rank else 0
+}

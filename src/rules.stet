@@ -23,9 +23,15 @@ pub State is saved_state.Stored {
 
     within_places = workspaces.all_changes(
       before.workspaces,
-      (id, _, _) => after.is_within_places(id),
-    ) and people.all_changes(before.people, ((id, _), _, _) => after.is_within_places(id))
-    tx.guard_rule("members and pending guests never outnumber the places", within_places)
+      (id, _, _) => stays_within_places(before, after, id),
+    )
+      and people.all_changes(
+        before.people,
+        ((id, _), _, _) => stays_within_places(before, after, id),
+      )
+    kept_within_places =
+      tx.keeps_rule("members and pending guests never outnumber the places", within_places)
+    proved require kept_within_places
 
     nobody_waits = workspaces.all_changes(
       before.workspaces,
@@ -46,7 +52,9 @@ pub State is saved_state.Stored {
       })
     })
 
-    tx.guard_rule("an offer is made by its sender, who may make it", offers_are_genuine)
+    kept_offers_are_genuine =
+      tx.keeps_rule("an offer is made by its sender, who may make it", offers_are_genuine)
+    proved require kept_offers_are_genuine
 
     roles_are_earned = people.all_changes(before.people, ((id, address), was, now) => {
       manages(before, actor, id)
@@ -54,10 +62,11 @@ pub State is saved_state.Stored {
         or (actor == address and (now is none or is_fair_acceptance(before, id, was, now)))
     })
 
-    tx.guard_rule(
+    kept_roles_are_earned = tx.keeps_rule(
       "roles change only by an admin, by leaving or by a fair acceptance",
       roles_are_earned,
     )
+    proved require kept_roles_are_earned
 
     has_admin = workspaces.all_changes(before.workspaces, (id, _, _) => after.admin_count(id) > 0)
       and people.all_changes(before.people, ((id, _), _, _) => after.admin_count(id) > 0)
@@ -78,9 +87,14 @@ fn manages(before: State, actor: Address?, workspace_id: Str) -> Bool {
     or before.membership(workspace_id, address)?.is_admin == true
 }
 
-fn State.is_within_places(self, id: Str) -> Bool {
-  @workspaces.get(id) is some(workspace)
-    and @people.count_by(it => it.holders, id) <= workspace.places
+// A proof starts from any rows at all, so it can only show that a change keeps this true. It's true
+// of a new store.
+fn stays_within_places(before: State, after: State, id: Str) -> Bool {
+  after.is_within_places(id) or not before.is_within_places(id)
+}
+
+pub fn State.is_within_places(self, id: Str) -> Bool {
+  @people.count_by(it => it.holders, id) <= (@workspaces.get(id)?.places else 0)
 }
 
 fn State.is_full_or_has_no_queue(self, id: Str) -> Bool {

@@ -122,5 +122,10 @@ pub fn State.save_person(edit self, workspace_id: Str, address: Address, take pe
 
 // Returns none if the sender could make this offer now.
 pub fn State.lapse(self, workspace_id: Str, offer: Offer) -> Lapse? {
+  // The rules and the routes both call this, so only this claim would notice a mistake in it.
+  claim (result is none)
+    == (@people.row((workspace_id, offer.sender))?.standing is some(:member(held))
+      and (held.is_admin or held.roles.get(offer.team) == :lead))
+
   offers.lapse(@membership(workspace_id, offer.sender), offer.team)
 }
