@@ -22,3 +22,27 @@
 ## Other rules
 - A person is an email address. Case, Unicode composition and invisible characters don't count, but
   dots and `+tags` do, since only some mail providers ignore them.
+- An account's address can't be changed, and an account can't be deleted.
+- A code opens the whole invitation only while one of its own sender's offers stands. So a removed
+  lead can't use a code that they kept to get in on someone else's offer.
+- Authority counts only at the moment of acceptance. An offer stands if its sender lost the right to
+  make it and has since regained it.
+- An accepted invitation is used up, with its lapsed offers and all its codes. If every offer lapses,
+  the guest doesn't join, and their place goes to the queue.
+- A queued guest gets their code at once, but it's refused with 409 `queued` until they have a place.
+  Nobody is notified when they get one.
+- The queue is in the order of pasting, and further offers don't move a guest.
+- A sender's new offer replaces their own earlier one in that team, even if it's lower.
+- A member can be invited to further teams or higher roles, which takes no place and never waits.
+- A member who leaves or is removed loses their own open invitation too.
+- An admin can't lower the places below the number that are held. No offer makes someone an admin,
+  and the last admin can't leave or step down.
+- A paste is refused whole if it names a team that's unknown or that the sender can't invite to.
+- On a pasted line with one address, all the other words are the name. A line with several is split
+  at semicolons, then at commas, then between addresses. A person keeps the first name that's given.
+- A paste that's repeated under an `idempotency-key` gets 409 `already_done`, since codes aren't
+  stored.
+- Teams can't be renamed or deleted, and nor can workspaces.
+- Quotas: 20 workspaces created by an account; 10,000 places, 2,000 queued guests and 200 teams in a
+  workspace; 1 MiB, 1,000 entries and 20 teams in a paste; 50 open offers to a person; 200 characters
+  in a person's name, and 100 in a workspace's. A team's name is 1 to 40 of `a-z`, `0-9` and `-`.

@@ -1,4 +1,100 @@
 # Workspace Invitations
 
-An HTTP service that invites people into workspaces with a limited number of places. SPEC.md says
-what it's for, and NOTES.md lists its rules.
+An HTTP service with which team leads invite people into a workspace that has a limited number of
+places. A lead pastes an untidy list, chooses teams and roles, and gets codes to hand out. The service
+spots duplicates, combines the offers to one person, holds a place for each guest and queues the
+overflow. When a guest accepts, it checks each sender's authority again, and reports on every offer.
+
+It sends no mail, so it doesn't confirm addresses. NOTES.md says what that allows, and has the finer
+rules.
+
+## Running it
+
+    stet build
+    tmp/main
+
+It listens on `HOST`:`PORT` (127.0.0.1:8080), and keeps its data in the folder `DATA` (data). In
+another shell, with curl and jq:
+
+    api=127.0.0.1:8080
+    join() { curl -s $api/join --json "{\"email\":\"$1\",\"password\":\"a long password\"}" | jq -r .token; }
+    ann="Authorization: Bearer $(join ann@example.com)"
+    acme=$api/workspaces/$(curl -s $api/workspaces -H "$ann" --json '{"name":"Acme","places":2}' | jq -r .id)
+    curl -s $acme/teams -H "$ann" --json '{"name":"design"}'
+
+    # Bo gets the last place, his second entry is a duplicate, and Cy is queued.
+    pasted=$(curl -s $acme/invitations -H "$ann" --json '{
+      "list": "Bo Kim <bo@example.com>; BO@example.com\ncy@example.com (Cy)",
+      "roles": {"design": "editor"}}')
+    echo "$pasted" | jq .
+
+    bo="Authorization: Bearer $(join bo@example.com)"
+    curl -s $api/accept -H "$bo" --json "$(echo "$pasted" | jq '{code: .entries[0].code}')"
+
+## Routes
+A role in a team is `viewer`, `editor` or `lead`, from lowest to highest. A lead may offer any role
+in their own team, and an admin in any team. `roles` is an object such as `{"design": "editor"}`.
+
+| Route | Body | Who may, and what it does |
+|-|-|-|
+| `POST /join`, `POST /login` | `email`, `password` | Anyone. Returns a bearer `token`, which `POST /logout` ends |
+| `POST /workspaces` | `name`, `places` | Any account. It becomes the admin, and takes a place |
+| `GET /workspaces` | | Any account. Lists those that it's a member of |
+| `GET /workspaces/ID` | | Members. Has the teams, and counts `members`, `pending` and `queued` |
+| `PUT /workspaces/ID/places` | `places` | Admins |
+| `POST /workspaces/ID/teams` | `name` | Admins |
+| `GET /workspaces/ID/members` | | Members |
+| `PUT /workspaces/ID/members/EMAIL` | `is_admin`, `roles` | Admins. Replaces both |
+| `DELETE /workspaces/ID/members/EMAIL` | | Admins, and a member who is leaving |
+| `POST /workspaces/ID/invitations` | `list`, `roles`, perhaps `new_codes` | Admins, and leads of all those teams |
+| `GET /workspaces/ID/invitations` | | Admins and leads. Says which offers `would_lapse` |
+| `DELETE /workspaces/ID/invitations/EMAIL` | | A sender withdraws their offers, and an admin all of them |
+| `POST /accept` | `code` | The account with the invited address |
+
+A list takes `?limit=` (up to 200) and `?from=`, and returns `items` and the `next` value of `from`.
+A refusal is `{"error": CODE, "message": …}`. `GET /healthz` says whether the service is up.
+
+**Each entry of a paste** has a `result`:
+
+| Result | Meaning |
+|-|-|
+| `invited`, `combined` | The offers began an invitation, or joined an open one. `status` is `pending`, `queued` (with a `queue_position`) or `member` |
+| `duplicate` | The address was already on `first_line` of this list |
+| `no_address`, `bad_address`, `name_too_long` | The entry couldn't be read |
+| `queue_full`, `too_many_offers` | A quota was reached, and this person got no offers |
+
+A sender gets one `code` for each person, and is shown it once. It goes on working as they add
+offers. To replace lost codes, paste those people again with `"new_codes": true`.
+
+**Each offer in an acceptance** has an `outcome`:
+
+| Outcome | Meaning |
+|-|-|
+| `granted` | The guest now has this role |
+| `already_held` | They already had this role, or a higher one |
+| `outranked` | Another offer gave them a higher role in the team |
+| `sender_left`, `sender_not_lead` | It lapsed, since its sender could no longer make it |
+| `needs_own_code` | It's still open. All the offers from the sender of this code lapsed, so use another sender's |
+
+## How the rules are checked
+**Proved for every route,** trusting the store:
+- No change takes a workspace's members and pending guests over its places. That those are the
+  people who are counted is only tested.
+- A new offer is in the name of whoever is signed in, and they're an admin or that team's lead.
+- Unless an admin makes the change, a membership changes only when that person leaves or accepts.
+  Each role that they gain then comes from an offer whose sender is still an admin or that team's
+  lead, and no role goes down.
+- Only an admin changes a workspace's places or teams.
+
+**Proved of the function that accepts,** for admins too: no role goes down, and none is gained without
+an offer that stands. If the code's sender has such an offer, the guest gets at least the role of
+every offer that stands. The guest has each role that's reported as `granted`. Matching the code, and
+the other outcomes, are only tested.
+
+**Checked after every change,** which isn't saved if it fails: nobody waits while a place is free,
+nobody jumps the queue, and a workspace has an admin.
+
+**Only tested:** reading pasted lists, that outsiders can't see a workspace, and that crashes and
+simultaneous requests lose nothing. An address can't hold two places, since it's the key of the row,
+but that its spellings become one address is only tested. The server is also compared with a plain
+model over random histories, and test/run.stet runs it at its largest sizes.
