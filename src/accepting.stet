@@ -87,6 +87,13 @@ fn accept(edit state: State, id: Str, guest: Address, code_sender: Address) -> L
     }
   }
 
+  // A guest who has a place takes no second one, and nobody else is touched.
+  claim if (old state).people.row((id, guest))?.ticket() is none {
+    places.places_taken(state, id) <= places.places_taken(old state, id)
+  }
+
+  claim state.people.differs_only_at(old state.people, (id, guest))
+
   var person = state.person(id, guest)
   held = person.membership() else Membership {}
   standing = person.invitation.offers.filter(offer => state.lapse(id, offer) is none)

@@ -1,6 +1,6 @@
 // Who holds a place, and who waits for one.
 import ./address { Address }
-import ./state { Standing, State }
+import ./state { Person, Standing, State }
 
 // A whole queue of the largest invitations has to fit in the one change that gives it places.
 const max_queue = 2_000
@@ -37,8 +37,20 @@ pub fn queue_position(state: State, workspace_id: Str, standing: Standing) -> In
   state.people.all_by(it => it.queue).under(workspace_id).through((workspace_id, ticket)).count()
 }
 
+// No row differs, except that some of this workspace's queued guests are now pending.
+spec fn only_promotes(before: State, after: State, workspace_id: Str) -> Bool {
+  every key: (Text, Address) {
+    identical(after.people.row(key), before.people.row(key))
+      or (key.0 == workspace_id
+        and before.people.row(key) is some(person)
+        and person.standing is :queued(_)
+        and identical(after.people.row(key), some(Person { ..person, standing: :pending })))
+  }
+}
+
 // Gives the free places to the front of the queue. Call it in each change that may free one.
 pub fn fill(edit state: State, workspace_id: Str) {
+  claim only_promotes(old state, state, workspace_id)
   claim holder_count(state, workspace_id)
     <= max(holder_count(old state, workspace_id), state.workspaces.row(workspace_id)?.places else 0)
 
@@ -49,6 +61,7 @@ pub fn fill(edit state: State, workspace_id: Str) {
   // The queue is walked once, since each new walk would pass over all the rows that have just left.
   front = state.people.all_by(it => it.queue).under(workspace_id).limit(free).keys()
   for done, (_, address) in front {
+    invariant only_promotes(old state, state, workspace_id)
     invariant holder_count(state, workspace_id) <= taken + done
 
     promote(edit state, workspace_id, address)
@@ -56,6 +69,7 @@ pub fn fill(edit state: State, workspace_id: Str) {
 }
 
 fn promote(edit state: State, workspace_id: Str, address: Address) {
+  claim only_promotes(old state, state, workspace_id)
   claim places_taken(state, workspace_id) <= places_taken(old state, workspace_id) + 1
 
   var person = state.person(workspace_id, address)
