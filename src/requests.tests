@@ -2,8 +2,8 @@
 import json
 import server/scenarios { Reply, TestClient, anonymous, as_user }
 
-pub fn credentials(email: Str) -> Text {
-  json.object().put("email", email).put("password", "a long password").finish()
+pub fn credentials(email: Str, password: Str = "a long password") -> Text {
+  json.object().put("email", email).put("password", password).finish()
 }
 
 pub fn sign_up(name: Str) -> TestClient {
