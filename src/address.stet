@@ -7,11 +7,11 @@ pub type Address = distinct Text
 // Returns none if `text` isn't an email address. All outside text goes through this.
 pub fn Address.read(text: Str) -> Address? {
   var visible = ""
-  for char in unicode.trim(text).chars {
+  for char in text.chars {
     if not unicode.is_default_ignorable(char) { visible.push_char(char) }
   }
 
   // Folding can split a letter from its accent or leave two that combine, so it's composed twice.
-  spelling = unicode.nfc(unicode.fold_simple(unicode.nfc(visible)))
+  spelling = unicode.nfc(unicode.fold_simple(unicode.nfc(unicode.trim(visible))))
   if account.is_email(spelling) { Address(spelling) } else { none }
 }
