@@ -7,6 +7,11 @@
   sign up in their name, and collect the other leads' offers too. A stranger could also take the
   address first: that lets nobody in, but the guest then needs an invitation to another address.
   Confirming addresses by mail would close both gaps.
+- **Which rare spellings are one address?** Case is ignored letter by letter, so `ß` and `SS` differ.
+  So do Turkish `ı` and `I`, `İ` and `i`, and the two cases of some Greek letters with an iota below.
+  Full-width letters and a domain's `xn--` form count as other addresses too. Someone who is invited
+  under two of these holds two places until one is withdrawn. Some of the pairs can be different
+  mailboxes, and merging any would change the keys of stored accounts, so they're left apart.
 - **Should invitations expire?** SPEC.md gives no deadline, so there is none. A guest who never
   answers holds a place until the invitation is withdrawn, even if all its offers would lapse.
 - **May a lead appoint another lead?** Here they may, in their own team.
@@ -40,6 +45,9 @@
 - A paste is refused whole if it names a team that's unknown or that the sender can't invite to.
 - On a pasted line with one address, all the other words are the name. A line with several is split
   at semicolons, then at commas, then between addresses. A person keeps the first name that's given.
+- Punctuation and symbols around a pasted address are dropped. Any of `#$%&+/=^_~` can begin an
+  address, so it stays at the front unless it also follows the address. An address with a sign beyond
+  ASCII inside it, such as a long dash or a curly apostrophe, is a `bad_address`.
 - A paste that's repeated under an `idempotency-key` gets 409 `already_done`, since codes aren't
   stored.
 - Teams can't be renamed or deleted, and nor can workspaces.

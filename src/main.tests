@@ -129,6 +129,23 @@ test "a paste spots duplicates and mistakes, holds places and queues the overflo
   })
 }
 
+test "one person takes one place, however two leads write their address" with scenarios {
+  with_server(() => {
+    ann = sign_up("ann")
+    acme = found(ann, 9)
+    bo = hire(ann, acme, "bo", "design", "lead")
+    first = paste(ann, acme, "«zoë@example.com»\nZOE\u{308}@EXAMPLE.COM…", "sales", "viewer")
+    expect column(first, "entries", "result") == "invited duplicate"
+    second = paste(bo, acme, "（zo\u{ad}ë@example.com）\nZoë—zoë@example.com", "design", "editor")
+    expect column(second, "entries", "result") == "combined bad_address"
+    expect counts(ann, acme) == (2, 1, 0)
+
+    report = accept(sign_up("ZOË"), second.text_at("entries.0.code"))
+    expect report.json_at("roles") == `{"sales":"viewer","design":"editor"}`
+    expect counts(ann, acme) == (3, 0, 0)
+  })
+}
+
 test "a paste needs real teams and roles, and 1 to 1,000 entries" with scenarios {
   with_server(() => {
     ann = sign_up("ann")

@@ -39,9 +39,9 @@ fn tokenize(line: Str) -> List<Token> {
       if not name.is_blank() { tokens.push(:word(unicode.trim(name))) }
       rest = after
     } else if is_separator(first) {
-      if first == '"' { is_in_quotes = not is_in_quotes }
-      if first == ',' { tokens.push(:comma) }
-      if first == ';' { tokens.push(:semicolon) }
+      if is_quote(first) { is_in_quotes = not is_in_quotes }
+      if is_comma(first) { tokens.push(:comma) }
+      if is_semicolon(first) { tokens.push(:semicolon) }
       rest = rest[first.utf8_size()..]
     } else {
       (word, after) = unicode.split_prefix_where(rest, char => not is_separator(char))
@@ -56,27 +56,52 @@ fn tokenize(line: Str) -> List<Token> {
 // In `"Lee, Ann" <ann@example.com>`, what's quoted is a name even if it has a comma or an @.
 // Returns it, and the text that follows.
 fn display_name(text: Str) -> (Str, Str)? {
-  (name, after_quote) = (try text.strip_prefix("\"")).cut('"')
-  after = try after_quote
-  if after.trim_start().starts_with("<") { (name, after) } else { none }
+  (name, rest) = unicode.split_prefix_where(try after_quote(text), char => not is_quote(char))
+  (_, after) = unicode.split_prefix_where(
+    try after_quote(rest),
+    char => char.is_space() or unicode.is_default_ignorable(char),
+  )
+  if after.starts_with("<") { (name, after) } else { none }
 }
+
+fn after_quote(text: Str) -> Str? {
+  first = try text.chars.first()
+  if is_quote(first) { text[first.utf8_size()..] } else { none }
+}
+
+fn is_quote(char: Char) -> Bool { char is '"' | '“' | '”' | '„' | '«' | '»' }
+
+fn is_comma(char: Char) -> Bool { char is ',' | '，' | '、' | '\u{60c}' }
+
+fn is_semicolon(char: Char) -> Bool { char is ';' | '；' | '\u{61b}' }
 
 fn is_separator(char: Char) -> Bool {
   char.is_space()
-    or char is ',' | ';' | ':' | '|' | '"' | '“' | '”' | '<' | '>' | '(' | ')' | '[' | ']'
+    or is_quote(char)
+    or is_comma(char)
+    or is_semicolon(char)
+    or char is ':' | '|' | '<' | '>' | '：' | '｜' | '＜' | '＞'
+    or unicode.category(char) is :open_punctuation | :close_punctuation
+}
+
+// Whatever isn't a visible letter, accent or digit, or the @.
+fn is_punctuation(char: Char) -> Bool {
+  is_spelling = unicode.is_letter(char)
+    or unicode.category(char) is :nonspacing_mark | :spacing_mark | :decimal_number | :letter_number
+  char != '@' and (not is_spelling or unicode.is_default_ignorable(char))
+}
+
+// No address ends in punctuation, but `_ann@example.com` and `+15550100@example.com` begin with it.
+// So such a sign stays unless it follows the address too, as in `_ann@example.com_`.
+fn trim_punctuation(word: Str) -> Str {
+  (rest, closing) = unicode.split_suffix_where(word, char => is_punctuation(char))
+  kept = "#$%&+/=^_~".chars.filter(sign => not closing.chars.has(sign))
+  unicode.split_prefix_where(rest, char => is_punctuation(char) and not kept.has(char)).1
 }
 
 // Returns none for decoration, such as a bullet or an item's number.
 fn classify(word: Str) -> Token? {
-  if word.has('@') {
-    return :candidate(
-      unicode.trim_where(
-        word,
-        char => char is '.' | '!' | '?' | '-' | '*' | '•' | '\'' | '‘' | '’' | '`',
-      )
-    )
-  }
-
+  if word.has('@') { return :candidate(trim_punctuation(word)) }
   if word.equals_no_case_ascii("mailto") or not word.chars.any(char => unicode.is_letter(char)) {
     return none
   }
@@ -140,6 +165,15 @@ fn read_entry(line: Int, tokens: [Token]) -> Entry {
 fn read_guest(candidate: Text?, name: Str) -> Reading {
   text = candidate else return :unreadable(:no_address)
   address = Address.read(text) else return :unreadable(:bad_address)
+  if has_stray_sign(text) { return :unreadable(:bad_address) }
   if name.char_count() > max_name_chars { return :unreadable(:name_too_long) }
   :guest(Guest { address, name })
+}
+
+// `Ann—ann@example.com` has an address's shape, and would hold a second place for Ann. Cutting it
+// at the dash could invite a stranger, so the lead is told instead.
+fn has_stray_sign(candidate: Str) -> Bool {
+  candidate.chars.any(
+    char => Int(char) > 127 and is_punctuation(char) and not unicode.is_default_ignorable(char)
+  )
 }

@@ -1,8 +1,15 @@
+import ./address { chars_with }
+
 fn summary(list: Str) -> List<Text> {
   read_list(list).map(entry => match entry.reading {
     :guest(guest) => "{guest.name}={guest.address}"
     :unreadable(problem) => "{problem.name}: {entry.text}"
   })
+}
+
+fn addresses(list: Str) -> List<Text> {
+  read_list(list)
+    .filter_map(entry => if entry.reading is :guest(guest) { Text(guest.address) } else { none })
 }
 
 test "one person can be written in many ways" {
@@ -23,6 +30,55 @@ test "one person can be written in many ways" {
   ) == ["Ann Lee=ann@x.com"]
 }
 
+test "other languages' punctuation stays out of an address" {
+  expect summary(
+    each(
+      "«ann@x.com»",
+      "„ann@x.com“",
+      "（ann@x.com）。",
+      "–ann@x.com…",
+      "✉\u{fe0f}ann@x.com²",
+      "\u{f0b7}ann@x.com",  // Word's bullet
+      "\u{200e}'ann@x.com'\u{200e}",
+      "*_ann@x.com_*.",
+    )
+  ) == ["=ann@x.com"]
+
+  expect summary("李：li@x.com，王＜wang@x.com＞、a@x.com")
+    == ["李=li@x.com", "王=wang@x.com", "=a@x.com"]
+}
+
+test "no sign around an address gets into it, but for those that can begin one" {
+  for sign in chars_with("Punctuation") + chars_with("Symbol") {
+    if sign == '@' { continue }
+    expect summary("{sign}zoë@x.com{sign}") == ["=zoë@x.com"]
+    expect summary("zoë@x.com{sign}") == ["=zoë@x.com"]
+    kept = if "#$%&+/=^_~".contains("{sign}") { "{sign}" } else { "" }
+    expect summary("{sign}zoë@x.com") == ["={kept}zoë@x.com"]
+  }
+}
+
+test "a name that's joined to an address by a sign beyond ASCII never makes a second person" {
+  for sign in chars_with("Punctuation") + chars_with("Symbol") {
+    if Int(sign) < 128 { continue }
+    expect addresses("Zoë{sign}zoë@x.com\nzoë@x.com{sign}Zoë").all(found => found == "zoë@x.com")
+  }
+
+  text = each("Ann—ann@x.com", "ann@x.com’s", "o’neil@x.com", "mary\u{2011}jane@x.com")
+  expect summary(text) == ["bad_address: {text}"]
+}
+
+test "an address keeps its own signs, accents and digits" {
+  text = each(
+    "_a.b-c+d=e/f@x-1.com",
+    "+15550100@x.com",
+    "संपर्क@डाटामेल.भारत",
+    "a@x.இந்தியா",
+    "用户@例子.中国",
+  )
+  expect addresses("'{text}'.") == [text]
+}
+
 test "a line can have several people" {
   expect summary(
     each(
@@ -40,6 +96,8 @@ test "a quoted name is neither split nor invited" {
   expect summary(`"Lee, Ann" <ann@x.com>, "bo@old.com" <bo@x.com>`)
     == ["Lee, Ann=ann@x.com", "bo@old.com=bo@x.com"]
   expect summary(`"a@x.com", b@x.com, "<c@x.com>"`) == ["=a@x.com", "=b@x.com", "=c@x.com"]
+  expect summary(each("“bo@old.com” <bo@x.com>", "\"bo@old.com\"\u{a0}\u{200e}<bo@x.com>"))
+    == ["bo@old.com=bo@x.com"]
 }
 
 test "an apostrophe inside an address stays" {
@@ -64,20 +122,32 @@ test "a name has at most 200 characters" {
   expect read_list("{"é".repeat(201)} a@x.com")[0].reading == :unreadable(:name_too_long)
 }
 
-type Style = bare | angled | quoted | commented | columns
-type Gap = newline | comma | semicolon | space
+type Style = bare | angled | quoted | commented | columns | curly | french | japanese | bulleted
+type Gap = newline | comma | semicolon | space | wide_comma | wide_semicolon | no_break_space
 
-test "every address is found once, in any mix of styles" (people: List<(Style, Gap)>) {
+table Spelling | typed: Str          | shown: Str {
+  ascii        | "p"                 | "p"
+  capitals     | "ZOË"               | "zoë"
+  in_parts     | "zoe\u{308}"        | "zoë"
+  invisible    | "\u{feff}zo\u{ad}ë" | "zoë"
+  cyrillic     | "Юля"               | "юля"
+}
+
+test "every address is found once, in any mix of styles" (people: List<(Spelling, Style, Gap)>) {
   var list = "", expected = List<Text>()
-  for number, (style, gap) in people {
-    address = "p{number}@x.com"
-    expected.push(address)
+  for number, (spelling, style, gap) in people {
+    address = "{spelling.typed}{number}@x.com"
+    expected.push("{spelling.shown}{number}@x.com")
     list.add(match style {
       :bare => address
       :angled => "Ann Lee <{address}>"
       :quoted => "\"Lee; Ann\" <{address}>"
       :commented => "{address} (Ann)"
       :columns => "\"Ann\",\"{address}\""
+      :curly => "“Lée, Zoë” <{address}>"
+      :french => "Zoë «{address}»…"
+      :japanese => "山田「{address}」。"
+      :bulleted => "→‘{address}’"
     })
 
     list.add(match gap {
@@ -85,12 +155,13 @@ test "every address is found once, in any mix of styles" (people: List<(Style, G
       :comma => ","
       :semicolon => "; "
       :space => " "
+      :wide_comma => "、"
+      :wide_semicolon => "；"
+      :no_break_space => "\u{a0}"
     })
   }
 
-  found = read_list(list)
-    .filter_map(entry => if entry.reading is :guest(guest) { Text(guest.address) } else { none })
-  expect found == expected
+  expect addresses(list) == expected
 }
 
 test "an @ outside quotes is never passed over" (list: Text) {
