@@ -4,6 +4,7 @@
 import json
 import random
 import server/scenarios { Reply, TestClient, kill, start }
+import ./replies
 import ./requests
 
 type Name = ann | bo | cy | dee | eve
@@ -34,21 +35,39 @@ data Model {
   codes: List<Code> = [],
 }
 
+fn Name.email(self) -> Text { "{@name}@example.com" }
+
 // It's -1 for no role.
 fn Model.level(self, name: Name, team: Team) -> Int {
   @grants.filter(grant => grant.0 == name and grant.1 == team).map(grant => Int(grant.2)).max()
     else -1
 }
 
+fn Model.roles(self, name: Name) -> Map<Text, Text> {
+  var roles = Map<Text, Text>()
+  for team in Team.all {
+    if Role.all.get(@level(name, team)) is some(role) { roles[team.name] = role.name }
+  }
+
+  roles
+}
+
 fn Model.may_invite(self, name: Name, team: Team) -> Bool {
   @admins.has(name) or @grants.has((name, team, :lead))
 }
 
+fn Model.lapse(self, offer: Offer) -> Text? {
+  if not @members.has(offer.sender) { return "sender_left" }
+  if @may_invite(offer.sender, offer.team) { none } else { "sender_not_lead" }
+}
+
 fn Model.pending(self) -> Int { min(@line.size, @places - @members.size) }
 
-// It's 0 for someone who isn't queued.
-fn Model.queue_position(self, name: Name) -> Int {
-  max((@line.find(name) else -1) + 1 - @pending(), 0)
+fn Model.queue_position(self, name: Name) -> Int? { (try @line[@pending()..].find(name)) + 1 }
+
+fn Model.status(self, name: Name) -> Text {
+  if @members.has(name) { return "member" }
+  if @queue_position(name) is none { "pending" } else { "queued" }
 }
 
 fn Model.admin_refusal(self, sender: Name) -> Int? {
@@ -76,25 +95,38 @@ fn Model.invite(edit self, offer: Offer, reply: Reply) -> Int {
 fn Model.accept(edit self, code: Code, reply: Reply) -> Int {
   guest = code.guest
   if not code.works { return 404 }
-  if @queue_position(guest) > 0 { return 409 }
+  if @queue_position(guest) is not none { return 409 }
 
   all = @offers.filter(offer => offer.guest == guest)
   good = all.filter(offer => @may_invite(offer.sender, offer.team))
   opens = good.any(offer => offer.sender == code.sender)
   outcomes = all.map<Text>(offer => {
-    if not @members.has(offer.sender) { return "sender_left" }
-    if not good.has(offer) { return "sender_not_lead" }
+    if @lapse(offer) is some(reason) { return reason }
     if not opens { return "needs_own_code" }
     if @level(guest, offer.team) >= Int(offer.role) { return "already_held" }
     is_beaten = good.any(other => other.team == offer.team and Int(other.role) > Int(offer.role))
     if is_beaten { "outranked" } else { "granted" }
   })
 
-  expect requests.column(reply, "offers", "outcome") == outcomes.join(" ")
   @offers.retain(offer => offer.guest != guest or (not opens and good.has(offer)))
   if opens {
     @members.push_unique(guest)
     for offer in good { @grants.push((guest, offer.team, offer.role)) }
+  }
+
+  expect json.decode_strict<replies.Report>(reply.body) == replies.Report {
+    workspace_id: @path.trim_prefix("/workspaces/"),
+    is_member: @members.has(guest),
+    roles: @roles(guest),
+    offers: List.filled_by(all.size, at => {
+      Offer { sender, team, role, .. } = all[at]
+      replies.Verdict {
+        sender: sender.email(),
+        team: team.name,
+        role: role.name,
+        outcome: outcomes[at],
+      }
+    }),
   }
 
   200
@@ -193,26 +225,49 @@ fn Model.step(edit self, clients: [TestClient], action: Action) {
   }
 }
 
-fn Model.compare(self, admin: TestClient) {
-  expect requests.counts(admin, @path) == (@members.size, @pending(), @line.size - @pending())
+fn Model.member(self, name: Name) -> replies.Member {
+  replies.Member { email: name.email(), name: "", is_admin: @admins.has(name), roles: @roles(name) }
+}
 
-  // Both lists are in the order of the addresses, which is Name's.
-  members = json.parse(admin.get("{@path}/members").body)
-  for at, name in Name.all.filter(name => @members.has(name)) {
-    shown = members.at("items").item(at)
-    expect shown.at("email").text() == "{name.name}@example.com"
-    expect shown.at("is_admin").bool() == @admins.has(name)
-    for team in Team.all {
-      expect shown.at("roles").at(team.name).opt_text()
-        == Role.all.get(@level(name, team)).map<Text>(role => role.name)
-    }
+fn Model.invitation(self, guest: Name) -> replies.Invitation? {
+  offers = @offers.filter(offer => offer.guest == guest)
+  if offers.is_empty() { return none }
+  replies.Invitation {
+    email: guest.email(),
+    name: "",
+    status: @status(guest),
+    queue_position: @queue_position(guest),
+    offers: offers.map(offer => replies.Offer {
+      sender: offer.sender.email(),
+      team: offer.team.name,
+      role: offer.role.name,
+      would_lapse: @lapse(offer),
+    }),
+  }
+}
+
+// Compares all that the viewer may see, and expects the rest to be refused.
+fn Model.compare(self, clients: [TestClient], viewer: Name) {
+  client = clients[Int(viewer)]
+  (members, invitations) = ("{@path}/members", "{@path}/invitations")
+  if not @members.has(viewer) {
+    for path in [@path, members, invitations] { expect client.get(path).status() == 404 }
+    expect client.get("/workspaces").int_at("items.size") == 0
+    return
   }
 
-  invitations = json.parse(admin.get("{@path}/invitations").body)
-  for at, name in Name.all.filter(name => @offers.any(offer => offer.guest == name)) {
-    shown = invitations.at("items").item(at)
-    expect shown.at("email").text() == "{name.name}@example.com"
-    expect (shown.at("queue_position").opt_int() else 0) == @queue_position(name)
+  shown = client.get(@path)
+  expect ["places", "members", "pending", "queued"].map(field => shown.int_at(field))
+    == [@places, @members.size, @pending(), @line.size - @pending()]
+
+  // Both lists are in the order of the addresses, which is Name's.
+  expect replies.read_all<replies.Member>(client, members)
+    == Name.all.filter(name => @members.has(name)).map(name => @member(name))
+  if Team.all.any(team => @may_invite(viewer, team)) {
+    expect replies.read_all<replies.Invitation>(client, invitations)
+      == Name.all.filter_map(name => @invitation(name))
+  } else {
+    expect client.get(invitations).status() == 403
   }
 }
 
@@ -251,6 +306,7 @@ pub fn compare_with_server(seed: u64) {
   var model = Model { path: requests.found(clients[0], 4) }, rng = random.new(seed)
   for _ in 0..150 {
     model.step(clients, model.choose(edit rng))
-    model.compare(clients[Int(model.admins[0])])
+    model.compare(clients, model.admins[0])
+    if rng.chance(0.2) { model.compare(clients, pick(edit rng, Name.all)) }
   }
 }
