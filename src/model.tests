@@ -11,9 +11,14 @@ type Name = ann | bo | cy | dee | eve
 type Team = design | sales
 type Role = viewer | editor | lead
 
+// One line of a pasted list. A `mistyped` one invites nobody.
+type Style = bare | shouted | named(Text) | mistyped
+data Line { guest: Name, style: Style }
+data Paste { sender: Name, lines: List<Line>, roles: List<(Team, Role)>, new_codes: Bool }
+
 // `accept` uses the nth code that the guest was ever given, counting back from the latest.
 type Action =
-  | invite(sender: Name, guest: Name, team: Team, role: Role)
+  | invite(Paste)
   | accept(guest: Name, nth: Int)
   | withdraw(sender: Name, guest: Name)
   | set_roles(sender: Name, member: Name, team: Team, role: Role, is_admin: Bool)
@@ -33,9 +38,31 @@ data Model {
   line: List<Name> = [],
   offers: List<Offer> = [],
   codes: List<Code> = [],
+  full_names: List<(Name, Text)> = [],  // A person's first counts.
 }
 
 fn Name.email(self) -> Text { "{@name}@example.com" }
+
+fn Line.text(self) -> Text {
+  match @style {
+    :bare => @guest.email()
+    :shouted => @guest.email().upper_ascii()
+    :named(full_name) => "{full_name} {@guest.email()}"
+    :mistyped => "{@guest.name}@example"
+  }
+}
+
+fn Paste.body(self) -> requests.Paste {
+  requests.Paste {
+    list: @lines.map(line => line.text()).join("\n"),
+    roles: Map.of_pairs(@roles.map<(Text, Text)>(((team, role)) => (team.name, role.name))),
+    new_codes: @new_codes,
+  }
+}
+
+fn Model.full_name(self, name: Name) -> Text {
+  @full_names.first_where(given => given.0 == name)?.1 else ""
+}
 
 // It's -1 for no role.
 fn Model.level(self, name: Name, team: Team) -> Int {
@@ -75,21 +102,61 @@ fn Model.admin_refusal(self, sender: Name) -> Int? {
 }
 
 // Each action returns the status that its reply has to have.
-fn Model.invite(edit self, offer: Offer, reply: Reply) -> Int {
-  Offer { sender, guest, team, .. } = offer
-  if not @members.has(sender) { return 404 }
-  if not @may_invite(sender, team) { return 403 }
+fn Model.invite(edit self, paste: Paste, reply: Reply) -> Int {
+  if not @members.has(paste.sender) { return 404 }
+  if not paste.roles.all(((team, _)) => @may_invite(paste.sender, team)) { return 403 }
 
-  is_first = not @offers.any(other => other.sender == sender and other.guest == guest)
-  expect reply.contains(`"code"`) == is_first
-  if is_first {
-    @codes.push(Code { sender, guest, text: reply.text_at("entries.0.code") })
+  shown = json.decode_strict<replies.Pasted>(reply.body).entries
+  expect shown.size == paste.lines.size
+  for at, line in paste.lines {
+    guest = line.guest
+    var entry = replies.Entry { line: at + 1, text: line.text(), result: "bad_address" }
+    if line.style is :named(full_name) { @full_names.push((guest, full_name)) }
+    if line.style != :mistyped {
+      entry.email = guest.email()
+      earlier =
+        paste.lines[..at].find_where(other => other.guest == guest and other.style != :mistyped)
+      if earlier is some(first_at) {
+        entry.result = "duplicate"
+        entry.first_line = first_at + 1
+      } else {
+        @invite_one(paste, guest, shown[at].code else "a missing code", edit entry)
+      }
+    }
+
+    expect shown[at] == entry
   }
 
-  @offers.retain(other => Offer { ..other, role: offer.role } != offer)
-  @offers.push(offer)
-  if not @members.has(guest) { @line.push_unique(guest) }
   200
+}
+
+fn Model.invite_one(
+  edit self,
+  paste: Paste,
+  guest: Name,
+  shown_code: Str,
+  edit entry: replies.Entry,
+) {
+  sender = paste.sender
+  entry.result = if @offers.any(offer => offer.guest == guest) { "combined" } else { "invited" }
+  if paste.new_codes or not @offers.any(offer => offer.sender == sender and offer.guest == guest) {
+    expect @codes.all(code => code.text != shown_code)
+    for edit code in @codes {
+      if code.sender == sender and code.guest == guest { code.works = false }
+    }
+
+    @codes.push(Code { sender, guest, text: shown_code })
+    entry.code = shown_code
+  }
+
+  for (team, role) in paste.roles {
+    @offers.retain(offer => (offer.sender, offer.guest, offer.team) != (sender, guest, team))
+    @offers.push(Offer { sender, guest, team, role })
+  }
+
+  if not @members.has(guest) { @line.push_unique(guest) }
+  entry.status = @status(guest)
+  entry.queue_position = @queue_position(guest)
 }
 
 fn Model.accept(edit self, code: Code, reply: Reply) -> Int {
@@ -177,15 +244,9 @@ fn Model.set_places(edit self, sender: Name, places: Int) -> Int {
 // Takes the action in both the server and the model.
 fn Model.step(edit self, clients: [TestClient], action: Action) {
   match action {
-    :invite(sender, guest, team, role) => {
-      reply = requests.paste(
-        clients[Int(sender)],
-        @path,
-        "{guest.name}@Example.com",
-        team.name,
-        role.name,
-      )
-      expect reply.status() == @invite(Offer { sender, guest, team, role }, reply)
+    :invite(paste) => {
+      reply = requests.send_paste(clients[Int(paste.sender)], @path, paste.body())
+      expect reply.status() == @invite(paste, reply)
     }
     :accept(guest, nth) => {
       given = @codes.filter(code => code.guest == guest).reversed()
@@ -218,6 +279,7 @@ fn Model.step(edit self, clients: [TestClient], action: Action) {
   }
 
   @line.retain(name => not @members.has(name) and @offers.any(offer => offer.guest == name))
+  @full_names.retain(((name, _)) => @members.has(name) or @line.has(name))
   for edit code in @codes {
     if not @offers.any(offer => offer.sender == code.sender and offer.guest == code.guest) {
       code.works = false
@@ -226,7 +288,12 @@ fn Model.step(edit self, clients: [TestClient], action: Action) {
 }
 
 fn Model.member(self, name: Name) -> replies.Member {
-  replies.Member { email: name.email(), name: "", is_admin: @admins.has(name), roles: @roles(name) }
+  replies.Member {
+    email: name.email(),
+    name: @full_name(name),
+    is_admin: @admins.has(name),
+    roles: @roles(name),
+  }
 }
 
 fn Model.invitation(self, guest: Name) -> replies.Invitation? {
@@ -234,7 +301,7 @@ fn Model.invitation(self, guest: Name) -> replies.Invitation? {
   if offers.is_empty() { return none }
   replies.Invitation {
     email: guest.email(),
-    name: "",
+    name: @full_name(guest),
     status: @status(guest),
     queue_position: @queue_position(guest),
     offers: offers.map(offer => replies.Offer {
@@ -284,14 +351,37 @@ fn someone(edit rng: random.Rng, likely: [Name]) -> Name {
   }
 }
 
+fn pick_role(edit rng: random.Rng) -> Role { pick(edit rng, [Role.viewer, :editor, :lead, :lead]) }
+
+fn Model.choose_paste(self, edit rng: random.Rng) -> Paste {
+  teams = pick<List<Team>>(edit rng, [
+    [:design],
+    [:sales],
+    [:design],
+    [:sales],
+    [:design, :sales],
+    [:sales, :design],
+  ])
+  styles: List<Style> = [:bare, :bare, :shouted, :named("Kim"), :named("Zoë Lee"), :mistyped]
+  line_count = pick<Size>(edit rng, [1, 1, 2, 3, 6])
+  Paste {
+    sender: someone(edit rng, Name.all.filter(name => teams.any(team => @may_invite(name, team)))),
+    lines: List.filled_by(line_count, _ => Line {
+      guest: pick(edit rng, Name.all),
+      style: pick(edit rng, styles),
+    }),
+    roles: teams.map(team => (team, pick_role(edit rng))),
+    new_codes: rng.chance(0.25),
+  }
+}
+
 fn Model.choose(self, edit rng: random.Rng) -> Action {
-  (team, role) = (pick(edit rng, Team.all), pick(edit rng, [Role.viewer, :editor, :lead, :lead]))
-  inviter = someone(edit rng, Name.all.filter(name => @may_invite(name, team)))
+  (team, role) = (pick(edit rng, Team.all), pick_role(edit rng))
   (admin, member) = (someone(edit rng, @admins), someone(edit rng, @members))
   guest = someone(edit rng, @offers.map(offer => offer.guest))
   match rng.below(100) {
-    0..=39 => :invite(inviter, pick(edit rng, Name.all), team, role)
-    40..=64 => :accept(guest, rng.below(3))
+    0..=39 => :invite(@choose_paste(edit rng))
+    40..=64 => :accept(guest, pick(edit rng, [0, 0, 1, 2]))
     65..=69 => :withdraw(member, guest)
     70..=81 => :set_roles(admin, member, team, role, rng.chance(0.2))
     82..=93 => :remove(pick(edit rng, [admin, member]), member)

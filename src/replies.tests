@@ -13,6 +13,18 @@ pub data Invitation is Json {
   offers: List<Offer>,
 }
 
+pub data Entry is Json {
+  line: Int,
+  text: Text,
+  result: Text,
+  email: Text? = none,
+  first_line: Int? = none,
+  status: Text? = none,
+  queue_position: Int? = none,
+  code: Text? = none,
+}
+
+pub data Pasted is Json { entries: List<Entry> }
 pub data Verdict is Json { sender: Text, team: Text, role: Text, outcome: Text }
 
 pub data Report is Json {

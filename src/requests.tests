@@ -1,5 +1,5 @@
 // The requests that the scenes and the model send.
-import json
+import json { Json }
 import server/scenarios { Reply, TestClient, anonymous, as_user }
 
 pub fn credentials(email: Str, password: Str = "a long password") -> Text {
@@ -32,11 +32,14 @@ pub fn paste(
   role: Str,
   new_codes: Bool = false,
 ) -> Reply {
-  body = json.object()
-    .put("list", list)
-    .object("roles", json.object().put(team, role))
-    .put("new_codes", new_codes)
-  sender.post("{workspace}/invitations", body.finish())
+  roles = Map<Text, Text>.of_pairs([(team, role)])
+  send_paste(sender, workspace, Paste { list, roles, new_codes })
+}
+
+pub data Paste is Json { list: Text, roles: Map<Text, Text>, new_codes: Bool }
+
+pub fn send_paste(sender: TestClient, workspace: Str, body: Paste) -> Reply {
+  sender.post("{workspace}/invitations", json.encode(body))
 }
 
 // One field of each item in a list, such as "invited duplicate".
