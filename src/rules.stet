@@ -93,8 +93,24 @@ fn stays_within_places(before: State, after: State, id: Str) -> Bool {
   after.is_within_places(id) or not before.is_within_places(id)
 }
 
+// The members and pending guests, found from the rows themselves and not by an index.
+spec fn State.place_holders(self, id: Str) -> SpecMap<(Text, Address), Person> {
+  @people.contents()
+    .filter((key, person) => key.0 == id and person.standing is :member(_) | :pending)
+}
+
 pub fn State.is_within_places(self, id: Str) -> Bool {
-  @people.count_by(it => it.holders, id) <= (@workspaces.get(id)?.places else 0)
+  claim result == (@place_holders(id).size() <= (@workspaces.row(id)?.places else 0))
+
+  count = @people.count_by(it => it.holders, id)
+
+  // The index has just those people, so neither outnumbers the other.
+  spec indexed = @people.rows_with(it => it.holders, id)
+  prove every key: (Text, Address) { indexed.has(key) == @place_holders(id).has(key) }
+  proof pigeonhole(indexed.keys(), key => key, @place_holders(id).keys())
+  proof pigeonhole(@place_holders(id).keys(), key => key, indexed.keys())
+
+  count <= (@workspaces.get(id)?.places else 0)
 }
 
 fn State.is_full_or_has_no_queue(self, id: Str) -> Bool {
