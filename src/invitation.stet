@@ -19,6 +19,18 @@ pub fn Invitation.add(edit self, offer: Offer) {
   @offers.push(offer)
 }
 
+pub fn Invitation.add_all(edit self, offers: [Offer]) {
+  claim every kept in @offers { offers.has(kept) or (old @offers).has(kept) }
+  claim if offers.size > 0 { @offers.size > 0 }
+
+  for done, offer in offers {
+    invariant every kept in @offers { offers.has(kept) or (old @offers).has(kept) }
+    invariant if done > 0 { @offers.size > 0 }
+
+    @add(offer)
+  }
+}
+
 // A sender who has no offers left loses their code.
 pub fn Invitation.retain(edit self, keeps: fn(Offer) -> Bool) {
   @offers.retain(keeps)

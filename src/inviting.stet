@@ -6,7 +6,7 @@ import server/verbs { Verbs }
 import ./access { Viewer }
 import ./address { Address }
 import ./codes
-import ./invitation { max_offers }
+import ./invitation { Invitation, max_offers }
 import ./offers { Offer }
 import ./paste { Entry, Guest }
 import ./places
@@ -66,6 +66,27 @@ fn invite_list(caller: SignedIn<Text>, request: Request, id: Str, sent: Paste) -
   })
 }
 
+// No row differs, except that some people in the sender's workspace have been made these offers.
+spec fn only_invites(before: State, after: State, sender: Viewer, offers: [Offer]) -> Bool {
+  every key: (Text, Address) {
+    identical(after.people.row(key), before.people.row(key))
+      or (key.0 == sender.workspace_id
+        and after.people.row(key) is some(person)
+        and is_invited(before.people.row(key), person, offers))
+  }
+}
+
+spec fn is_invited(was: Person?, now: Person, offers: [Offer]) -> Bool {
+  earlier = was?.invitation else Invitation {}
+  (if was is some(known) {
+    identical(now.standing, known.standing)
+  } else {
+    now.standing is not :member(_)
+  })
+    and now.invitation.offers.size > 0
+    and (every offer in now.invitation.offers { earlier.offers.has(offer) or offers.has(offer) })
+}
+
 fn invite_all(
   edit state: State,
   sender: Viewer,
@@ -73,6 +94,8 @@ fn invite_all(
   offers: [Offer],
   wants_new_codes: Bool,
 ) -> List<EntryView> {
+  require offers.size > 0
+  claim only_invites(old state, state, sender, offers)
   claim if (old state).is_within_places(sender.workspace_id) {
     state.is_within_places(sender.workspace_id)
   }
@@ -82,6 +105,7 @@ fn invite_all(
   var views = List<EntryView>(), first_lines = Map<Address, Int>()
   spec limit = max(places.holder_count(state, id), state.workspaces.row(id)?.places else 0)
   for entry in entries {
+    invariant only_invites(old state, state, sender, offers)
     invariant places.holder_count(state, id) <= limit
 
     var view = EntryView { line: entry.line, text: entry.text, result: :duplicate }
@@ -127,6 +151,8 @@ fn invite(
   wants_new_code: Bool,
   edit view: EntryView,
 ) {
+  require offers.size > 0
+  claim only_invites(old state, state, sender, offers)
   claim places.places_taken(state, sender.workspace_id) <= max(
     places.places_taken(old state, sender.workspace_id),
     state.workspaces.row(sender.workspace_id)?.places else 0,
@@ -139,7 +165,7 @@ fn invite(
   }
 
   view.result = if person.invitation.is_empty() { :invited } else { :combined }
-  for offer in offers { person.invitation.add(offer) }
+  person.invitation.add_all(offers)
   if person.invitation.offers.size > max_offers {
     view.result = :too_many_offers
     return

@@ -33,6 +33,11 @@ pub State is saved_state.Stored {
       tx.keeps_rule("members and pending guests never outnumber the places", within_places)
     proved require kept_within_places
 
+    guests_have_offers =
+      people.all_changes(before.people, (_, was, now) => not is_stranded(now) or is_stranded(was))
+    kept_guests_have_offers = tx.keeps_rule("a guest has an open offer", guests_have_offers)
+    proved require kept_guests_have_offers
+
     nobody_waits = workspaces.all_changes(
       before.workspaces,
       (id, _, _) => after.is_full_or_has_no_queue(id),
@@ -111,6 +116,11 @@ pub fn State.is_within_places(self, id: Str) -> Bool {
   proof pigeonhole(@place_holders(id).keys(), key => key, indexed.keys())
 
   count <= (@workspaces.get(id)?.places else 0)
+}
+
+// Such a guest would hold a place or a turn that they could never use, and nobody could withdraw.
+fn is_stranded(row: Person?) -> Bool {
+  row is some(person) and person.standing is not :member(_) and person.invitation.offers.size == 0
 }
 
 fn State.is_full_or_has_no_queue(self, id: Str) -> Bool {

@@ -5,6 +5,17 @@ fn State.set(edit self, name: Str, standing: Standing, offers: List<Offer> = [])
   @people.put(("w", Address(name)), Person { standing, invitation: Invitation { offers } })
 }
 
+// Changes only the standing of someone who is there. A newcomer has an offer from Ann.
+fn State.move(edit self, name: Str, standing: Standing) {
+  if not @people.update(("w", Address(name)), person => { person.standing = standing }) {
+    @set(name, standing, [offer("ann", "sales", :viewer)])
+  }
+}
+
+fn State.change_invitation(edit self, name: Str, change: fn(edit Invitation)) {
+  expect @people.update(("w", Address(name)), person => change(edit person.invitation))
+}
+
 fn State.resize(edit self, places: Places) {
   @workspaces.put("w", Workspace { name: "Acme", places, founder_id: "ann" })
 }
@@ -24,8 +35,8 @@ fn broken_rule(user_id: Str, make_edit: fn(edit State)) -> Text {
   before.set("ann", :member(Membership { is_admin: true }))
   before.set("bo", holding([("design", :lead)]), [offer("ann", "design", :viewer)])
   before.set("cy", :pending, [offer("bo", "design", :editor), offer("bo", "sales", :editor)])
-  before.set("dee", :queued(1))
-  before.set("eve", :queued(2))
+  before.move("dee", :queued(1))
+  before.move("eve", :queued(2))
 
   var after = copy before, tx = saved_state.fake_tx(user_id, Moment.epoch())
   make_edit(edit after)
@@ -35,12 +46,12 @@ fn broken_rule(user_id: Str, make_edit: fn(edit State)) -> Text {
 
 fn make_room_for(edit state: State, name: Str) {
   state.resize(4)
-  state.set(name, :pending)
+  state.move(name, :pending)
 }
 
 test "places are neither overbooked nor left empty, and go in turn" {
   expect broken_rule("ann", state => make_room_for(edit state, "dee")) == ""
-  expect broken_rule("ann", state => state.set("dee", :pending)).contains("outnumber")
+  expect broken_rule("ann", state => state.move("dee", :pending)).contains("outnumber")
   expect broken_rule("ann", state => state.resize(2)).contains("outnumber")
   expect broken_rule("ann", state => state.resize(4)).contains("nobody waits")
   expect broken_rule("ann", state => state.people.remove(("w", Address("cy"))))
@@ -49,11 +60,21 @@ test "places are neither overbooked nor left empty, and go in turn" {
   expect broken_rule("ann", state => make_room_for(edit state, name)).contains("jumps")
 }
 
+test "nobody holds a place or a turn without an offer" {
+  (name, standing) =
+    each(("cy", Standing.pending), ("dee", :queued(1)), ("bo", :pending), ("newcomer", :queued(3)))
+  expect broken_rule("ann", state => state.set(name, standing)).contains("has an open offer")
+}
+
+fn broken_by_invitation(user_id: Str, guest: Str, change: fn(edit Invitation)) -> Text {
+  broken_rule(user_id, state => state.change_invitation(guest, change))
+}
+
 test "an offer can't be forged, or made without authority" {
-  design = [offer("bo", "design", :lead)]
-  expect broken_rule("bo", state => state.set("dee", :queued(1), design)) == ""
-  expect broken_rule("ann", state => state.set("dee", :queued(1), design)).contains("its sender")
-  expect broken_rule("bo", state => state.set("dee", :queued(1), [offer("bo", "sales", :lead)]))
+  design = offer("bo", "design", :lead)
+  expect broken_by_invitation("bo", "dee", open => open.add(design)) == ""
+  expect broken_by_invitation("ann", "dee", open => open.add(design)).contains("its sender")
+  expect broken_by_invitation("bo", "dee", open => open.add(offer("bo", "sales", :lead)))
     .contains("its sender")
 }
 
