@@ -50,6 +50,16 @@ pub State is saved_state.Stored {
     )
     tx.guard_rule("nobody jumps the queue", in_turn)
 
+    turns_are_kept = people.all_changes(before.people, (_, was, now) => keeps_turn(was, now))
+    kept_turns = tx.keeps_rule("nobody is moved in the queue, or sent back to it", turns_are_kept)
+    proved require kept_turns
+
+    at_the_back = people.all_changes(before.people, ((id, _), was, now) => {
+      was is not none or joins_at_the_back(before, after, id, now)
+    })
+
+    tx.guard_rule("a newcomer joins the back of the queue", at_the_back)
+
     offers_are_genuine = people.all_changes(before.people, ((id, _), was, now) => {
       (earlier, later) = (offers_to(was), offers_to(now))
       later == earlier or later.all(offer => {
@@ -134,6 +144,17 @@ fn is_in_turn(before: State, after: State, id: Str, was: Person?, now: Person?) 
   if not holds_place(now) or holds_place(was) { return true }
   ticket = was?.ticket() else return before.people.count_by(it => it.waiting, id) == 0
   after.people.all_by(it => it.queue).under(id).before((id, ticket)).count() == 0
+}
+
+fn keeps_turn(was: Person?, now: Person?) -> Bool {
+  was is none or now?.ticket() is none or now?.ticket() == was?.ticket()
+}
+
+// The ticket is later than those of all who were waiting, and no other newcomer shares it.
+fn joins_at_the_back(before: State, after: State, id: Str, newcomer: Person?) -> Bool {
+  ticket = newcomer?.ticket() else return true
+  before.people.all_by(it => it.queue).under(id).from((id, ticket)).count() == 0
+    and after.people.count_by(it => it.queue, (id, ticket)) == 1
 }
 
 fn holds_place(row: Person?) -> Bool { row is some(person) and person.standing is not :queued(_) }

@@ -35,8 +35,8 @@ fn broken_rule(user_id: Str, make_edit: fn(edit State)) -> Text {
   before.set("ann", :member(Membership { is_admin: true }))
   before.set("bo", holding([("design", :lead)]), [offer("ann", "design", :viewer)])
   before.set("cy", :pending, [offer("bo", "design", :editor), offer("bo", "sales", :editor)])
-  before.move("dee", :queued(1))
-  before.move("eve", :queued(2))
+  before.move("dee", :queued(2))
+  before.move("eve", :queued(4))
 
   var after = copy before, tx = saved_state.fake_tx(user_id, Moment.epoch())
   make_edit(edit after)
@@ -60,9 +60,38 @@ test "places are neither overbooked nor left empty, and go in turn" {
   expect broken_rule("ann", state => make_room_for(edit state, name)).contains("jumps")
 }
 
+test "a newcomer's ticket is later than all the others" {
+  expect broken_rule("ann", state => state.move("fay", :queued(5))) == ""
+  for ticket in -1..=4 {
+    expect broken_rule("ann", state => state.move("fay", :queued(ticket))).contains("the back")
+  }
+
+  gus_ticket = each(5, 6)
+  broken = broken_rule("ann", state => {
+    state.move("fay", :queued(5))
+    state.move("gus", :queued(gus_ticket))
+  })
+
+  expect if gus_ticket == 5 { broken.contains("the back") } else { broken == "" }
+}
+
+test "not even an admin changes a ticket, or sends a guest or a member back to the queue" {
+  ticket = each(1, 3, 5)
+  for name in ["dee", "eve"] {
+    expect broken_rule("ann", state => state.move(name, :queued(ticket))).contains("is moved")
+  }
+
+  for name in ["bo", "cy"] {
+    expect broken_rule("ann", state => {
+      state.move(name, :queued(5))
+      state.move("dee", :pending)
+    }).contains("sent back")
+  }
+}
+
 test "nobody holds a place or a turn without an offer" {
   (name, standing) =
-    each(("cy", Standing.pending), ("dee", :queued(1)), ("bo", :pending), ("newcomer", :queued(3)))
+    each(("cy", Standing.pending), ("dee", :queued(2)), ("bo", :pending), ("newcomer", :queued(5)))
   expect broken_rule("ann", state => state.set(name, standing)).contains("has an open offer")
 }
 
