@@ -1,6 +1,6 @@
 // Who holds a place, and who waits for one.
 import ./address { Address }
-import ./state { Person, Standing, State }
+import ./state { Person, Places, Standing, State }
 
 // A whole queue of the largest invitations has to fit in the one change that gives it places.
 const max_queue = 2_000
@@ -25,10 +25,43 @@ pub fn has_free_place(state: State, workspace_id: Str) -> Bool {
 
 // Returns none if the queue is full too.
 pub fn newcomer_standing(state: State, workspace_id: Str) -> Standing? {
+  claim (result is some(:pending)) == has_free_place(state, workspace_id)
+  claim result is not some(:member(_))
+  claim if result is some(:queued(given)) {
+    every other: Address {
+      if state.ticket(workspace_id, other) is some(ticket) { ticket < given }
+    }
+  }
+
   if has_free_place(state, workspace_id) { return :pending }
   if queue_length(state, workspace_id) >= max_queue { return none }
-  last = state.people.all_by(it => it.queue).under(workspace_id).reversed().limit(1).values()
-  :queued((last.first()?.ticket() else 0) + 1)
+  :queued(last_ticket(state, workspace_id) + 1)
+}
+
+// It's 0 if nobody is queued.
+fn last_ticket(state: State, id: Str) -> Int {
+  claim every guest: Address {
+    if state.ticket(id, guest) is some(ticket) { ticket <= result }
+  }
+
+  last = state.people.all_by(it => it.queue).under(id).reversed().limit(1).keys()
+  if last.is_empty() { return 0 }
+  state.people.get(last[0])?.ticket() else panic("the queue has only queued guests")
+}
+
+// Returns the keys of the first `count` guests in the queue, or of all of them if there are fewer.
+fn front_of_queue(state: State, id: Str, count: Places) -> List<(Text, Address)> {
+  claim result.size <= count
+  claim every key in result { key.0 == id }
+  claim every guest: Address {
+    if state.ticket(id, guest) is some(left_out) and not result.has((id, guest)) {
+      result.size == count and every key in result {
+        state.ticket(id, key.1) is some(ticket) and ticket <= left_out
+      }
+    }
+  }
+
+  state.people.all_by(it => it.queue).under(id).limit(count).keys()
 }
 
 // It counts from 1, and is none for someone who has a place.
@@ -54,15 +87,37 @@ pub fn fill(edit state: State, workspace_id: Str) {
   claim holder_count(state, workspace_id)
     <= max(holder_count(old state, workspace_id), state.workspaces.row(workspace_id)?.places else 0)
 
+  // Nobody gets a place before someone whose ticket is earlier.
+  claim every first: Address, second: Address {
+    if state.ticket(workspace_id, first) is some(earlier)
+        and (old state).ticket(workspace_id, second) is some(later)
+        and earlier < later {
+      state.ticket(workspace_id, second) == later
+    }
+  }
+
+  // Nobody is left waiting while a place is free.
+  claim if has_free_place(state, workspace_id) {
+    every guest: Address { state.ticket(workspace_id, guest) is none }
+  }
+
   taken = places_taken(state, workspace_id)
   free = state.workspace(workspace_id).places - taken
   if free <= 0 { return }
 
   // The queue is walked once, since each new walk would pass over all the rows that have just left.
-  front = state.people.all_by(it => it.queue).under(workspace_id).limit(free).keys()
+  front = front_of_queue(state, workspace_id, free)
   for done, (_, address) in front {
     invariant only_promotes(old state, state, workspace_id)
-    invariant holder_count(state, workspace_id) <= taken + done
+    invariant holder_count(state, workspace_id) == taken + done
+    invariant every guest: Address {
+      state.ticket(workspace_id, guest)
+        == if front[..done].has((workspace_id, guest)) {
+          none
+        } else {
+          (old state).ticket(workspace_id, guest)
+        }
+    }
 
     promote(edit state, workspace_id, address)
   }
@@ -70,7 +125,9 @@ pub fn fill(edit state: State, workspace_id: Str) {
 
 fn promote(edit state: State, workspace_id: Str, address: Address) {
   claim only_promotes(old state, state, workspace_id)
-  claim places_taken(state, workspace_id) <= places_taken(old state, workspace_id) + 1
+  claim state.people.differs_only_at(old state.people, (workspace_id, address))
+  claim state.ticket(workspace_id, address) is none
+  claim places_taken(state, workspace_id) == min(places_taken(old state, workspace_id) + 1, 1 << 50)
 
   var person = state.person(workspace_id, address)
   if person.standing is not :queued(_) { panic("the queue has only queued guests") }

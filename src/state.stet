@@ -103,6 +103,10 @@ pub fn State.membership(self, workspace_id: Str, address: Address) -> Membership
   (try @people.get((workspace_id, address))).membership()
 }
 
+pub spec fn State.ticket(self, workspace_id: Str, address: Address) -> Int? {
+  @people.row((workspace_id, address))?.ticket()
+}
+
 pub fn State.admin_count(self, workspace_id: Str) -> Int {
   @people.count_by(it => it.admins, workspace_id)
 }
