@@ -11,7 +11,7 @@ import ./offers { Offer }
 import ./paste { Entry, Guest }
 import ./places
 import ./roles { Role, Team }
-import ./state { database, Person, State }
+import ./state { database, nobody_overtakes, Person, State }
 
 const max_entries = 1_000
 
@@ -96,6 +96,7 @@ fn invite_all(
 ) -> List<EntryView> {
   require offers.size > 0
   claim only_invites(old state, state, sender, offers)
+  claim nobody_overtakes(old state, state)
   claim if (old state).is_within_places(sender.workspace_id) {
     state.is_within_places(sender.workspace_id)
   }
@@ -106,6 +107,7 @@ fn invite_all(
   spec limit = max(places.holder_count(state, id), state.workspaces.row(id)?.places else 0)
   for entry in entries {
     invariant only_invites(old state, state, sender, offers)
+    invariant nobody_overtakes(old state, state)
     invariant places.holder_count(state, id) <= limit
 
     var view = EntryView { line: entry.line, text: entry.text, result: :duplicate }
@@ -153,8 +155,9 @@ fn invite(
 ) {
   require offers.size > 0
   claim only_invites(old state, state, sender, offers)
-  claim places.places_taken(state, sender.workspace_id) <= max(
-    places.places_taken(old state, sender.workspace_id),
+  claim nobody_overtakes(old state, state)
+  claim places.holder_count(state, sender.workspace_id) <= max(
+    places.holder_count(old state, sender.workspace_id),
     state.workspaces.row(sender.workspace_id)?.places else 0,
   )
 

@@ -25,28 +25,28 @@ pub fn has_free_place(state: State, workspace_id: Str) -> Bool {
 
 // Returns none if the queue is full too.
 pub fn newcomer_standing(state: State, workspace_id: Str) -> Standing? {
-  claim (result is some(:pending)) == has_free_place(state, workspace_id)
+  claim if result is some(:pending) { has_free_place(state, workspace_id) }
   claim result is not some(:member(_))
-  claim if result is some(:queued(given)) {
-    every other: Address {
-      if state.ticket(workspace_id, other) is some(ticket) { ticket < given }
+  claim every guest: Address {
+    if state.ticket(workspace_id, guest) is some(ticket) and result is some(standing) {
+      standing is :queued(given) and ticket < given
     }
   }
 
-  if has_free_place(state, workspace_id) { return :pending }
+  last = last_ticket(state, workspace_id)
+  if last is none and has_free_place(state, workspace_id) { return :pending }
   if queue_length(state, workspace_id) >= max_queue { return none }
-  :queued(last_ticket(state, workspace_id) + 1)
+  :queued((last else 0) + 1)
 }
 
-// It's 0 if nobody is queued.
-fn last_ticket(state: State, id: Str) -> Int {
+fn last_ticket(state: State, id: Str) -> Int? {
   claim every guest: Address {
-    if state.ticket(id, guest) is some(ticket) { ticket <= result }
+    if state.ticket(id, guest) is some(ticket) { result is some(last) and ticket <= last }
   }
 
-  last = state.people.all_by(it => it.queue).under(id).reversed().limit(1).keys()
-  if last.is_empty() { return 0 }
-  state.people.get(last[0])?.ticket() else panic("the queue has only queued guests")
+  keys = state.people.all_by(it => it.queue).under(id).reversed().limit(1).keys()
+  if keys.is_empty() { return none }
+  state.people.get(keys[0])?.ticket() else panic("the queue has only queued guests")
 }
 
 // Returns the keys of the first `count` guests in the queue, or of all of them if there are fewer.

@@ -92,6 +92,11 @@ pub State is saved_state.Stored {
       workspaces.count_by(it => it.founder, tx.user_id) <= 20,
       message: "An account can create at most 20 workspaces.",
     )
+
+    // The queue's guards ask its index. This is proved of the rows themselves, and never runs.
+    if not tx.skips_proof {
+      proved require nobody_overtakes(before, after)
+    }
   }
 }
 
@@ -137,6 +142,22 @@ fn State.is_full_or_has_no_queue(self, id: Str) -> Bool {
   @people.count_by(it => it.waiting, id) == 0
     or (@workspaces.get(id) is some(workspace)
       and @people.count_by(it => it.holders, id) >= workspace.places)
+}
+
+// For each guest who is still waiting, all who were behind them or not yet there are still so.
+pub spec fn nobody_overtakes(before: State, after: State) -> Bool {
+  every id: Text, guest: Address, other: Address {
+    if before.workspaces.row(id) is not none
+        and before.ticket(id, guest) is some(ticket)
+        and after.ticket(id, guest) is not none
+        and before.is_behind(id, other, ticket) {
+      after.is_behind(id, other, ticket)
+    }
+  }
+}
+
+spec fn State.is_behind(self, id: Str, address: Address, ticket: Int) -> Bool {
+  @people.row((id, address)) is none or (@ticket(id, address) is some(own) and own > ticket)
 }
 
 // Whoever gets a place leaves nobody in the queue who came before them.
