@@ -14,6 +14,7 @@ pub fn Invitation.is_empty(self) -> Bool { @offers.is_empty() }
 // they're lower, since this one may lapse.
 pub fn Invitation.add(edit self, offer: Offer) {
   claim every kept in @offers { kept == offer or (old @offers).has(kept) }
+  claim every earlier in old @offers { earlier.sender == offer.sender or @offers.has(earlier) }
 
   @offers.retain(earlier => earlier.sender != offer.sender or earlier.team != offer.team)
   @offers.push(offer)
@@ -21,10 +22,18 @@ pub fn Invitation.add(edit self, offer: Offer) {
 
 pub fn Invitation.add_all(edit self, offers: [Offer]) {
   claim every kept in @offers { offers.has(kept) or (old @offers).has(kept) }
+  claim every earlier in old @offers {
+    @offers.has(earlier) or offers.any(new => new.sender == earlier.sender)
+  }
+
   claim if offers.size > 0 { @offers.size > 0 }
 
   for done, offer in offers {
     invariant every kept in @offers { offers.has(kept) or (old @offers).has(kept) }
+    invariant every earlier in old @offers {
+      @offers.has(earlier) or offers.any(new => new.sender == earlier.sender)
+    }
+
     invariant if done > 0 { @offers.size > 0 }
 
     @add(offer)

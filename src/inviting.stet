@@ -72,11 +72,11 @@ spec fn only_invites(before: State, after: State, sender: Viewer, offers: [Offer
     identical(after.people.row(key), before.people.row(key))
       or (key.0 == sender.workspace_id
         and after.people.row(key) is some(person)
-        and is_invited(before.people.row(key), person, offers))
+        and is_invited(before.people.row(key), person, sender.address, offers))
   }
 }
 
-spec fn is_invited(was: Person?, now: Person, offers: [Offer]) -> Bool {
+spec fn is_invited(was: Person?, now: Person, sender: Address, offers: [Offer]) -> Bool {
   earlier = was?.invitation else Invitation {}
   (if was is some(known) {
     identical(now.standing, known.standing)
@@ -85,6 +85,9 @@ spec fn is_invited(was: Person?, now: Person, offers: [Offer]) -> Bool {
   })
     and now.invitation.offers.size > 0
     and (every offer in now.invitation.offers { earlier.offers.has(offer) or offers.has(offer) })
+    and (every offer in earlier.offers {
+      offer.sender == sender or now.invitation.offers.has(offer)
+    })
 }
 
 fn invite_all(
@@ -95,6 +98,7 @@ fn invite_all(
   wants_new_codes: Bool,
 ) -> List<EntryView> {
   require offers.size > 0
+  proved require every offer in offers { offer.sender == sender.address }
   claim only_invites(old state, state, sender, offers)
   claim nobody_overtakes(old state, state)
   claim if (old state).is_within_places(sender.workspace_id) {
@@ -154,6 +158,7 @@ fn invite(
   edit view: EntryView,
 ) {
   require offers.size > 0
+  proved require every offer in offers { offer.sender == sender.address }
   claim only_invites(old state, state, sender, offers)
   claim nobody_overtakes(old state, state)
   claim places.holder_count(state, sender.workspace_id) <= max(

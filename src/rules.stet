@@ -71,6 +71,18 @@ pub State is saved_state.Stored {
       tx.keeps_rule("an offer is made by its sender, who may make it", offers_are_genuine)
     proved require kept_offers_are_genuine
 
+    offers_stay = people.all_changes(before.people, ((id, address), was, now) => {
+      (earlier, later) = (offers_to(was), offers_to(now))
+      later == earlier or manages(before, actor, id) or earlier.all(offer => {
+        actor == offer.sender
+          or later.has(offer)
+          or (actor == address and is_settled(before, id, offer, was, now))
+      })
+    })
+
+    kept_offers_stay = tx.keeps_rule("an offer stays until it's withdrawn or settled", offers_stay)
+    proved require kept_offers_stay
+
     roles_are_earned = people.all_changes(before.people, ((id, address), was, now) => {
       manages(before, actor, id)
         or keeps_roles(was, now)
@@ -181,6 +193,13 @@ fn joins_at_the_back(before: State, after: State, id: Str, newcomer: Person?) ->
 fn holds_place(row: Person?) -> Bool { row is some(person) and person.standing is not :queued(_) }
 
 fn offers_to(row: Person?) -> List<Offer> { row?.invitation.offers else [] }
+
+// Its guest has got the role, or has found that the offer lapsed, or is a member who is leaving.
+fn is_settled(before: State, id: Str, offer: Offer, was: Person?, now: Person?) -> Bool {
+  (now?.membership() is some(raised) and raised.rank_in(offer.team) >= offer.role.rank)
+    or before.lapse(id, offer) is not none
+    or (was?.membership() is not none and now is none)
+}
 
 fn keeps_roles(was: Person?, now: Person?) -> Bool { was?.membership() == now?.membership() }
 

@@ -16,6 +16,8 @@ fn State.change_invitation(edit self, name: Str, change: fn(edit Invitation)) {
   expect @people.update(("w", Address(name)), person => change(edit person.invitation))
 }
 
+fn State.drop_person(edit self, name: Str) { @people.remove(("w", Address(name))) }
+
 fn State.resize(edit self, places: Places) {
   @workspaces.put("w", Workspace { name: "Acme", places, founder_id: "ann" })
 }
@@ -54,8 +56,7 @@ test "places are neither overbooked nor left empty, and go in turn" {
   expect broken_rule("ann", state => state.move("dee", :pending)).contains("outnumber")
   expect broken_rule("ann", state => state.resize(2)).contains("outnumber")
   expect broken_rule("ann", state => state.resize(4)).contains("nobody waits")
-  expect broken_rule("ann", state => state.people.remove(("w", Address("cy"))))
-    .contains("nobody waits")
+  expect broken_rule("ann", state => state.drop_person("cy")).contains("nobody waits")
   name = each("eve", "newcomer")
   expect broken_rule("ann", state => make_room_for(edit state, name)).contains("jumps")
 }
@@ -107,6 +108,30 @@ test "an offer can't be forged, or made without authority" {
     .contains("its sender")
 }
 
+test "only its sender or an admin takes an offer away, and with the last one the guest" {
+  for user_id in ["ann", "bo", "dee", ""] {
+    broken = broken_by_invitation(user_id, "cy", open => open.retain(kept => kept.team == "sales"))
+    expect if user_id is "ann" | "bo" { broken == "" } else { broken.contains("an offer stays") }
+  }
+
+  expect broken_rule("ann", state => state.drop_person("dee")) == ""
+  expect broken_rule("bo", state => state.drop_person("dee")).contains("an offer stays")
+  expect broken_rule("bo", state => state.set("dee", :queued(2), [offer("bo", "design", :lead)]))
+    .contains("an offer stays")
+}
+
+test "a guest loses an offer that stands only by getting its role, or by leaving as a member" {
+  expect broken_by_invitation("cy", "cy", open => open.retain(kept => kept.team == "design")) == ""
+  expect broken_by_invitation("cy", "cy", open => open.retain(kept => kept.team == "sales"))
+    .contains("an offer stays")
+  expect broken_rule("cy", state => state.set("cy", holding([]))).contains("an offer stays")
+  expect broken_rule("dee", state => state.drop_person("dee")).contains("an offer stays")
+  expect broken_rule("bo", state => {
+    state.drop_person("bo")
+    state.move("dee", :pending)
+  }) == ""
+}
+
 test "a guest gets only what a standing offer gives, and loses nothing" {
   editor = holding([("design", :editor)])
   expect broken_rule("cy", state => state.set("cy", editor)) == ""
@@ -119,7 +144,7 @@ test "a guest gets only what a standing offer gives, and loses nothing" {
     holding([("sales", :editor)]),
     :member(Membership { is_admin: true }),
   )
-  expect broken_rule("cy", state => state.set("cy", unearned)).contains("roles change")
+  expect broken_rule("cy", state => state.move("cy", unearned)).contains("roles change")
 }
 
 test "a workspace keeps an admin, who alone can change it, and an account keeps its address" {
