@@ -10,6 +10,12 @@ pub data Invitation { offers: List<Offer> = [], codes: Map<Address, CodeHash> = 
 
 pub fn Invitation.is_empty(self) -> Bool { @offers.is_empty() }
 
+// Each sender of an offer has a code, and nobody else does.
+pub fn Invitation.codes_match_offers(self) -> Bool {
+  @offers.all(offer => @codes.has(offer.sender))
+    and (every sender, _ in @codes { @offers.any(offer => offer.sender == sender) })
+}
+
 // This replaces what the same sender offered in the same team. Other senders' offers stay, even if
 // they're lower, since this one may lapse.
 pub fn Invitation.add(edit self, offer: Offer) {
@@ -26,7 +32,7 @@ pub fn Invitation.add_all(edit self, offers: [Offer]) {
     @offers.has(earlier) or offers.any(new => new.sender == earlier.sender)
   }
 
-  claim if offers.size > 0 { @offers.size > 0 }
+  claim if offers.last() is some(last) { @offers.has(last) }
 
   for done, offer in offers {
     invariant every kept in @offers { offers.has(kept) or (old @offers).has(kept) }
@@ -34,7 +40,7 @@ pub fn Invitation.add_all(edit self, offers: [Offer]) {
       @offers.has(earlier) or offers.any(new => new.sender == earlier.sender)
     }
 
-    invariant if done > 0 { @offers.size > 0 }
+    invariant if done > 0 { @offers.has(offers[done - 1]) }
 
     @add(offer)
   }
@@ -42,6 +48,9 @@ pub fn Invitation.add_all(edit self, offers: [Offer]) {
 
 // A sender who has no offers left loses their code.
 pub fn Invitation.retain(edit self, keeps: fn(Offer) -> Bool) {
+  claim every sender, hash in @codes { (old @codes).get(sender) == hash }
+  claim if (old self).codes_match_offers() { @codes_match_offers() }
+
   @offers.retain(keeps)
   @codes.retain((sender, _) => @offers.any(offer => offer.sender == sender))
 }

@@ -83,7 +83,11 @@ spec fn is_invited(was: Person?, now: Person, sender: Address, offers: [Offer]) 
   } else {
     now.standing is not :member(_)
   })
-    and now.invitation.offers.size > 0
+    and (any offer in now.invitation.offers { offer.sender == sender })
+    and now.invitation.codes.has(sender)
+    and (every other: Address {
+      other == sender or now.invitation.codes.get(other) == earlier.codes.get(other)
+    })
     and (every offer in now.invitation.offers { earlier.offers.has(offer) or offers.has(offer) })
     and (every offer in earlier.offers {
       offer.sender == sender or now.invitation.offers.has(offer)

@@ -83,6 +83,19 @@ pub State is saved_state.Stored {
     kept_offers_stay = tx.keeps_rule("an offer stays until it's withdrawn or settled", offers_stay)
     proved require kept_offers_stay
 
+    codes_are_genuine =
+      people.all_changes(before.people, (_, was, now) => only_issues_own_code(actor, was, now))
+    kept_codes_are_genuine =
+      tx.keeps_rule("only its sender issues or replaces a code", codes_are_genuine)
+    proved require kept_codes_are_genuine
+
+    codes_last = people.all_changes(
+      before.people,
+      (_, was, now) => has_its_codes(now) or not has_its_codes(was),
+    )
+    kept_codes_last = tx.keeps_rule("a code lasts just as long as its sender's offers", codes_last)
+    proved require kept_codes_last
+
     roles_are_earned = people.all_changes(before.people, ((id, address), was, now) => {
       manages(before, actor, id)
         or keeps_roles(was, now)
@@ -200,6 +213,15 @@ fn is_settled(before: State, id: Str, offer: Offer, was: Person?, now: Person?) 
     or before.lapse(id, offer) is not none
     or (was?.membership() is not none and now is none)
 }
+
+fn only_issues_own_code(actor: Address?, was: Person?, now: Person?) -> Bool {
+  person = now else return true
+  every sender, hash in person.invitation.codes {
+    actor == sender or was?.invitation.codes.get(sender) == hash
+  }
+}
+
+fn has_its_codes(row: Person?) -> Bool { row?.invitation.codes_match_offers() else true }
 
 fn keeps_roles(was: Person?, now: Person?) -> Bool { was?.membership() == now?.membership() }
 

@@ -1,8 +1,15 @@
 // These tests break each rule in rules.stet on purpose. The routes never do, so nothing else would
 // notice if a rule were weakened.
 
+import ./codes
+
 fn State.set(edit self, name: Str, standing: Standing, offers: List<Offer> = []) {
-  @people.put(("w", Address(name)), Person { standing, invitation: Invitation { offers } })
+  invitation = Invitation {
+    offers,
+    codes: Map.of(offers, made => (made.sender, codes.hash("first"))),
+  }
+
+  @people.put(("w", Address(name)), Person { standing, invitation })
 }
 
 // Changes only the standing of someone who is there. A newcomer has an offer from Ann.
@@ -100,12 +107,38 @@ fn broken_by_invitation(user_id: Str, guest: Str, change: fn(edit Invitation)) -
   broken_rule(user_id, state => state.change_invitation(guest, change))
 }
 
+fn send(edit invitation: Invitation, made: Offer) {
+  invitation.add(made)
+  issue_code(edit invitation, Text(made.sender))
+}
+
+fn issue_code(edit invitation: Invitation, sender: Str) {
+  invitation.codes[Address(sender)] = codes.hash("second")
+}
+
 test "an offer can't be forged, or made without authority" {
   design = offer("bo", "design", :lead)
-  expect broken_by_invitation("bo", "dee", open => open.add(design)) == ""
-  expect broken_by_invitation("ann", "dee", open => open.add(design)).contains("its sender")
-  expect broken_by_invitation("bo", "dee", open => open.add(offer("bo", "sales", :lead)))
-    .contains("its sender")
+  expect broken_by_invitation("bo", "dee", open => send(edit open, design)) == ""
+  expect broken_by_invitation("ann", "dee", open => send(edit open, design))
+    .contains("made by its sender")
+  expect broken_by_invitation("bo", "dee", open => send(edit open, offer("bo", "sales", :lead)))
+    .contains("made by its sender")
+}
+
+test "not even an admin replaces or removes another sender's code" {
+  expect broken_by_invitation("bo", "cy", open => issue_code(edit open, "bo")) == ""
+  user_id = each("ann", "cy", "dee")
+  expect broken_by_invitation(user_id, "cy", open => issue_code(edit open, "bo"))
+    .contains("replaces a code")
+  expect broken_by_invitation(user_id, "cy", open => open.codes.clear()).contains("a code lasts")
+}
+
+test "there's no code without an offer, and no offer without a code" {
+  expect broken_by_invitation("bo", "dee", open => issue_code(edit open, "bo"))
+    .contains("a code lasts")
+  expect broken_by_invitation("ann", "bo", open => open.offers.clear()).contains("a code lasts")
+  expect broken_by_invitation("bo", "dee", open => open.add(offer("bo", "design", :lead)))
+    .contains("a code lasts")
 }
 
 test "only its sender or an admin takes an offer away, and with the last one the guest" {
