@@ -61,6 +61,13 @@ pub check Guest {
 
 // A code that's wrong, used up or meant for someone else gets the same 404.
 pub fn guest(state: State, user_id: Str, code: Str) -> Guest {
+  claim if succeeds {
+    state.addresses.row(user_id) == result.address
+      and state.people.row((result.workspace_id, result.address))?.invitation.codes
+          .get(result.code_sender)
+        == codes.hash(code)
+  }
+
   (workspace_id, address) = (codes.workspace_id(code), state.address_of(user_id))
   person = error.found(state.people.get((workspace_id, address)))
   code_sender = error.found(person.invitation.sender_of(codes.hash(code)))

@@ -56,6 +56,12 @@ pub fn Invitation.retain(edit self, keeps: fn(Offer) -> Bool) {
 }
 
 pub fn Invitation.sender_of(self, code: CodeHash) -> Address? {
+  claim if result is some(sender) {
+    @codes.get(sender) == code
+  } else {
+    every _, hash in @codes { hash != code }
+  }
+
   for sender, hash in @codes {
     if hash == code { return sender }
   }

@@ -13,6 +13,7 @@ import ./accounts
 import ./inviting
 import ./membership
 import ./open_invitations
+import ./privacy
 import ./state { database }
 import ./workspaces
 

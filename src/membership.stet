@@ -16,7 +16,7 @@ pub fn add_routes(edit router: http.Router<Text>) {
   router.write("DELETE /workspaces/:id/members/:email*", remove)
 }
 
-data MemberView is Json { email: Address, name: Text, is_admin: Bool, roles: Map<Team, Role> }
+pub data MemberView is Json { email: Address, name: Text, is_admin: Bool, roles: Map<Team, Role> }
 
 fn view(email: Address, person: Person) -> MemberView? {
   Membership { is_admin, roles } = try person.membership()
@@ -24,13 +24,13 @@ fn view(email: Address, person: Person) -> MemberView? {
 }
 
 fn list(caller: SignedIn<Text>, request: Request, id: Str, wanted: Wanted) -> Listing<MemberView> {
-  database.read(request, state => {
-    viewer = access.member(state, caller.id, id)
-    rows = state.people.all_with_key(it => it.members, viewer.workspace_id)
-    paging.listing(
-      rows.page(wanted.from, wanted.limit, ((_, email), person) => view(email, person))
-    )
-  })
+  database.read(request, state => list_for(state, caller.id, id, wanted))
+}
+
+pub fn list_for(state: State, user_id: Str, id: Str, wanted: Wanted) -> Listing<MemberView> {
+  viewer = access.member(state, user_id, id)
+  rows = state.people.all_with_key(it => it.members, viewer.workspace_id)
+  paging.listing(rows.page(wanted.from, wanted.limit, ((_, email), person) => view(email, person)))
 }
 
 fn find_member(state: State, id: Str, email: WithSlashes) -> Address {

@@ -16,9 +16,9 @@ pub fn add_routes(edit router: http.Router<Text>) {
   router.write("DELETE /workspaces/:id/invitations/:email*", withdraw)
 }
 
-data OfferView is Json { sender: Address, team: Team, role: Role, would_lapse: Lapse? }
+pub data OfferView is Json { sender: Address, team: Team, role: Role, would_lapse: Lapse? }
 
-data InvitationView is Json {
+pub data InvitationView is Json {
   email: Address,
   name: Text,
   status: Text,
@@ -49,13 +49,15 @@ fn list(
   id: Str,
   wanted: Wanted,
 ) -> Listing<InvitationView> {
-  database.read(request, state => {
-    viewer = access.lead_or_admin(state, caller.id, id)
-    rows = state.people.all_with_key(it => it.invited, viewer.workspace_id)
-    paging.listing(
-      rows.page(wanted.from, wanted.limit, ((_, email), person) => view(state, id, email, person))
-    )
-  })
+  database.read(request, state => list_for(state, caller.id, id, wanted))
+}
+
+pub fn list_for(state: State, user_id: Str, id: Str, wanted: Wanted) -> Listing<InvitationView> {
+  viewer = access.lead_or_admin(state, user_id, id)
+  rows = state.people.all_with_key(it => it.invited, viewer.workspace_id)
+  paging.listing(
+    rows.page(wanted.from, wanted.limit, ((_, email), person) => view(state, id, email, person))
+  )
 }
 
 fn withdraw(caller: SignedIn<Text>, request: Request, id: Str, email: WithSlashes) -> Response {

@@ -21,6 +21,14 @@ pub State is saved_state.Stored {
     kept_only_admins = tx.keeps_rule("only an admin changes a workspace", only_admins)
     proved require kept_only_admins
 
+    only_insiders = people.all_changes(before.people, ((id, _), _, _) => {
+      (actor is some(address) and before.people.has((id, address))) or manages(before, actor, id)
+    })
+
+    kept_only_insiders =
+      tx.keeps_rule("only members and guests change a workspace's people", only_insiders)
+    proved require kept_only_insiders
+
     within_places = workspaces.all_changes(
       before.workspaces,
       (id, _, _) => stays_within_places(before, after, id),

@@ -39,7 +39,10 @@ fn holding(roles: [(Team, Role)]) -> Standing { :member(Membership { roles: Map.
 // design, Cy is pending, and Dee and then Eve are queued.
 fn broken_rule(user_id: Str, make_edit: fn(edit State)) -> Text {
   var before = State {}
-  for name in ["ann", "bo", "cy", "dee", "eve"] { before.addresses.put(name, Address(name)) }
+  for name in ["ann", "bo", "cy", "dee", "eve", "outsider"] {
+    before.addresses.put(name, Address(name))
+  }
+
   before.resize(3)
   before.set("ann", :member(Membership { is_admin: true }))
   before.set("bo", holding([("design", :lead)]), [offer("ann", "design", :viewer)])
@@ -142,7 +145,7 @@ test "there's no code without an offer, and no offer without a code" {
 }
 
 test "only its sender or an admin takes an offer away, and with the last one the guest" {
-  for user_id in ["ann", "bo", "dee", ""] {
+  for user_id in ["ann", "bo", "dee"] {
     broken = broken_by_invitation(user_id, "cy", open => open.retain(kept => kept.team == "sales"))
     expect if user_id is "ann" | "bo" { broken == "" } else { broken.contains("an offer stays") }
   }
@@ -185,4 +188,17 @@ test "a workspace keeps an admin, who alone can change it, and an account keeps 
   expect broken_rule("bo", state => make_room_for(edit state, "dee")).contains("only an admin")
   expect broken_rule("bo", state => state.addresses.put("bo", Address("ann")))
     .contains("its address")
+}
+
+test "someone who is outside the workspace, or isn't signed in, can't even change a name" {
+  for user_id in ["ann", "outsider", ""] {
+    broken = broken_rule(user_id, state => {
+      expect state.people.update(("w", Address("cy")), person => { person.name = "Cy" })
+    })
+
+    expect if user_id == "ann" { broken == "" } else { broken.contains("only members and guests") }
+  }
+
+  expect broken_by_invitation("", "cy", open => open.retain(kept => kept.team == "sales"))
+    .contains("only members and guests")
 }

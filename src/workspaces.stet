@@ -22,7 +22,7 @@ pub fn add_routes(edit router: http.Router<Text>) {
   )
 }
 
-data WorkspaceView is Json {
+pub data WorkspaceView is Json {
   id: Text,
   name: Text,
   teams: List<Team>,
@@ -64,7 +64,11 @@ fn list(caller: SignedIn<Text>, request: Request, wanted: Wanted) -> Listing<Wor
 }
 
 fn show(caller: SignedIn<Text>, request: Request, id: Str) -> WorkspaceView {
-  database.read(request, state => view(state, access.member(state, caller.id, id).workspace_id))
+  database.read(request, state => view_for(state, caller.id, id))
+}
+
+pub fn view_for(state: State, user_id: Str, id: Str) -> WorkspaceView {
+  view(state, access.member(state, user_id, id).workspace_id)
 }
 
 data NewPlaces is Json { places: Places }
