@@ -494,3 +494,22 @@ test "an outsider can't tell whom a workspace has invited" with scenarios {
     )
   })
 }
+
+test "not even an admin can see a lead's code, or tell that it was replaced" with scenarios {
+  set_time_limit(5m)
+  two_worlds.run(with_server, worlds => {
+    (ann, cy, dee) = (sign_up("ann"), sign_up("cy"), sign_up("dee"))
+    acme = found(ann, 2)
+    bo = hire(ann, acme, "bo", "design", "lead")
+    first_code = invite(bo, acme, "dee", "design", "editor")
+    _ = worlds.secretly(
+      owner: dee,
+      outsiders: [ann, cy],
+      () => paste(bo, acme, "dee@example.com", "design", "editor", new_codes: true),
+    )
+
+    // Dee can tell, and since she's queued, trying changes nothing.
+    _ = accept(dee, first_code)
+    for outsider in [ann, cy] { _ = remove(outsider, acme, "dee") }
+  })
+}

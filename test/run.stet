@@ -8,7 +8,7 @@ import web
 data Joined is Json { token: Text }
 data Workspace is Json { id: Text, members: Int, pending: Int, queued: Int }
 data Paste is Json { list: Text, roles: Map<Text, Text> }
-data Entry is Json { result: Text, code: Text? }
+data Entry is Json { result: Text, status: Text?, code: Text? }
 data Pasted is Json { entries: List<Entry> }
 data Report is Json { roles: Map<Text, Text> }
 
@@ -53,6 +53,15 @@ fn paste(
   })).entries
 }
 
+// Pastes the admin's own address amid a megabyte of signs, which has to be read in linear time.
+fn paste_amid(admin: web.Client, id: Str, opening: Str, closing: Str) {
+  count = 1_000_000 / (opening.size + closing.size)
+  list = "{opening.repeat(count)}{address(0)}{closing.repeat(count)}{opening}"
+  body = json.encode(Paste { list, roles: Map.of_pairs([(team(0), "lead")]) })
+  entries = admin.post_json<Pasted>("/workspaces/{id}/invitations", body).entries
+  if entries.size != 1 or entries[0].status != "member" { panic("signs got into the address") }
+}
+
 fn check_counts(admin: web.Client, id: Str, members: Int, pending: Int, queued: Int) {
   if admin.get_json<Workspace>("/workspaces/{id}") != (Workspace { id, members, pending, queued }) {
     panic("the workspace has the wrong counts")
@@ -70,6 +79,9 @@ fn main() {
       json.object().put("name", team(number)).finish(),
     )
   }
+
+  paste_amid(admin, id, "_", ".")
+  paste_amid(admin, id, "“", "\u{200b}")
 
   // Fill the queue with people who have 50 offers each, and then give them all places at once.
   code = paste(admin, id, 1, 0, 20)[0].code else panic("a new guest gets a code")
