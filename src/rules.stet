@@ -213,7 +213,10 @@ fn joins_at_the_back(before: State, after: State, id: Str, newcomer: Person?) ->
 
 fn holds_place(row: Person?) -> Bool { row is some(person) and person.standing is not :queued(_) }
 
-fn offers_to(row: Person?) -> List<Offer> { row?.invitation.offers else [] }
+fn offers_to(row: Person?) -> [Offer] {
+  person = row else return []
+  person.invitation.offers
+}
 
 // Its guest has got the role, or has found that the offer lapsed, or is a member who is leaving.
 fn is_settled(before: State, id: Str, offer: Offer, was: Person?, now: Person?) -> Bool {
