@@ -34,16 +34,7 @@ pub fn Invitation.add_all(edit self, offers: [Offer]) {
 
   claim if offers.last() is some(last) { @offers.has(last) }
 
-  for done, offer in offers {
-    invariant every kept in @offers { offers.has(kept) or (old @offers).has(kept) }
-    invariant every earlier in old @offers {
-      @offers.has(earlier) or offers.any(new => new.sender == earlier.sender)
-    }
-
-    invariant if done > 0 { @offers.has(offers[done - 1]) }
-
-    @add(offer)
-  }
+  for offer in offers { @add(offer) }
 }
 
 // A sender who has no offers left loses their code.

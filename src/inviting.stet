@@ -115,7 +115,7 @@ fn invite_all(
   spec limit = max(places.holder_count(state, id), state.workspaces.row(id)?.places else 0)
   for entry in entries {
     invariant only_invites(old state, state, sender, offers)
-    invariant nobody_overtakes(old state, state)
+    invariant nobody_overtakes(old state, state)  // Each newcomer joins behind all who wait.
     invariant places.holder_count(state, id) <= limit
 
     var view = EntryView { line: entry.line, text: entry.text, result: :duplicate }

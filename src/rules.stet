@@ -156,9 +156,9 @@ pub fn State.is_within_places(self, id: Str) -> Bool {
   claim result == (@place_holders(id).size() <= (@workspaces.row(id)?.places else 0))
 
   count = @people.count_by(it => it.holders, id)
+  spec indexed = @people.rows_with(it => it.holders, id)
 
   // The index has just those people, so neither outnumbers the other.
-  spec indexed = @people.rows_with(it => it.holders, id)
   prove every key: (Text, Address) { indexed.has(key) == @place_holders(id).has(key) }
   proof pigeonhole(indexed.keys(), key => key, @place_holders(id).keys())
   proof pigeonhole(@place_holders(id).keys(), key => key, indexed.keys())
