@@ -23,10 +23,15 @@
 4. Accepting an invitation never lowers a role that I have.
 5. I don't wait while a place is free, and nobody who was queued after me gets a place before me.
 6. Nobody outside our workspace can see or change it, and it always has an admin.
+7. I keep my place or my turn for just as long as I'm a member or have an open offer.
+8. My offer stays open until I or an admin take it back, or its guest accepts or leaves.
+9. Only I can replace my code for someone, and it lasts just as long as my offers to them.
+10. Only my password logs in to my account, and a token that I've logged out with never works again.
 
 ## Other rules
 - A person is an email address. Case, Unicode composition and invisible characters don't count, but
   dots and `+tags` do, since only some mail providers ignore them.
+- Logging out ends one token, and leaves the account's others working.
 - An account's address can't be changed, and an account can't be deleted.
 - A code opens the whole invitation only while one of its own sender's offers stands. So a removed
   lead can't use a code that they kept to get in on someone else's offer.

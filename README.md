@@ -77,24 +77,48 @@ offers. To replace lost codes, paste those people again with `"new_codes": true`
 | `needs_own_code` | It's still open. All the offers from the sender of this code lapsed, so use another sender's |
 
 ## How the rules are checked
-**Proved for every route,** trusting the store:
-- No change takes a workspace's members and pending guests over its places. That those are the
-  people who are counted is only tested.
+The proofs trust the store and its indexes, and the library that says who is signed in.
+
+**Proved for every route** (src/rules.stet):
+- No change takes a workspace's members and pending guests over its places. Exactly those people are
+  counted.
+- No change leaves a guest pending or queued without an open offer. That offer may be one that would
+  lapse.
+- While a guest waits, nobody who was behind them, or who came in a later paste, gets a place or
+  moves ahead of them. Nobody who has a place is sent back to the queue.
 - A new offer is in the name of whoever is signed in, and they're an admin or that team's lead.
+- Only an offer's sender, an admin or its guest can end it. The guest can do so only if they then
+  have at least its role, or it has lapsed, or they're a member who is leaving.
+- Only its sender can issue or replace a code. A sender has a code for a person just as long as they
+  have an offer open to them.
 - Unless an admin makes the change, a membership changes only when that person leaves or accepts.
   Each role that they gain then comes from an offer whose sender is still an admin or that team's
   lead, and no role goes down.
-- Only an admin changes a workspace's places or teams.
+- Only an admin changes a workspace's places or teams, and only its members and guests change
+  anything else in it.
 
-**Proved of the function that accepts,** for admins too: no role goes down, and none is gained without
-an offer that stands. If the code's sender has such an offer, the guest gets at least the role of
-every offer that stands. The guest has each role that's reported as `granted`. Matching the code, and
-the other outcomes, are only tested.
+**Proved of single functions.** That the routes call them with the right values is only tested.
+- Accepting, for admins too: no role goes down, and none is gained without an offer that stands. If
+  the code's sender has such an offer, the guest gets at least the role of every offer that stands.
+  The guest has each role that's reported as `granted`. The other outcomes are only tested.
+- Checking a code: it passes only if its hash is stored for the account's own address.
+- Filling free places: they go to the front of the queue, and none stays free while someone waits.
+- Showing a workspace, its members or its invitations: someone who isn't a member gets the same
+  answer whatever it holds, and whether or not it exists (src/privacy.stet). That says nothing of
+  timing. `GET /workspaces`, and the refusals of writes, are only tested for leaks.
 
-**Checked after every change,** which isn't saved if it fails: nobody waits while a place is free,
-nobody jumps the queue, and a workspace has an admin.
+**Checked after every change,** which isn't saved if it fails: nobody waits while a place is free, no
+two guests get the same turn, a workspace has an admin, and an account creates at most 20.
 
-**Only tested:** reading pasted lists, that outsiders can't see a workspace, and that crashes and
-simultaneous requests lose nothing. An address can't hold two places, since it's the key of the row,
-but that its spellings become one address is only tested. The server is also compared with a plain
-model over random histories, and test/run.stet runs it at its largest sizes.
+**Only tested:**
+- Reading pasted lists, and that one paste's guests are queued in its order. Every punctuation mark
+  and symbol in Unicode is tried around an address.
+- That an address's spellings become one address, which as a row's key can't hold two places. Every
+  pair of cases, letter that has parts, and invisible character is tried. NOTES.md lists the rare
+  spellings that stay apart.
+- That a wrong password is refused, that logging out ends a token, and that nobody else sees a
+  sender's code.
+- That crashes and simultaneous requests lose nothing.
+- That valid requests succeed, with the right replies. Over random histories, each paste's entries,
+  each acceptance's report and the lists of members and invitations are compared whole with a plain
+  model. test/run.stet runs the built server at its largest sizes.
