@@ -108,7 +108,7 @@ The proofs trust the store and its indexes, and the library that says who is sig
   timing. `GET /workspaces`, and the refusals of writes, are only tested for leaks.
 
 **Checked after every change,** which isn't saved if it fails: nobody waits while a place is free, no
-two guests get the same turn, a workspace has an admin, and an account creates at most 20.
+two guests get the same turn, a workspace has an admin, and an account creates at most 20 workspaces.
 
 **Only tested:**
 - Reading pasted lists, and that one paste's guests are queued in its order. Every punctuation mark
