@@ -356,6 +356,17 @@ test "a lead withdraws their own offers, and an admin everyone's" with scenarios
   })
 }
 
+test "a lead can't take a place with an address that no path can name" with scenarios {
+  with_server(() => {
+    ann = sign_up("ann")
+    acme = found(ann, 3)
+    bo = hire(ann, acme, "bo", "design", "lead")
+    pasted = paste(bo, acme, "a/../b@example.com", "design", "viewer")
+    expect pasted.text_at("entries.0.result") == "bad_address"
+    expect counts(ann, acme) == (2, 0, 0)
+  })
+}
+
 test "new places go to the queue in order, and places that are held can't be taken away"
     with scenarios {
   with_server(() => {
