@@ -6,6 +6,7 @@ import server/request_search
 import server/scenarios { Reply, TestClient, anonymous, as_user, power_loss, start }
 import server/two_worlds
 import ./model
+import ./replies
 import ./requests {
   accept, column, counts, credentials, found, hire, invite, paste, remove, set_places, set_roles,
   sign_up, withdraw,
@@ -364,6 +365,44 @@ test "a lead can't take a place with an address that no path can name" with scen
     pasted = paste(bo, acme, "a/../b@example.com", "design", "viewer")
     expect pasted.text_at("entries.0.result") == "bad_address"
     expect counts(ann, acme) == (2, 0, 0)
+  })
+}
+
+// Every text of up to `count` pieces.
+fn mixes(pieces: [Text], count: Int) -> List<Text> {
+  if count == 0 { return [""] }
+  var all: List<Text> = [""]
+  for rest in mixes(pieces, count - 1) { all.append(pieces.map<Text>(piece => piece + rest)) }
+  all
+}
+
+test "whomever a paste invites, an admin can withdraw, and they can join and be removed"
+    with scenarios {
+  set_time_limit(5m)
+  with_server(() => {
+    ann = sign_up("ann")
+    acme = found(ann, 2)
+    signs = List.filled_by<Text>(94, at => "{Char(u8(33 + at))}")
+    middles = each(
+      signs.flat_map<Text>(sign => [sign, "/{sign}/", "/..{sign}"]),
+      mixes(["/", ".", "%2e", "\u{200b}"], 4),
+    )
+
+    for number, middle in middles {
+      list = "a{middle}b{number}@example.com"
+      pasted = paste(ann, acme, list, "design", "viewer")
+      for entry in json.decode<replies.Pasted>(pasted.body).entries {
+        email = entry.email else continue
+        expect ann.delete("{acme}/invitations/{email.percent_encode()}").status() == 204
+
+        code = paste(ann, acme, email, "design", "viewer").text_at("entries.0.code")
+        guest = as_user("guest").with_login(anonymous().post("/join", credentials(email)))
+        expect accept(guest, code).status() == 200
+        expect ann.delete("{acme}/members/{email.percent_encode()}").status() == 204
+      }
+    }
+
+    expect counts(ann, acme) == (1, 0, 0)
   })
 }
 
