@@ -27,6 +27,7 @@
 8. My offer stays open until I or an admin take it back, or its guest accepts or leaves.
 9. Only I can replace my code for someone, and it lasts just as long as my offers to them.
 10. Only my password logs in to my account, and a token that I've logged out with never works again.
+11. No paste invites an address that couldn't sign up, or that an admin couldn't withdraw or remove.
 
 ## Other rules
 - A person is an email address. Case, Unicode composition and invisible characters don't count, but
@@ -53,6 +54,8 @@
 - Punctuation and symbols around a pasted address are dropped. Any of `#$%&+/=^_~` can begin an
   address, so it stays at the front unless it also follows the address. An address with a sign beyond
   ASCII inside it, such as a long dash or a curly apostrophe, is a `bad_address`.
+- An address that has `/./` or `/../` in it is a `bad_address`, since no path can name it. To withdraw
+  one that's already stored, put a zero-width space (`%E2%80%8B`) before each such run of dots.
 - A paste that's repeated under an `idempotency-key` gets 409 `already_done`, since codes aren't
   stored.
 - Teams can't be renamed or deleted, and nor can workspaces.

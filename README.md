@@ -116,6 +116,8 @@ two guests get the same turn, a workspace has an admin, and an account creates a
 - That an address's spellings become one address, which as a row's key can't hold two places. Every
   pair of cases, letter that has parts, and invisible character is tried. NOTES.md lists the rare
   spellings that stay apart.
+- That an invited address can sign up, accept, and be named in a path to withdraw or remove it. Each
+  ASCII sign is tried inside one, and short mixes of slashes, dots and escapes.
 - That a wrong password is refused, that logging out ends a token, and that nobody else sees a
   sender's code.
 - That crashes and simultaneous requests lose nothing.

@@ -15,3 +15,9 @@ pub fn Address.read(text: Str) -> Address? {
   spelling = unicode.nfc(unicode.fold_simple(unicode.nfc(unicode.trim(visible))))
   if account.is_email(spelling) { Address(spelling) } else { none }
 }
+
+// The router and signing up both refuse an address such as `a/../b@example.com`, so an invitation
+// to it could be neither withdrawn nor accepted.
+pub fn Address.fits_in_path(self) -> Bool {
+  not Text(self).split('/').any(segment => segment is "." | "..")
+}
