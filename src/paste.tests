@@ -117,6 +117,11 @@ test "what can't be read is reported, with its line" {
   expect read_list(list).map(entry => entry.line) == [1, 3, 3, 3, 4]
 }
 
+test "a spreadsheet's rows may end with a bare carriage return" {
+  expect summary("Ann,ann@x.com\rBo,bo@x.com\rCy")
+    == ["Ann=ann@x.com", "Bo=bo@x.com", "no_address: Cy"]
+}
+
 test "a name has at most 200 characters" {
   expect read_list("{"é".repeat(200)} a@x.com")[0].reading is :guest(_)
   expect read_list("{"é".repeat(201)} a@x.com")[0].reading == :unreadable(:name_too_long)
