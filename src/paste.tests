@@ -122,6 +122,39 @@ test "a spreadsheet's rows may end with a bare carriage return" {
     == ["Ann=ann@x.com", "Bo=bo@x.com", "no_address: Cy"]
 }
 
+// All the line breaks in Unicode's standard, where they're the classes BK, CR, LF and NL.
+table Ending          | typed: Str {
+  line_feed           | "\n"
+  windows             | "\r\n"
+  carriage_return     | "\r"
+  vertical_tab        | "\u{b}"
+  form_feed           | "\u{c}"
+  next_line           | "\u{85}"
+  line_separator      | "\u{2028}"
+  paragraph_separator | "\u{2029}"
+}
+
+type Row = name_first | address_first | name_only | address_only
+
+test "each line keeps its own name and number, however lines end" (rows: List<(Row, Ending)>) {
+  var list = "", expected = List<Text>()
+  for number, (row, ending) in rows {
+    (name, address) = ("Kim{number}", "p{number}@x.com")
+    (typed, shown) = match row {
+      :name_first => ("{name}, {address}", "{name}={address}")
+      :address_first => ("{address}\t{name}", "{name}={address}")
+      :name_only => (name, "no_address: {name}")
+      :address_only => (address, "={address}")
+    }
+
+    list.add("{typed}{ending.typed}")
+    expected.push(shown)
+  }
+
+  expect summary(list) == expected
+  for at, entry in read_list(list) { expect entry.line == at + 1 }
+}
+
 test "a name has at most 200 characters" {
   expect read_list("{"é".repeat(200)} a@x.com")[0].reading is :guest(_)
   expect read_list("{"é".repeat(201)} a@x.com")[0].reading == :unreadable(:name_too_long)
