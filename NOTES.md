@@ -49,6 +49,7 @@
 - An admin can't lower the places below the number that are held. No offer makes someone an admin,
   and the last admin can't leave or step down.
 - A paste is refused whole if it names a team that's unknown or that the sender can't invite to.
+- Any of Unicode's line breaks ends a pasted line, a bare carriage return too.
 - On a pasted line with one address, all the other words are the name. A line with several is split
   at semicolons, then at commas, then between addresses. A person keeps the first name that's given.
 - Punctuation and symbols around a pasted address are dropped. Any of `#$%&+/=^_~` can begin an

@@ -21,7 +21,8 @@ type Token = word(Text) | candidate(Text) | comma | semicolon
 
 pub fn read_list(list: Str) -> List<Entry> {
   var entries = List<Entry>()
-  for index, line in list.lines() {
+  lines = list.lines().flat_map(part => unicode.split_where(part, char => is_line_break(char)))
+  for index, line in lines {
     for tokens in split_people(tokenize(line)) {
       if tokens.any(token => token is :word(_) | :candidate(_)) {
         entries.push(read_entry(index + 1, tokens))
@@ -30,6 +31,11 @@ pub fn read_list(list: Str) -> List<Entry> {
   }
 
   entries
+}
+
+// `lines` knows only LF and CR LF. Spreadsheets and word processors write these too.
+fn is_line_break(char: Char) -> Bool {
+  char is '\r' | '\u{b}' | '\u{c}' | '\u{85}' | '\u{2028}' | '\u{2029}'
 }
 
 fn tokenize(line: Str) -> List<Token> {
