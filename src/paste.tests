@@ -100,6 +100,11 @@ test "a quoted name is neither split nor invited" {
     == ["bo@old.com=bo@x.com"]
 }
 
+test "a name in single quotes, as Outlook writes it, isn't invited" {
+  expect summary("'bo@old.com' <bo@x.com>; 'Ann Lee' <ann@x.com>")
+    == ["bo@old.com=bo@x.com", "Ann Lee=ann@x.com"]
+}
+
 test "an apostrophe inside an address stays" {
   expect summary("Pat O'Neil <o'neil@x.com>") == ["Pat O'Neil=o'neil@x.com"]
 }
