@@ -105,6 +105,29 @@ test "a name in single quotes, as Outlook writes it, isn't invited" {
     == ["bo@old.com=bo@x.com", "Ann Lee=ann@x.com"]
 }
 
+test "any name in any quotes stays a name, and takes in no neighbor" {
+  (opening, closing) =
+    each(("\"", "\""), ("“", "”"), ("„", "“"), ("«", "»"), ("'", "'"), ("‘", "’"), ("’", "’"))
+  name = each("Bo", "Kim, Bo; Sales", "bo@old.com", "o'neil@old.com", "Bo O’Neil (bo@old.com)")
+  gap = each("", " ", "\u{a0}\u{200e}")
+  bo = "{opening}{name}{closing}{gap}<bo@x.com>"
+  expect summary(bo) == ["{name}=bo@x.com"]
+
+  for neighbor in ["'a@x.com'", "'t Hooft <a@x.com>", "James' <a@x.com>", "'Ann' <a@x.com>"] {
+    expect addresses("{neighbor}, {bo}") == ["a@x.com", "bo@x.com"]
+    expect addresses("{bo}, {neighbor}") == ["bo@x.com", "a@x.com"]
+  }
+}
+
+test "stray quotes don't hide a person inside a name" {
+  quote = each("\"", "”", "'", "’")
+  list = each(
+    "Bo{quote} <b@x.com>, Cy{quote} <c@x.com>",
+    "{quote}t Hooft <b@x.com>, James{quote} <c@x.com>",
+  )
+  expect addresses(list) == ["b@x.com", "c@x.com"]
+}
+
 test "an apostrophe inside an address stays" {
   expect summary("Pat O'Neil <o'neil@x.com>") == ["Pat O'Neil=o'neil@x.com"]
 }
