@@ -52,6 +52,8 @@
 - Any of Unicode's line breaks ends a pasted line, a bare carriage return too.
 - On a pasted line with one address, all the other words are the name. A line with several is split
   at semicolons, then at commas, then between addresses. A person keeps the first name that's given.
+- What's in single or double quotes just before a `<` is a name, even if it has an address in it.
+  Without the quotes, `bo@old.com <bo@x.com>` is two people.
 - Punctuation and symbols around a pasted address are dropped. Any of `#$%&+/=^_~` can begin an
   address, so it stays at the front unless it also follows the address. An address with a sign beyond
   ASCII inside it, such as a long dash or a curly apostrophe, is a `bad_address`.

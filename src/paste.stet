@@ -62,20 +62,46 @@ fn tokenize(line: Str) -> List<Token> {
 // In `"Lee, Ann" <ann@example.com>`, what's quoted is a name even if it has a comma or an @.
 // Returns it, and the text that follows.
 fn display_name(text: Str) -> (Str, Str)? {
-  (name, rest) = unicode.split_prefix_where(try after_quote(text), char => not is_quote(char))
-  (_, after) = unicode.split_prefix_where(
-    try after_quote(rest),
-    char => char.is_space() or unicode.is_default_ignorable(char),
-  )
-  if after.starts_with("<") { (name, after) } else { none }
+  (name, rest) = try (in_double_quotes(text) else in_single_quotes(text))
+  (_, after) =
+    unicode.split_prefix_where(rest, char => char.is_space() or unicode.is_default_ignorable(char))
+  if after.starts_with("<") and not spans_people(name) { (name, after) } else { none }
 }
 
-fn after_quote(text: Str) -> Str? {
+// In `Bo" <bo@example.com>, Cy" <cy@example.com>`, the quotes aren't a pair.
+fn spans_people(name: Str) -> Bool { name.trim_suffix(">").cut('@').1?.has('>') else false }
+
+fn in_double_quotes(text: Str) -> (Str, Str)? {
+  inside = try after_mark(text, char => is_quote(char))
+  (name, rest) = unicode.split_prefix_where(inside, char => not is_quote(char))
+  (name, try after_mark(rest, char => is_quote(char)))
+}
+
+// One that's between letters is an apostrophe, as in `'Pat O'Neil'`.
+fn in_single_quotes(text: Str) -> (Str, Str)? {
+  inside = try after_mark(text, char => is_single_quote(char))
+  var follows_letter = false
+  for (at, char) in unicode.char_indices(inside) {
+    rest = inside[at + char.utf8_size()..]
+    precedes_letter = rest.chars.first() is some(next) and unicode.is_letter(next)
+    if is_single_quote(char) and not (follows_letter and precedes_letter) {
+      return (inside[..at], rest)
+    }
+
+    follows_letter = unicode.is_letter(char)
+  }
+
+  none
+}
+
+fn after_mark(text: Str, is_mark: fn(Char) -> Bool) -> Str? {
   first = try text.chars.first()
-  if is_quote(first) { text[first.utf8_size()..] } else { none }
+  if is_mark(first) { text[first.utf8_size()..] } else { none }
 }
 
 fn is_quote(char: Char) -> Bool { char is '"' | '“' | '”' | '„' | '«' | '»' }
+
+fn is_single_quote(char: Char) -> Bool { char is '\'' | '‘' | '’' }
 
 fn is_comma(char: Char) -> Bool { char is ',' | '，' | '、' | '\u{60c}' }
 

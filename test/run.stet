@@ -82,6 +82,7 @@ fn main() {
 
   paste_amid(admin, id, "_", ".")
   paste_amid(admin, id, "“", "\u{200b}")
+  paste_amid(admin, id, "' ", " ’")
 
   // Fill the queue with people who have 50 offers each, and then give them all places at once.
   code = paste(admin, id, 1, 0, 20)[0].code else panic("a new guest gets a code")
