@@ -68,6 +68,11 @@ test "a name that's joined to an address by a sign beyond ASCII never makes a se
   expect summary(text) == ["bad_address: {text}"]
 }
 
+test "an address with a ligature or with full-width letters isn't a second person" {
+  text = each("\u{fb01}ona@x.com", "fiona@ｘ.com")
+  expect summary("fiona@x.com\n{text}") == ["=fiona@x.com", "bad_address: {text}"]
+}
+
 test "an address keeps its own signs, accents and digits" {
   text = each(
     "_a.b-c+d=e/f@x-1.com",
