@@ -73,6 +73,18 @@ test "an address with a ligature or with full-width letters isn't a second perso
   expect summary("fiona@x.com\n{text}") == ["=fiona@x.com", "bad_address: {text}"]
 }
 
+test "no other form of a plain letter or digit makes a second person, wherever it is" {
+  for styled in chars_with("Letter") + chars_with("Number") {
+    plain = unicode.nfkc("{styled}")
+    if not plain.bytes.all(byte => byte.is_letter() or byte.is_digit()) { continue }
+    for pattern in ["a?b@x.com", "ab@x?y.com", "a?\u{301}@x.com"] {
+      meant = addresses(pattern.replace("?", plain))
+      expect meant.size == 1
+      expect addresses(pattern.replace("?", "{styled}")).all(found => found == meant[0])
+    }
+  }
+}
+
 test "an address keeps its own signs, accents and digits" {
   text = each(
     "_a.b-c+d=e/f@x-1.com",
@@ -80,6 +92,7 @@ test "an address keeps its own signs, accents and digits" {
     "संपर्क@डाटामेल.भारत",
     "a@x.இந்தியா",
     "用户@例子.中国",
+    "น้ำ@x.com",  // Its last letter has a compatibility form, but this is how Thai is written.
   )
   expect addresses("'{text}'.") == [text]
 }
