@@ -9,7 +9,7 @@
   Confirming addresses by mail would close both gaps.
 - **Which rare spellings are one address?** Case is ignored letter by letter, so `ß` and `SS` differ.
   So do Turkish `ı` and `I`, `İ` and `i`, and the two cases of some Greek letters with an iota below.
-  Full-width letters and a domain's `xn--` form count as other addresses too. Someone who is invited
+  A domain's `xn--` form counts as another address too. Someone who is invited
   under two of these holds two places until one is withdrawn. Some of the pairs can be different
   mailboxes, and merging any would change the keys of stored accounts, so they're left apart.
 - **Should invitations expire?** SPEC.md gives no deadline, so there is none. A guest who never
@@ -57,6 +57,8 @@
 - Punctuation and symbols around a pasted address are dropped. Any of `#$%&+/=^_~` can begin an
   address, so it stays at the front unless it also follows the address. An address with a sign beyond
   ASCII inside it, such as a long dash or a curly apostrophe, is a `bad_address`.
+- A pasted address with a styled form of an ASCII letter or digit, such as `ﬁ` or a full-width `ｘ`,
+  is a `bad_address`. An account can be made with one, but can't be invited.
 - An address that has `/./` or `/../` in it is a `bad_address`, since no path can name it. To withdraw
   one that's already stored, put a zero-width space (`%E2%80%8B`) before each such run of dots.
 - A paste that's repeated under an `idempotency-key` gets 409 `already_done`, since codes aren't

@@ -16,6 +16,11 @@ pub fn Address.read(text: Str) -> Address? {
   if account.is_email(spelling) { Address(spelling) } else { none }
 }
 
+// A ligature such as `ﬁ`, or a full-width `ｘ`, passes for plain letters but makes another address.
+pub fn Address.has_styled_letter(self) -> Bool {
+  Text(self).chars.any(char => Int(char) > 127 and unicode.nfkc("{char}").is_ascii())
+}
+
 // The router and signing up both refuse an address such as `a/../b@example.com`, so an invitation
 // to it could be neither withdrawn nor accepted.
 pub fn Address.fits_in_path(self) -> Bool {

@@ -197,7 +197,10 @@ fn read_entry(line: Int, tokens: [Token]) -> Entry {
 fn read_guest(candidate: Text?, name: Str) -> Reading {
   text = candidate else return :unreadable(:no_address)
   address = Address.read(text) else return :unreadable(:bad_address)
-  if has_stray_sign(text) or not address.fits_in_path() { return :unreadable(:bad_address) }
+  if has_stray_sign(text) or address.has_styled_letter() or not address.fits_in_path() {
+    return :unreadable(:bad_address)
+  }
+
   if name.char_count() > max_name_chars { return :unreadable(:name_too_long) }
   :guest(Guest { address, name })
 }
