@@ -97,6 +97,11 @@ test "an address keeps its own signs, accents and digits" {
   expect addresses("'{text}'.") == [text]
 }
 
+test "a link to someone's profile isn't a second person" {
+  expect summary("Ann Lee, ann@x.com, https://medium.com/@ann.lee")
+    == ["no_address: Ann Lee", "=ann@x.com", "bad_address: https //medium.com/@ann.lee"]
+}
+
 test "a line can have several people" {
   expect summary(
     each(
