@@ -102,6 +102,19 @@ test "a link to someone's profile isn't a second person" {
     == ["no_address: Ann Lee", "=ann@x.com", "bad_address: https //medium.com/@ann.lee"]
 }
 
+test "no part of a link takes a place, however it's set off" {
+  link = each(
+    "https://medium.com/@ann.lee",
+    "www.tiktok.com/@ann.lee",
+    "https://x.com/people/ann@old.com",
+    "https://x.com/find?email=ann@old.com",
+    "ssh://git@x.com",
+  )
+  (opening, closing) =
+    each(("", ""), ("", "/"), ("", "/."), ("<", ">"), ("[Ann](", ")"), ("_", "_"))
+  expect addresses("ann@x.com {opening}{link}{closing}") == ["ann@x.com"]
+}
+
 test "a line can have several people" {
   expect summary(
     each(
