@@ -59,6 +59,7 @@
   ASCII inside it, such as a long dash or a curly apostrophe, is a `bad_address`.
 - A pasted address with a styled form of an ASCII letter or digit, such as `ﬁ` or a full-width `ｘ`,
   is a `bad_address`. An account can be made with one, but can't be invited.
+- A pasted link with an @ is a `bad_address`. That's a word that begins with `//` or has `/@` in it.
 - An address that has `/./` or `/../` in it is a `bad_address`, since no path can name it. To withdraw
   one that's already stored, put a zero-width space (`%E2%80%8B`) before each such run of dots.
 - A paste that's repeated under an `idempotency-key` gets 409 `already_done`, since codes aren't

@@ -131,9 +131,15 @@ fn trim_punctuation(word: Str) -> Str {
   unicode.split_prefix_where(rest, char => is_punctuation(char) and not kept.has(char)).1
 }
 
+// `https://example.com/@ann.lee` has an address's shape after its colon.
+fn is_link(word: Str) -> Bool { word.starts_with("//") or word.contains("/@") }
+
 // Returns none for decoration, such as a bullet or an item's number.
 fn classify(word: Str) -> Token? {
-  if word.has('@') { return :candidate(trim_punctuation(word)) }
+  if word.has('@') {
+    return :candidate(if is_link(word) { word } else { trim_punctuation(word) })
+  }
+
   if word.equals_no_case_ascii("mailto") or not word.chars.any(char => unicode.is_letter(char)) {
     return none
   }
@@ -197,10 +203,8 @@ fn read_entry(line: Int, tokens: [Token]) -> Entry {
 fn read_guest(candidate: Text?, name: Str) -> Reading {
   text = candidate else return :unreadable(:no_address)
   address = Address.read(text) else return :unreadable(:bad_address)
-  if has_stray_sign(text) or address.has_styled_letter() or not address.fits_in_path() {
-    return :unreadable(:bad_address)
-  }
-
+  if is_link(text) or has_stray_sign(text) { return :unreadable(:bad_address) }
+  if address.has_styled_letter() or not address.fits_in_path() { return :unreadable(:bad_address) }
   if name.char_count() > max_name_chars { return :unreadable(:name_too_long) }
   :guest(Guest { address, name })
 }
