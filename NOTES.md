@@ -3,17 +3,29 @@
 ## Open questions
 - **Who vouches for an address?** SPEC.md has leads hand out codes and calls for no mail, so nothing
   confirms that an account's address is its owner's. Accepting takes both a code and the account
-  with the invited address. But until a guest has signed up, a lead who holds a code for them could
-  sign up in their name, and collect the other leads' offers too. A stranger could also take the
-  address first: that lets nobody in, but the guest then needs an invitation to another address.
-  Confirming addresses by mail would close both gaps.
+  with the invited address. But any lead can list the guests and get a code for one by inviting them
+  too. Until that guest has signed up, the lead can sign up in their name and collect the other
+  leads' offers, and so come to lead another team. A stranger could also take the address first:
+  that lets nobody in, but the guest then needs an invitation to another address. Confirming
+  addresses by mail would close both gaps. Without mail, a code could open only the offers that its
+  sender could make, but a guest would then need a code from each team.
+- **Who may fill the store?** Anyone can sign up and create workspaces, and the quotas let one
+  account store several gigabytes. About a hundred of the largest pastes fill a server that has
+  1 GiB. Everyone's pastes then get 507, though people can still log in, accept, withdraw and remove.
+  The operator could approve who creates workspaces, or an account could have a quota of offers.
+- **Who may name a member?** A person keeps the first name that's given, and no route corrects it. So
+  any lead can name a member who has no name, even an admin, by pasting them with one. The name stays
+  if the offer is withdrawn. A paste could leave members' names alone, or members could set their own.
 - **Which rare spellings are one address?** Case is ignored letter by letter, so `ß` and `SS` differ.
-  So do Turkish `ı` and `I`, `İ` and `i`, and the two cases of some Greek letters with an iota below.
-  A domain's `xn--` form counts as another address too. Someone who is invited
-  under two of these holds two places until one is withdrawn. Some of the pairs can be different
-  mailboxes, and merging any would change the keys of stored accounts, so they're left apart.
+  So do Turkish `ı` and `I`, `İ` and `i`, the two cases of some Greek letters with an iota below, and
+  the two widths of katakana. A domain's `xn--` form, which a browser's email field may send, counts
+  as another address too. Someone who is invited under two of these holds two places until one is
+  withdrawn. Some of the pairs can be different mailboxes, and merging any would change the keys of
+  stored accounts, so they're left apart.
 - **Should invitations expire?** SPEC.md gives no deadline, so there is none. A guest who never
-  answers holds a place until the invitation is withdrawn, even if all its offers would lapse.
+  answers holds a place or a turn until the invitation is withdrawn, even if all its offers would
+  lapse. So when a lead leaves, an admin has to withdraw that lead's invitations one by one. They
+  could instead end after some days, or when their sender is removed.
 - **May a lead appoint another lead?** Here they may, in their own team.
 
 ## Rules that must always hold
@@ -32,7 +44,8 @@
 ## Other rules
 - A person is an email address. Case, Unicode composition and invisible characters don't count, but
   dots and `+tags` do, since only some mail providers ignore them.
-- Logging out ends one token, and leaves the account's others working.
+- A password has at least 8 characters, and can't be a common one.
+- A token lasts 30 days, and an account has at most 20. Logging out ends one, and leaves the others.
 - An account's address can't be changed, and an account can't be deleted.
 - A code opens the whole invitation only while one of its own sender's offers stands. So a removed
   lead can't use a code that they kept to get in on someone else's offer.
@@ -45,7 +58,8 @@
 - The queue is in the order of pasting, and further offers don't move a guest.
 - A sender's new offer replaces their own earlier one in that team, even if it's lower.
 - A member can be invited to further teams or higher roles, which takes no place and never waits.
-- A member who leaves or is removed loses their own open invitation too.
+- A member who leaves or is removed loses their own open invitation too. One who is only demoted
+  keeps it, and can regain a role by accepting an offer that still stands.
 - An admin can't lower the places below the number that are held. No offer makes someone an admin,
   and the last admin can't leave or step down.
 - A paste is refused whole if it names a team that's unknown or that the sender can't invite to.
