@@ -91,9 +91,9 @@ The proofs trust the store and its indexes, and the library that says who is sig
   have at least its role, or it has lapsed, or they're a member who is leaving.
 - Only its sender can issue or replace a code. A sender has a code for a person just as long as they
   have an offer open to them.
-- Unless an admin makes the change, a membership changes only when that person leaves or accepts.
-  Each role that they gain then comes from an offer whose sender is still an admin or that team's
-  lead, and no role goes down.
+- Unless an admin makes the change, whether someone is a member, and with which roles, changes only
+  when that person leaves or accepts. Each role that they gain then comes from an offer whose sender
+  is still an admin or that team's lead, and no role goes down. No rule covers a person's name.
 - Only an admin changes a workspace's places or teams, and only its members and guests change
   anything else in it.
 
@@ -101,7 +101,8 @@ The proofs trust the store and its indexes, and the library that says who is sig
 - Accepting, for admins too: no role goes down, and none is gained without an offer that stands. If
   the code's sender has such an offer, the guest gets at least the role of every offer that stands.
   The guest has each role that's reported as `granted`. The other outcomes are only tested.
-- Checking a code: it passes only if its hash is stored for the account's own address.
+- Checking a code: it passes only if its hash is stored for the account's own address. That a wrong
+  code has another hash is only tested, and codes are as hard to guess as the library's random bytes.
 - Filling free places: they go to the front of the queue, and none stays free while someone waits.
 - Showing a workspace, its members or its invitations: someone who isn't a member gets the same
   answer whatever it holds, and whether or not it exists (src/privacy.stet). That says nothing of
@@ -120,6 +121,8 @@ two guests get the same turn, a workspace has an admin, and an account creates a
   ASCII sign is tried inside one, and short mixes of slashes, dots and escapes.
 - That a wrong password is refused, that logging out ends a token, and that nobody else sees a
   sender's code.
+- That withdrawing ends an offer, that a new offer or code ends the one that it replaces, and that
+  accepting uses the invitation up. The proofs say who may end these, and not that they do end.
 - That crashes and simultaneous requests lose nothing.
 - That valid requests succeed, with the right replies. Over random histories, each paste's entries,
   each acceptance's report and the lists of members and invitations are compared whole with a plain
