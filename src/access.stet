@@ -38,6 +38,8 @@ pub fn lead_or_admin(state: State, user_id: Str, workspace_id: Str) -> Viewer {
   viewer
 }
 
+pub fn Viewer.is_admin(self) -> Bool { @membership.is_admin }
+
 pub fn Viewer.may_withdraw(self, offer: Offer) -> Bool {
   @membership.is_admin or offer.sender == @address
 }

@@ -39,6 +39,11 @@ pub fn Invitation.add_all(edit self, offers: [Offer]) {
 
 // A sender who has no offers left loses their code.
 pub fn Invitation.retain(edit self, keeps: fn(Offer) -> Bool) {
+  claim @offers == (old @offers).filter(keeps)
+  claim every sender, _ in @codes {
+    any offer in @offers { offer.sender == sender }
+  }
+
   claim every sender, hash in @codes { (old @codes).get(sender) == hash }
   claim if (old self).codes_match_offers() { @codes_match_offers() }
 

@@ -357,6 +357,31 @@ test "a lead withdraws their own offers, and an admin everyone's" with scenarios
   })
 }
 
+data Company { acme: Text, ann: TestClient, dee: TestClient, fay: TestClient, gil: TestClient }
+
+// A workspace with 4 places. Ann is its admin, Dee leads design and Fay leads finance. Gil has an
+// account, but isn't a member.
+fn company() -> Company {
+  ann = sign_up("ann")
+  acme = found(ann, 4)
+  expect ann.post("{acme}/teams", `{"name":"finance"}`).status() == 201
+  dee = hire(ann, acme, "dee", "design", "lead")
+  fay = hire(ann, acme, "fay", "finance", "lead")
+  Company { acme, ann, dee, fay, gil: sign_up("gil") }
+}
+
+test "a withdrawn offer ends with its code, and the other lead's stay" with scenarios {
+  with_server(() => {
+    Company { acme, ann, dee, fay, gil } = company()
+    from_dee = invite(dee, acme, "gil", "design", "viewer")
+    from_fay = invite(fay, acme, "gil", "finance", "editor")
+    expect withdraw(dee, acme, "gil").status() == 204
+    expect column(ann.get("{acme}/invitations"), "items.0.offers", "sender") == "fay@example.com"
+    expect accept(gil, from_dee).status() == 404
+    expect accept(gil, from_fay).json_at("roles") == `{"finance":"editor"}`
+  })
+}
+
 test "a lead can't take a place with an address that no path can name" with scenarios {
   with_server(() => {
     ann = sign_up("ann")

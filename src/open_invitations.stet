@@ -72,6 +72,13 @@ fn withdraw(caller: SignedIn<Text>, request: Request, id: Str, email: WithSlashe
 
 // Withdraws all the offers to this person that the viewer may.
 fn withdraw_offers(edit state: State, viewer: Viewer, address: Address) {
+  // The viewer's own offers end, and an admin ends everyone's.
+  claim if succeeds {
+    every offer in state.invitation(viewer.workspace_id, address).offers {
+      offer.sender != viewer.address and not viewer.is_admin()
+    }
+  }
+
   claim places.places_taken(state, viewer.workspace_id)
     <= places.places_taken(old state, viewer.workspace_id)
 

@@ -107,6 +107,10 @@ pub spec fn State.ticket(self, workspace_id: Str, address: Address) -> Int? {
   @people.row((workspace_id, address))?.ticket()
 }
 
+pub spec fn State.invitation(self, workspace_id: Str, address: Address) -> Invitation {
+  @people.row((workspace_id, address))?.invitation else Invitation {}
+}
+
 pub fn State.admin_count(self, workspace_id: Str) -> Int {
   @people.count_by(it => it.admins, workspace_id)
 }
