@@ -382,6 +382,28 @@ test "a withdrawn offer ends with its code, and the other lead's stay" with scen
   })
 }
 
+test "a lead's code doesn't open an offer in another team, which waits for its own" with scenarios {
+  with_server(() => {
+    Company { acme, ann, dee, gil, .. } = company()
+    from_ann = invite(ann, acme, "gil", "finance", "lead")
+    from_dee = invite(dee, acme, "gil", "design", "viewer")
+    first = accept(gil, from_dee)
+    expect first.json_at("roles") == `{"design":"viewer"}` and first.json_at("is_member") == "true"
+    expect column(first, "offers", "outcome") == "needs_own_code granted"
+
+    listed = ann.get("{acme}/invitations")
+    expect column(listed, "items", "status") == "member"
+    expect column(listed, "items.0.offers", "sender") == "ann@example.com"
+    expect accept(gil, from_dee).status() == 404
+
+    power_loss()
+    start([])
+    second = accept(gil, from_ann)
+    expect second.json_at("roles") == `{"design":"viewer","finance":"lead"}`
+    expect column(second, "offers", "outcome") == "granted"
+  })
+}
+
 test "a lead can't take a place with an address that no path can name" with scenarios {
   with_server(() => {
     ann = sign_up("ann")
