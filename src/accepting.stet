@@ -68,6 +68,23 @@ fn accept(edit state: State, id: Str, guest: Address, code_sender: Address) -> L
     }
   }
 
+  // A code gives no role that its sender couldn't offer.
+  claim every team: Team {
+    state.membership(id, guest)?.roles.get(team)
+        == (old state).membership(id, guest)?.roles.get(team)
+      or (old state).may_offer(id, code_sender, team)
+  }
+
+  // An offer that stands, and that the code's sender couldn't make, stays with its own code.
+  claim every offer in offered {
+    if (old state).lapse(id, offer) is none
+        and not (old state).may_offer(id, code_sender, offer.team) {
+      state.invitation(id, guest).offers.has(offer)
+        and state.invitation(id, guest).codes.get(offer.sender)
+          == (old state).invitation(id, guest).codes.get(offer.sender)
+    }
+  }
+
   // A code whose sender has an offer that stands gets the guest every offer that does.
   claim if any own in offered {
     own.sender == code_sender and (old state).lapse(id, own) is none

@@ -167,18 +167,19 @@ fn Model.accept(edit self, code: Code, reply: Reply) -> Int {
   all = @offers.filter(offer => offer.guest == guest)
   good = all.filter(offer => @may_invite(offer.sender, offer.team))
   opens = good.any(offer => offer.sender == code.sender)
+  opened = good.filter(offer => opens and @may_invite(code.sender, offer.team))
   outcomes = all.map<Text>(offer => {
     if @lapse(offer) is some(reason) { return reason }
-    if not opens { return "needs_own_code" }
+    if not opened.has(offer) { return "needs_own_code" }
     if @level(guest, offer.team) >= Int(offer.role) { return "already_held" }
-    is_beaten = good.any(other => other.team == offer.team and Int(other.role) > Int(offer.role))
+    is_beaten = opened.any(other => other.team == offer.team and Int(other.role) > Int(offer.role))
     if is_beaten { "outranked" } else { "granted" }
   })
 
-  @offers.retain(offer => offer.guest != guest or (not opens and good.has(offer)))
-  if opens {
+  @offers.retain(offer => offer.guest != guest or (good.has(offer) and not opened.has(offer)))
+  for offer in opened {
     @members.push_unique(guest)
-    for offer in good { @grants.push((guest, offer.team, offer.role)) }
+    @grants.push((guest, offer.team, offer.role))
   }
 
   expect json.decode_strict<replies.Report>(reply.body) == replies.Report {

@@ -128,12 +128,15 @@ pub fn State.save_person(edit self, workspace_id: Str, address: Address, take pe
   }
 }
 
+pub spec fn State.may_offer(self, workspace_id: Str, sender: Address, team: Team) -> Bool {
+  @people.row((workspace_id, sender))?.standing is some(:member(held))
+    and (held.is_admin or held.roles.get(team) == :lead)
+}
+
 // Returns none if the sender could make this offer now.
 pub fn State.lapse(self, workspace_id: Str, offer: Offer) -> Lapse? {
   // The rules and the routes both call this, so only this claim would notice a mistake in it.
-  claim (result is none)
-    == (@people.row((workspace_id, offer.sender))?.standing is some(:member(held))
-      and (held.is_admin or held.roles.get(offer.team) == :lead))
+  claim (result is none) == @may_offer(workspace_id, offer.sender, offer.team)
 
   offers.lapse(@membership(workspace_id, offer.sender), offer.team)
 }
