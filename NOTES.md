@@ -1,14 +1,6 @@
 # Notes
 
 ## Open questions
-- **Who vouches for an address?** SPEC.md has leads hand out codes and calls for no mail, so nothing
-  confirms that an account's address is its owner's. Accepting takes both a code and the account
-  with the invited address. But any lead can list the guests and get a code for one by inviting them
-  too. Until that guest has signed up, the lead can sign up in their name and collect the other
-  leads' offers, and so come to lead another team. A stranger could also take the address first:
-  that lets nobody in, but the guest then needs an invitation to another address. Confirming
-  addresses by mail would close both gaps. Without mail, a code could open only the offers that its
-  sender could make, but a guest would then need a code from each team.
 - **Who may fill the store?** Anyone can sign up and create workspaces, and the quotas let one
   account store several gigabytes. About a hundred of the largest pastes fill a server that has
   1 GiB. Everyone's pastes then get 507, though people can still log in, accept, withdraw and remove.
@@ -31,7 +23,8 @@
 ## Rules that must always hold
 1. Our members and our pending guests together never outnumber our places.
 2. I take only one place, however many leads invite me and however they spell my address.
-3. An offer gives me a role only if its sender could still make it when I accept, and then I get it.
+3. An offer gives me a role only if its sender could still make it when I accept, and then I get it
+   if my code opens it.
 4. Accepting an invitation never lowers a role that I have.
 5. I don't wait while a place is free, and nobody who was queued after me gets a place before me.
 6. Nobody outside our workspace can see or change it, and it always has an admin.
@@ -40,6 +33,10 @@
 9. Only I can replace my code for someone, and it lasts just as long as my offers to them.
 10. Only my password logs in to my account, and a token that I've logged out with never works again.
 11. No paste invites an address that couldn't sign up, or that an admin couldn't withdraw or remove.
+12. A code never gives me a role that its sender couldn't offer me at that moment.
+13. An offer that stands, and that my code didn't open, is still there for me to accept with its
+    sender's code.
+14. An offer that's withdrawn or used ends, and so does the code of a sender who has no offer left.
 
 ## Other rules
 - A person is an email address. Case, Unicode composition and invisible characters don't count, but
@@ -47,12 +44,10 @@
 - A password has at least 8 characters, and can't be a common one.
 - A token lasts 30 days, and an account has at most 20. Logging out ends one, and leaves the others.
 - An account's address can't be changed, and an account can't be deleted.
-- A code opens the whole invitation only while one of its own sender's offers stands. So a removed
-  lead can't use a code that they kept to get in on someone else's offer.
 - Authority counts only at the moment of acceptance. An offer stands if its sender lost the right to
   make it and has since regained it.
-- An accepted invitation is used up, with its lapsed offers and all its codes. If every offer lapses,
-  the guest doesn't join, and their place goes to the queue.
+- Accepting ends the lapsed offers in every team, even if the code opens nothing. If every offer
+  lapses, a guest doesn't join, and their place goes to the queue.
 - A queued guest gets their code at once, but it's refused with 409 `queued` until they have a place.
   Nobody is notified when they get one.
 - The queue is in the order of pasting, and further offers don't move a guest.

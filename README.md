@@ -5,8 +5,10 @@ places. A lead pastes an untidy list, chooses teams and roles, and gets codes to
 spots duplicates, combines the offers to one person, holds a place for each guest and queues the
 overflow. When a guest accepts, it checks each sender's authority again, and reports on every offer.
 
-It sends no mail, so it doesn't confirm addresses. NOTES.md says what that allows, and has the finer
-rules.
+It sends no mail, so it doesn't confirm addresses, and someone else can sign up first with a guest's
+address. They get nothing without a code, but a lead can get one by inviting that address, and can
+then join under it in the teams that they lead. Either way, the real guest needs an invitation to
+another address. NOTES.md has the finer rules.
 
 ## Running it
 
@@ -66,6 +68,11 @@ A refusal is `{"error": CODE, "message": …}`. `GET /healthz` says whether the 
 A sender gets one `code` for each person, and is shown it once. It goes on working as they add
 offers. To replace lost codes, paste those people again with `"new_codes": true`.
 
+**A code opens** the offers that its sender could make at that moment, whoever sent them: all of them
+for an admin, and for a lead those in the teams that they lead. It opens none unless one of its
+sender's own offers stands. So a guest may need a code from each team. The first that opens anything
+makes them a member, and the others take no further place and never wait.
+
 **Each offer in an acceptance** has an `outcome`:
 
 | Outcome | Meaning |
@@ -74,7 +81,7 @@ offers. To replace lost codes, paste those people again with `"new_codes": true`
 | `already_held` | They already had this role, or a higher one |
 | `outranked` | Another offer gave them a higher role in the team |
 | `sender_left`, `sender_not_lead` | It lapsed, since its sender could no longer make it |
-| `needs_own_code` | It's still open. All the offers from the sender of this code lapsed, so use another sender's |
+| `needs_own_code` | This code didn't open it. It's still open, and its sender's code still works |
 
 ## How the rules are checked
 The proofs trust the store and its indexes, and the library that says who is signed in.
@@ -98,9 +105,12 @@ The proofs trust the store and its indexes, and the library that says who is sig
   anything else in it.
 
 **Proved of single functions.** That the routes call them with the right values is only tested.
-- Accepting, for admins too: no role goes down, and none is gained without an offer that stands. If
-  the code's sender has such an offer, the guest gets at least the role of every offer that stands.
+- Accepting, for admins too: no role goes down, and none is gained without an offer that stands, or
+  in a team where the code's sender couldn't offer it. If that sender has an offer that stands, the
+  guest gets at least the role of every offer that stands in the sender's teams, and those offers
+  end. Lapsed offers end too, and so does the code. Every other offer stays, with its sender's code.
   The guest has each role that's reported as `granted`. The other outcomes are only tested.
+- Withdrawing: a sender's own offers to that person end, and an admin ends all of them.
 - Checking a code: it passes only if its hash is stored for the account's own address. That a wrong
   code has another hash is only tested, and codes are as hard to guess as the library's random bytes.
 - Filling free places: they go to the front of the queue, and none stays free while someone waits.
@@ -121,8 +131,8 @@ two guests get the same turn, a workspace has an admin, and an account creates a
   ASCII sign is tried inside one, and short mixes of slashes, dots and escapes.
 - That a wrong password is refused, that logging out ends a token, and that nobody else sees a
   sender's code.
-- That withdrawing ends an offer, that a new offer or code ends the one that it replaces, and that
-  accepting uses the invitation up. The proofs say who may end these, and not that they do end.
+- That a new offer or code ends the one that it replaces. The proofs say who may replace these, and
+  not that they do end.
 - That crashes and simultaneous requests lose nothing.
 - That valid requests succeed, with the right replies. Over random histories, each paste's entries,
   each acceptance's report and the lists of members and invitations are compared whole with a plain

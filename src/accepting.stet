@@ -5,7 +5,6 @@ import server/http { Request, Response, SignedIn }
 import server/verbs { Verbs }
 import ./access
 import ./address { Address }
-import ./invitation { Invitation }
 import ./offers { Offer, Outcome }
 import ./places
 import ./roles { Membership, Role, Team }
@@ -46,12 +45,15 @@ fn accept_code(caller: SignedIn<Text>, request: Request, sent: Acceptance) -> Re
   })
 }
 
-// Settles the guest's invitation, and says what became of each offer.
+// Ends the offers that the code opens or that have lapsed, and says what became of each offer.
 //
-// A code opens the invitation only while one of its own sender's offers stands. Otherwise a lead
-// who was removed could use a code that they kept to get back in on someone else's offer.
+// Nothing confirms an address, so the guest may really be the code's sender. That's why a code
+// opens only offers that its sender could make, and none unless one of their own stands.
 fn accept(edit state: State, id: Str, guest: Address, code_sender: Address) -> List<Verdict> {
-  spec offered = (old state).people.row((id, guest))?.invitation.offers else []
+  spec offered = (old state).invitation(id, guest).offers
+  spec opens_any = any own in offered {
+    own.sender == code_sender and (old state).lapse(id, own) is none
+  }
 
   // No role goes down, not even an admin's, and no role goes up without an offer that stands.
   claim if (old state).membership(id, guest) is some(before) {
@@ -75,25 +77,41 @@ fn accept(edit state: State, id: Str, guest: Address, code_sender: Address) -> L
       or (old state).may_offer(id, code_sender, team)
   }
 
-  // An offer that stands, and that the code's sender couldn't make, stays with its own code.
+  // An offer that stands, and that this code doesn't open, stays with its sender's code.
   claim every offer in offered {
     if (old state).lapse(id, offer) is none
-        and not (old state).may_offer(id, code_sender, offer.team) {
+        and not (opens_any and (old state).may_offer(id, code_sender, offer.team)) {
       state.invitation(id, guest).offers.has(offer)
         and state.invitation(id, guest).codes.get(offer.sender)
           == (old state).invitation(id, guest).codes.get(offer.sender)
     }
   }
 
-  // A code whose sender has an offer that stands gets the guest every offer that does.
-  claim if any own in offered {
-    own.sender == code_sender and (old state).lapse(id, own) is none
-  } {
+  // A code whose sender has an offer that stands gets the guest every offer that does, in the
+  // teams where that sender may make offers. Those are used up.
+  claim if opens_any {
     state.membership(id, guest) is some(after) and every offer in offered {
-      if (old state).lapse(id, offer) is none { after.rank_in(offer.team) >= offer.role.rank }
+      if (old state).lapse(id, offer) is none
+          and (old state).may_offer(id, code_sender, offer.team) {
+        after.rank_in(offer.team) >= offer.role.rank
+          and not state.invitation(id, guest).offers.has(offer)
+      }
     }
   } else {
     identical(state.membership(id, guest), (old state).membership(id, guest))
+  }
+
+  // Lapsed offers end too, and so does this code.
+  claim every offer in state.invitation(id, guest).offers { (old state).lapse(id, offer) is none }
+  claim not state.invitation(id, guest).codes.has(code_sender)
+
+  // No code is issued, and nobody becomes an admin.
+  claim every sender, hash in state.invitation(id, guest).codes {
+    (old state).invitation(id, guest).codes.get(sender) == hash
+  }
+
+  claim if state.membership(id, guest)?.is_admin == true {
+    (old state).membership(id, guest)?.is_admin == true
   }
 
   // The report lists every offer, and the guest has each role that it calls granted.
@@ -114,20 +132,17 @@ fn accept(edit state: State, id: Str, guest: Address, code_sender: Address) -> L
   var person = state.person(id, guest)
   held = person.membership() else Membership {}
   standing = person.invitation.offers.filter(offer => state.lapse(id, offer) is none)
-  is_opened = standing.any(offer => offer.sender == code_sender)
-  raised: Membership? = if is_opened { offers.honor(held, standing) } else { none }
+  has_own_offer = standing.any(offer => offer.sender == code_sender)
+  authority = state.membership(id, code_sender)
+  opened = standing.filter(offer => has_own_offer and offers.lapse(authority, offer.team) is none)
+  raised = offers.honor(held, opened)
   verdicts = person.invitation.offers.map(offer => {
-    outcome = offers.outcome(offer, state.lapse(id, offer), held, raised)
+    outcome = offers.outcome(offer, state.lapse(id, offer), opened.has(offer), held, raised)
     Verdict { sender: offer.sender, team: offer.team, role: offer.role, outcome }
   })
 
-  if raised is some(membership) {
-    person.standing = :member(membership)
-    person.invitation = Invitation {}
-  } else {
-    person.invitation.retain(offer => standing.has(offer))
-  }
-
+  if has_own_offer { person.standing = :member(raised) }
+  person.invitation.retain(offer => standing.has(offer) and not opened.has(offer))
   state.save_person(id, guest, person)
   verdicts
 }

@@ -141,8 +141,10 @@ test "one person takes one place, however two leads write their address" with sc
     expect column(second, "entries", "result") == "combined bad_address"
     expect counts(ann, acme) == (2, 1, 0)
 
-    report = accept(sign_up("ZOË"), second.text_at("entries.0.code"))
-    expect report.json_at("roles") == `{"sales":"viewer","design":"editor"}`
+    zoe = sign_up("ZOË")
+    expect accept(zoe, second.text_at("entries.0.code")).json_at("roles") == `{"design":"editor"}`
+    report = accept(zoe, first.text_at("entries.0.code"))
+    expect report.json_at("roles") == `{"design":"editor","sales":"viewer"}`
     expect counts(ann, acme) == (3, 0, 0)
   })
 }
@@ -175,7 +177,7 @@ test "a person has at most 50 open offers" with scenarios {
   })
 }
 
-test "one code accepts every lead's offer, once, and only for the invited account" with scenarios {
+test "a code accepts its teams' offers, once, and only for the invited account" with scenarios {
   with_server(() => {
     (ann, cy) = (sign_up("ann"), sign_up("cy"))
     acme = found(ann, 3)
@@ -189,8 +191,11 @@ test "one code accepts every lead's offer, once, and only for the invited accoun
     expect accept(cy, each("", "{from_bo}0", "a".repeat(20_000))).status() == 404
 
     report = accept(cy, from_bo)
-    expect column(report, "offers", "outcome") == "outranked granted granted"
-    expect report.json_at("roles") == `{"design":"editor","sales":"viewer"}`
+    expect column(report, "offers", "outcome") == "outranked granted needs_own_code"
+    expect report.json_at("roles") == `{"design":"editor"}`
+    rest = accept(cy, from_ann)
+    expect column(rest, "offers", "outcome") == "granted"
+    expect rest.json_at("roles") == `{"design":"editor","sales":"viewer"}`
     expect counts(cy, acme) == (3, 0, 0)
     expect accept(cy, from_bo).status() == 404 and accept(cy, from_ann).status() == 404
   })
@@ -404,6 +409,68 @@ test "a lead's code doesn't open an offer in another team, which waits for its o
   })
 }
 
+test "a lead's code opens an admin's offer in the lead's own team" with scenarios {
+  with_server(() => {
+    Company { acme, ann, dee, gil, .. } = company()
+    from_ann = invite(ann, acme, "gil", "design", "editor")
+    _ = paste(ann, acme, "gil@example.com", "finance", "viewer")
+    first = accept(gil, invite(dee, acme, "gil", "design", "viewer"))
+    expect column(first, "offers", "outcome") == "granted needs_own_code outranked"
+    second = accept(gil, from_ann)
+    expect column(second, "offers", "outcome") == "granted"
+    expect second.json_at("roles") == `{"design":"editor","finance":"viewer"}`
+  })
+}
+
+test "an admin's code opens every team's offers, and uses up every code" with scenarios {
+  with_server(() => {
+    Company { acme, ann, dee, fay, gil } = company()
+    from_dee = invite(dee, acme, "gil", "design", "editor")
+    from_fay = invite(fay, acme, "gil", "finance", "editor")
+    from_ann = invite(ann, acme, "gil", "design", "viewer")
+    expect column(accept(gil, from_ann), "offers", "outcome") == "granted granted outranked"
+    for code in [from_dee, from_fay, from_ann] { expect accept(gil, code).status() == 404 }
+  })
+}
+
+test "a guest's second code takes no further place, and doesn't wait" with scenarios {
+  with_server(() => {
+    Company { acme, ann, dee, fay, gil } = company()
+    from_dee = invite(dee, acme, "gil", "design", "viewer")
+    from_fay = invite(fay, acme, "gil", "finance", "editor")
+    expect paste(ann, acme, "hal@example.com", "design", "viewer")
+        .int_at("entries.0.queue_position")
+      == 1
+    expect accept(gil, from_dee).status() == 200 and counts(ann, acme) == (4, 0, 1)
+    expect accept(gil, from_fay).text_at("roles.finance") == "editor"
+    expect counts(ann, acme) == (4, 0, 1)
+
+    listed = ann.get("{acme}/invitations")
+    expect column(listed, "items", "email") == "hal@example.com"
+    expect listed.int_at("items.0.queue_position") == 1
+  })
+}
+
+test "a code stops opening a team's offers when its sender stops leading it" with scenarios {
+  with_server(() => {
+    Company { acme, ann, dee, fay, gil } = company()
+    expect set_roles(ann, acme, "dee", `{"design":"lead","finance":"lead"}`).status() == 200
+    from_dee = invite(dee, acme, "gil", "design", "viewer")
+    _ = paste(dee, acme, "gil@example.com", "finance", "viewer")
+    from_fay = invite(fay, acme, "gil", "finance", "editor")
+    expect set_roles(ann, acme, "dee", `{"design":"lead"}`).status() == 200
+    expect column(accept(gil, from_dee), "offers", "outcome")
+      == "granted sender_not_lead needs_own_code"
+    expect column(ann.get("{acme}/invitations"), "items.0.offers", "sender") == "fay@example.com"
+
+    expect remove(ann, acme, "fay").status() == 204
+    report = accept(gil, from_fay)
+    expect column(report, "offers", "outcome") == "sender_left"
+    expect report.json_at("is_member") == "true"
+      and report.json_at("roles") == `{"design":"viewer"}`
+  })
+}
+
 test "a lead can't take a place with an address that no path can name" with scenarios {
   with_server(() => {
     ann = sign_up("ann")
@@ -485,6 +552,24 @@ test "leads who paste at the same time share the last places, and combine their 
     expect replies.map(reply => reply.text_at("entries.0.result")).sorted()
       == ["combined", "invited"]
     expect counts(ann, acme) == (2, 2, 1)
+  })
+}
+
+test "a guest who uses two teams' codes at the same time gets both roles, and one place"
+    with scenarios {
+  with_server(() => {
+    Company { acme, ann, dee, fay, gil } = company()
+    given = [
+      invite(dee, acme, "gil", "design", "viewer"),
+      invite(fay, acme, "gil", "finance", "editor"),
+    ]
+    replies = simulate(only: [], () => tasks.map_index(2, at => accept(gil, given[at])))
+    expect replies.map(reply => column(reply, "offers", "outcome").count("granted")) == [1, 1]
+    members = ann.get("{acme}/members")
+    expect members.text_at("items.3.roles.design") == "viewer"
+      and members.text_at("items.3.roles.finance") == "editor"
+    expect counts(ann, acme) == (4, 0, 0)
+      and ann.get("{acme}/invitations").int_at("items.size") == 0
   })
 }
 

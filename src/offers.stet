@@ -47,17 +47,22 @@ pub type Outcome =
 
 pub Outcome is Json
 
-// What became of an offer, given the guest's membership before and after they accepted. `after` is
-// none if their code didn't open the invitation. If two senders offered the winning role, both
-// offers are granted.
-pub fn outcome(offer: Offer, lapsed: Lapse?, before: Membership, after: Membership?) -> Outcome {
+// What became of an offer, given the guest's membership before and after they accepted. If two
+// senders offered the winning role, both offers are granted.
+pub fn outcome(
+  offer: Offer,
+  lapsed: Lapse?,
+  is_opened: Bool,
+  before: Membership,
+  after: Membership,
+) -> Outcome {
   match lapsed {
     some(:sender_left) => :sender_left
     some(:sender_not_lead) => :sender_not_lead
     none => {
-      raised = after else return :needs_own_code
+      if not is_opened { return :needs_own_code }
       if before.rank_in(offer.team) >= offer.role.rank { return :already_held }
-      if raised.rank_in(offer.team) > offer.role.rank { :outranked } else { :granted }
+      if after.rank_in(offer.team) > offer.role.rank { :outranked } else { :granted }
     }
   }
 }

@@ -23,10 +23,13 @@ test "the highest role in each team wins, in any order, and each offer is explai
   offers = cases.map(case => case.0)
   after = honor(before, if each(true, false) { offers.reversed() } else { offers })
   expect after == holding([("design", :lead), ("sales", :editor), ("legal", :viewer)])
-  for (made, expected) in cases { expect outcome(made, none, before, after) == expected }
+  for (made, expected) in cases {
+    expect outcome(made, none, is_opened: true, before, after) == expected
+  }
 }
 
 test "a lapsed offer is reported as lapsed, even if another gave the same role" {
   after = holding([("design", :editor)])
-  expect outcome(offer("design", :editor), :sender_left, Membership {}, after) == :sender_left
+  expect outcome(offer("design", :editor), :sender_left, is_opened: false, Membership {}, after)
+    == :sender_left
 }
