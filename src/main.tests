@@ -471,6 +471,23 @@ test "a code stops opening a team's offers when its sender stops leading it" wit
   })
 }
 
+test "only an admin's paste names a member, though a lead's names a guest" with scenarios {
+  with_server(() => {
+    Company { acme, ann, dee, .. } = company()
+    pasted = paste(dee, acme, "Not The Boss <ann@example.com>", "design", "viewer")
+    expect pasted.text_at("entries.0.result") == "invited"
+      and pasted.text_at("entries.0.status") == "member"
+    lists = ["{acme}/members", "{acme}/invitations"]
+    for list in lists { expect ann.get(list).text_at("items.0.name") == "" }
+
+    _ = paste(ann, acme, "Ann Lee <ann@example.com>", "design", "viewer")
+    for list in lists { expect ann.get(list).text_at("items.0.name") == "Ann Lee" }
+
+    _ = paste(dee, acme, "Gil Roy <gil@example.com>", "design", "viewer")
+    expect ann.get("{acme}/invitations").text_at("items.1.name") == "Gil Roy"
+  })
+}
+
 test "a lead can't take a place with an address that no path can name" with scenarios {
   with_server(() => {
     ann = sign_up("ann")
