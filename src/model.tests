@@ -111,7 +111,8 @@ fn Model.invite(edit self, paste: Paste, reply: Reply) -> Int {
   for at, line in paste.lines {
     guest = line.guest
     var entry = replies.Entry { line: at + 1, text: line.text(), result: "bad_address" }
-    if line.style is :named(full_name) { @full_names.push((guest, full_name)) }
+    may_name = @admins.has(paste.sender) or not @members.has(guest)
+    if may_name and line.style is :named(full_name) { @full_names.push((guest, full_name)) }
     if line.style != :mistyped {
       entry.email = guest.email()
       earlier =

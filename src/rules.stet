@@ -116,6 +116,13 @@ pub State is saved_state.Stored {
     )
     proved require kept_roles_are_earned
 
+    names_stay = people.all_changes(before.people, ((id, _), was, now) => {
+      manages(before, actor, id) or keeps_member_name(was, now)
+    })
+
+    kept_names_stay = tx.keeps_rule("only an admin changes a member's name", names_stay)
+    proved require kept_names_stay
+
     has_admin = workspaces.all_changes(before.workspaces, (id, _, _) => after.admin_count(id) > 0)
       and people.all_changes(before.people, ((id, _), _, _) => after.admin_count(id) > 0)
     tx.guard_rule("a workspace has an admin", has_admin, message: "A workspace needs an admin.")
@@ -235,6 +242,10 @@ fn only_issues_own_code(actor: Address?, was: Person?, now: Person?) -> Bool {
 fn has_its_codes(row: Person?) -> Bool { row?.invitation.codes_match_offers() else true }
 
 fn keeps_roles(was: Person?, now: Person?) -> Bool { was?.membership() == now?.membership() }
+
+fn keeps_member_name(was: Person?, now: Person?) -> Bool {
+  was?.membership() is none or now is none or now?.name == was?.name
+}
 
 // No role goes down, and each new one was offered by someone who could still offer it.
 fn is_fair_acceptance(before: State, id: Str, was: Person?, now: Person?) -> Bool {

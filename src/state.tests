@@ -202,3 +202,13 @@ test "someone who is outside the workspace, or isn't signed in, can't even chang
   expect broken_by_invitation("", "cy", open => open.retain(kept => kept.team == "sales"))
     .contains("only members and guests")
 }
+
+test "only an admin changes a member's name, even their own" {
+  (user_id, named) = (each("ann", "bo", "cy"), each("ann", "bo", "cy", "dee"))
+  broken = broken_rule(user_id, state => {
+    expect state.people.update(("w", Address(named)), person => { person.name = "Kim" })
+  })
+
+  is_allowed = user_id == "ann" or named is "cy" | "dee"
+  expect if is_allowed { broken == "" } else { broken.contains("a member's name") }
+}
