@@ -5,9 +5,6 @@
   account store several gigabytes. About a hundred of the largest pastes fill a server that has
   1 GiB. Everyone's pastes then get 507, though people can still log in, accept, withdraw and remove.
   The operator could approve who creates workspaces, or an account could have a quota of offers.
-- **Who may name a member?** A person keeps the first name that's given, and no route corrects it. So
-  any lead can name a member who has no name, even an admin, by pasting them with one. The name stays
-  if the offer is withdrawn. A paste could leave members' names alone, or members could set their own.
 - **Which rare spellings are one address?** Case is ignored letter by letter, so `ß` and `SS` differ.
   So do Turkish `ı` and `I`, `İ` and `i`, the two cases of some Greek letters with an iota below, and
   the two widths of katakana. A domain's `xn--` form, which a browser's email field may send, counts
@@ -37,6 +34,7 @@
 13. An offer that stands, and that my code didn't open, is still there for me to accept with its
     sender's code.
 14. An offer that's withdrawn or used ends, and so does the code of a sender who has no offer left.
+15. Only an admin can change the name of someone who is already a member.
 
 ## Other rules
 - A person is an email address. Case, Unicode composition and invisible characters don't count, but
@@ -60,7 +58,9 @@
 - A paste is refused whole if it names a team that's unknown or that the sender can't invite to.
 - Any of Unicode's line breaks ends a pasted line, a bare carriage return too.
 - On a pasted line with one address, all the other words are the name. A line with several is split
-  at semicolons, then at commas, then between addresses. A person keeps the first name that's given.
+  at semicolons, then at commas, then between addresses.
+- A person keeps the first name that's given, and no route corrects it. Any paste can name a guest.
+  Only an admin's can name a member, and anyone else's just makes its offers.
 - What's in single or double quotes just before a `<` is a name, even if it has an address in it.
   Without the quotes, `bo@old.com <bo@x.com>` is two people.
 - Punctuation and symbols around a pasted address are dropped. Any of `#$%&+/=^_~` can begin an

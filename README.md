@@ -100,7 +100,8 @@ The proofs trust the store and its indexes, and the library that says who is sig
   have an offer open to them.
 - Unless an admin makes the change, whether someone is a member, and with which roles, changes only
   when that person leaves or accepts. Each role that they gain then comes from an offer whose sender
-  is still an admin or that team's lead, and no role goes down. No rule covers a person's name.
+  is still an admin or that team's lead, and no role goes down.
+- Only an admin changes a member's name.
 - Only an admin changes a workspace's places or teams, and only its members and guests change
   anything else in it.
 

@@ -11,7 +11,7 @@ import ./offers { Offer }
 import ./paste { Entry, Guest }
 import ./places
 import ./roles { Role, Team }
-import ./state { database, nobody_overtakes, Person, State }
+import ./state { database, keeps_member_name, nobody_overtakes, Person, State }
 
 const max_entries = 1_000
 
@@ -72,7 +72,8 @@ spec fn only_invites(before: State, after: State, sender: Viewer, offers: [Offer
     identical(after.people.row(key), before.people.row(key))
       or (key.0 == sender.workspace_id
         and after.people.row(key) is some(person)
-        and is_invited(before.people.row(key), person, sender.address, offers))
+        and is_invited(before.people.row(key), person, sender.address, offers)
+        and (sender.is_admin() or keeps_member_name(before.people.row(key), person)))
   }
 }
 
@@ -189,7 +190,8 @@ fn invite(
     view.code = code
   }
 
-  if person.name == "" { person.name = guest.name }
+  may_name = sender.is_admin() or person.standing is not :member(_)
+  if may_name and person.name == "" { person.name = guest.name }
   state.people.put((id, guest.address), person)
   view.status = person.standing.label()
   view.queue_position = places.queue_position(state, id, person.standing)

@@ -243,7 +243,7 @@ fn has_its_codes(row: Person?) -> Bool { row?.invitation.codes_match_offers() el
 
 fn keeps_roles(was: Person?, now: Person?) -> Bool { was?.membership() == now?.membership() }
 
-fn keeps_member_name(was: Person?, now: Person?) -> Bool {
+pub fn keeps_member_name(was: Person?, now: Person?) -> Bool {
   was?.membership() is none or now is none or now?.name == was?.name
 }
 
