@@ -3,13 +3,13 @@ import json
 import tasks
 import server/access_test { Customer }
 import server/request_search
-import server/scenarios { Reply, TestClient, anonymous, as_user, power_loss, start }
+import server/scenarios { Reply, TestClient, anonymous, as_user, power_loss, run_command, start }
 import server/two_worlds
 import ./model
 import ./replies
 import ./requests {
-  accept, column, counts, credentials, found, hire, invite, paste, remove, set_places, set_roles,
-  sign_up, withdraw,
+  accept, column, counts, credentials, found, found_with_key, hire, invite, paste, remove,
+  set_places, set_roles, sign_up, withdraw,
 }
 
 fn with_server(scene: fn()) { scenarios.run(main, scene) }
@@ -79,6 +79,29 @@ test "an account creates at most 20 workspaces" with scenarios {
       status = ann.post("/workspaces", `{"name":"Acme","places":3}`).status()
       expect status == if count <= 20 { 201 } else { 409 }
     }
+  })
+}
+
+fn expect_needs_key(reply: Reply) {
+  expect reply.status() == 403 and reply.text_at("error") == "needs_founder_key"
+}
+
+test "with FOUNDER_KEY set, a new workspace needs the key, and an old one doesn't" with scenarios {
+  with_server(() => {
+    Company { acme, dee, gil, .. } = company()
+    start(["FOUNDER_KEY=open sesame 42"])
+    expect_needs_key(gil.post("/workspaces", `{"name":"Acme","places":3}`))
+    expect_needs_key(found_with_key(gil, `"Open sesame 42"`))
+    expect gil.get("/workspaces").int_at("items.size") == 0
+    expect found_with_key(gil, `"open sesame 42"`).status() == 201
+    expect paste(dee, acme, "hal@example.com", "design", "viewer").status() == 200
+  })
+}
+
+test "an empty FOUNDER_KEY stops the service from starting" with scenarios {
+  scenarios.run(main, autostart: false, () => {
+    ended = run_command("FOUNDER_KEY=")
+    expect ended.exit_code == 2 and ended.stderr.contains("FOUNDER_KEY")
   })
 }
 

@@ -24,6 +24,11 @@ pub fn found(admin: TestClient, places: Int) -> Text {
   path
 }
 
+// `key` is JSON, so that it needn't be text.
+pub fn found_with_key(founder: TestClient, key: Str) -> Reply {
+  founder.post("/workspaces", "\{\"name\":\"Acme\",\"places\":3,\"founder_key\":{key}}")
+}
+
 pub fn paste(
   sender: TestClient,
   workspace: Str,
