@@ -1,10 +1,6 @@
 # Notes
 
 ## Open questions
-- **Who may fill the store?** Anyone can sign up and create workspaces, and the quotas let one
-  account store several gigabytes. About a hundred of the largest pastes fill a server that has
-  1 GiB. Everyone's pastes then get 507, though people can still log in, accept, withdraw and remove.
-  The operator could approve who creates workspaces, or an account could have a quota of offers.
 - **Which rare spellings are one address?** Case is ignored letter by letter, so `ß` and `SS` differ.
   So do Turkish `ı` and `I`, `İ` and `i`, the two cases of some Greek letters with an iota below, and
   the two widths of katakana. A domain's `xn--` form, which a browser's email field may send, counts
@@ -35,6 +31,8 @@
     sender's code.
 14. An offer that's withdrawn or used ends, and so does the code of a sender who has no offer left.
 15. Only an admin can change the name of someone who is already a member.
+16. While `FOUNDER_KEY` is set, nobody creates a workspace without it. The key is never stored, logged
+    or shown.
 
 ## Other rules
 - A person is an email address. Case, Unicode composition and invisible characters don't count, but
@@ -73,6 +71,8 @@
   one that's already stored, put a zero-width space (`%E2%80%8B`) before each such run of dots.
 - A paste that's repeated under an `idempotency-key` gets 409 `already_done`, since codes aren't
   stored.
+- A `founder_key` that isn't text counts as a wrong one. A bad `name` or `places` gets its 400 first.
+  A repeat under an `idempotency-key` needs the key too, and then gets the first reply.
 - Teams can't be renamed or deleted, and nor can workspaces.
 - Quotas: 20 workspaces created by an account; 10,000 places, 2,000 queued guests and 200 teams in a
   workspace; 1 MiB, 1,000 entries and 20 teams in a paste; 50 open offers to a person; 200 characters

@@ -33,6 +33,14 @@ another shell, with curl and jq:
     bo="Authorization: Bearer $(join bo@example.com)"
     curl -s $api/accept -H "$bo" --json "$(echo "$pasted" | jq '{code: .entries[0].code}')"
 
+**Set `FOUNDER_KEY` whenever strangers can reach the service.** Without it, anyone can sign up, create
+workspaces and paste until the server is full, and then everybody's pastes get 507. With it,
+`POST /workspaces` needs exactly that text as `founder_key`, or gets 403 `needs_founder_key`. The
+service refuses to start if it's set but empty. Choose a long random key, since guesses aren't limited.
+
+The key doesn't stop strangers from signing up, and takes away no workspace that already exists. So
+whoever has the key, or is an admin or a lead of any workspace, can still use up room with pastes.
+
 ## Routes
 A role in a team is `viewer`, `editor` or `lead`, from lowest to highest. A lead may offer any role
 in their own team, and an admin in any team. `roles` is an object such as `{"design": "editor"}`.
@@ -40,7 +48,7 @@ in their own team, and an admin in any team. `roles` is an object such as `{"des
 | Route | Body | Who may, and what it does |
 |-|-|-|
 | `POST /join`, `POST /login` | `email`, `password` | Anyone. Returns a bearer `token`, which `POST /logout` ends |
-| `POST /workspaces` | `name`, `places` | Any account. It becomes the admin, and takes a place |
+| `POST /workspaces` | `name`, `places`, perhaps `founder_key` | Any account, with the key if one is set. It becomes the admin, and takes a place |
 | `GET /workspaces` | | Any account. Lists those that it's a member of |
 | `GET /workspaces/ID` | | Members. Has the teams, and counts `members`, `pending` and `queued` |
 | `PUT /workspaces/ID/places` | `places` | Admins |
@@ -134,6 +142,7 @@ two guests get the same turn, a workspace has an admin, and an account creates a
   sender's code.
 - That a new offer or code ends the one that it replaces. The proofs say who may replace these, and
   not that they do end.
+- That only `FOUNDER_KEY`'s exact text creates a workspace, and that it isn't stored, logged or shown.
 - That crashes and simultaneous requests lose nothing.
 - That valid requests succeed, with the right replies. Over random histories, each paste's entries,
   each acceptance's report and the lists of members and invitations are compared whole with a plain

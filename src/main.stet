@@ -10,6 +10,7 @@ import server/members
 import server/saved_state
 import ./accepting
 import ./accounts
+import ./founders
 import ./inviting
 import ./membership
 import ./open_invitations
@@ -36,12 +37,14 @@ fn main() {
   system.private_file_modes()  // so that this machine's other users can't read what it saves
   host = settings.host("HOST") else "127.0.0.1"
   port = settings.port("PORT") else 8080
+  who_may_found = founders.from_settings()
   http_config = http.Config { max_body: 65_536, logged_params: ["id"] }
 
   // Check the settings first, since opening the data may upgrade it, and that can't be undone.
   http_config.validate(host)
   store_options = saved_state.Options { members: members.Options { names: :emails } }
-  with saved_state.Store = database.open(store_options) {
+  with saved_state.Store = database.open(store_options),
+      settings.Given = settings.give(who_may_found) {
     cores.each(config.core_count(port), _ => {
       http.serve(
         host,

@@ -1,9 +1,11 @@
 // The routes for a workspace itself, and its teams.
 import error
 import json { Json }
+import settings
 import server/http { Created, Reply, Request, Response, SignedIn }
 import server/verbs { Verbs }
 import ./access
+import ./founders { Founders }
 import ./paging { Listing, Wanted }
 import ./places { fill, places_taken, queue_length }
 import ./roles { max_teams, Membership, Team }
@@ -39,10 +41,16 @@ fn view(state: State, id: Str) -> WorkspaceView {
   WorkspaceView { id, name, teams, places, members, pending, queued: queue_length(state, id) }
 }
 
-data NewWorkspace is Json { name: WorkspaceName, places: Places }
+// `founder_key` may be any JSON, since it's ignored unless FOUNDER_KEY is set.
+data NewWorkspace is Json { name: WorkspaceName, places: Places, founder_key: json.RawJson? = none }
 
 fn create(caller: SignedIn<Text>, request: Request, new: NewWorkspace) -> Response {
-  database.write(request, caller, (state, tx) => {
+  settings.Given<Founders>.get().admit(json.try_decode<Text>(new.founder_key?.text() else ""))
+
+  // An idempotency key is stored with a hash of the body, from which the key could be guessed.
+  body = json.encode(NewWorkspace { ..new, founder_key: none })
+  keyless = if new.founder_key is none { request } else { request.with_body(body) }
+  database.write(keyless, caller, (state, tx) => {
     id = tx.new_id()
     state.workspaces.insert(id, Workspace {
       name: new.name,
