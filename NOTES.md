@@ -1,21 +1,15 @@
 # Notes
 
 ## Open questions
-- **Which rare spellings are one address?** Case is ignored letter by letter, so `ß` and `SS` differ.
-  So do Turkish `ı` and `I`, `İ` and `i`, the two cases of some Greek letters with an iota below, and
-  the two widths of katakana. A domain's `xn--` form, which a browser's email field may send, counts
-  as another address too. Someone who is invited under two of these holds two places until one is
-  withdrawn. Some of the pairs can be different mailboxes, and merging any would change the keys of
-  stored accounts, so they're left apart.
-- **Should invitations expire?** SPEC.md gives no deadline, so there is none. A guest who never
-  answers holds a place or a turn until the invitation is withdrawn, even if all its offers would
-  lapse. So when a lead leaves, an admin has to withdraw that lead's invitations one by one. They
-  could instead end after some days, or when their sender is removed.
-- **May a lead appoint another lead?** Here they may, in their own team.
+- **Who may correct a name?** Today nobody can, since even an admin's paste only fills an empty one.
+  So a wrong name that a lead gave a guest stays when they join, and so does one that's already
+  stored for a member. The only cure is to remove the person and invite them again. An admin's paste
+  could replace a name, or members could set their own.
 
 ## Rules that must always hold
 1. Our members and our pending guests together never outnumber our places.
-2. I take only one place, however many leads invite me and however they spell my address.
+2. I take only one place, however many leads invite me and however they spell my address, apart
+   from the rare spellings that README.md lists.
 3. An offer gives me a role only if its sender could still make it when I accept, and then I get it
    if my code opens it.
 4. Accepting an invitation never lowers a role that I have.
@@ -46,6 +40,8 @@
   lapses, a guest doesn't join, and their place goes to the queue.
 - A queued guest gets their code at once, but it's refused with 409 `queued` until they have a place.
   Nobody is notified when they get one.
+- An invitation has no deadline. A guest who never answers holds a place or a turn until it's
+  withdrawn, even if all its offers would lapse.
 - The queue is in the order of pasting, and further offers don't move a guest.
 - A sender's new offer replaces their own earlier one in that team, even if it's lower.
 - A member can be invited to further teams or higher roles, which takes no place and never waits.

@@ -8,7 +8,11 @@ overflow. When a guest accepts, it checks each sender's authority again, and rep
 It sends no mail, so it doesn't confirm addresses, and someone else can sign up first with a guest's
 address. They get nothing without a code, but a lead can get one by inviting that address, and can
 then join under it in the teams that they lead. Either way, the real guest needs an invitation to
-another address. NOTES.md has the finer rules.
+another address.
+
+A few rare spellings of an address count as different people, and each takes a place: `ß` and `ss`,
+Turkish `ı` and `I` or `İ` and `i`, the two cases of some Greek letters with an iota below, the two
+widths of katakana, and a domain and its `xn--` form. NOTES.md has the finer rules.
 
 ## Running it
 
@@ -33,17 +37,19 @@ another shell, with curl and jq:
     bo="Authorization: Bearer $(join bo@example.com)"
     curl -s $api/accept -H "$bo" --json "$(echo "$pasted" | jq '{code: .entries[0].code}')"
 
-**Set `FOUNDER_KEY` whenever strangers can reach the service.** Without it, anyone can sign up, create
-workspaces and paste until the server is full, and then everybody's pastes get 507. With it,
+**Set `FOUNDER_KEY` whenever strangers can reach the service.** Without it, anyone can sign up,
+create workspaces and paste until the server is full, and then everybody's pastes get 507. With it,
 `POST /workspaces` needs exactly that text as `founder_key`, or gets 403 `needs_founder_key`. The
-service refuses to start if it's set but empty. Choose a long random key, since guesses aren't limited.
+service refuses to start if it's set but empty. Choose a long random key, since guesses aren't
+limited.
 
 The key doesn't stop strangers from signing up, and takes away no workspace that already exists. So
 whoever has the key, or is an admin or a lead of any workspace, can still use up room with pastes.
 
 ## Routes
 A role in a team is `viewer`, `editor` or `lead`, from lowest to highest. A lead may offer any role
-in their own team, and an admin in any team. `roles` is an object such as `{"design": "editor"}`.
+in their own team, even `lead`, and an admin in any team. `roles` is an object such as
+`{"design": "editor"}`.
 
 | Route | Body | Who may, and what it does |
 |-|-|-|
@@ -134,8 +140,8 @@ two guests get the same turn, a workspace has an admin, and an account creates a
 - Reading pasted lists, and that one paste's guests are queued in its order. Every punctuation mark
   and symbol in Unicode is tried around an address.
 - That an address's spellings become one address, which as a row's key can't hold two places. Every
-  pair of cases, letter that has parts, and invisible character is tried. NOTES.md lists the rare
-  spellings that stay apart.
+  pair of cases, letter that has parts, and invisible character is tried. The rare spellings that
+  stay apart are listed above.
 - That an invited address can sign up, accept, and be named in a path to withdraw or remove it. Each
   ASCII sign is tried inside one, and short mixes of slashes, dots and escapes.
 - That a wrong password is refused, that logging out ends a token, and that nobody else sees a
