@@ -25,8 +25,8 @@
     sender's code.
 14. An offer that's withdrawn or used ends, and so does the code of a sender who has no offer left.
 15. Only an admin can change the name of someone who is already a member.
-16. While `FOUNDER_KEY` is set, nobody creates a workspace without it. The key is never stored, logged
-    or shown.
+16. While `FOUNDER_KEY` is set, nobody creates a workspace without it. The key is never stored,
+    logged or shown.
 
 ## Other rules
 - A person is an email address. Case, Unicode composition and invisible characters don't count, but

@@ -148,7 +148,8 @@ two guests get the same turn, a workspace has an admin, and an account creates a
   sender's code.
 - That a new offer or code ends the one that it replaces. The proofs say who may replace these, and
   not that they do end.
-- That only `FOUNDER_KEY`'s exact text creates a workspace, and that it isn't stored, logged or shown.
+- That only `FOUNDER_KEY`'s exact text creates a workspace, and that it isn't stored, logged or
+  shown.
 - That crashes and simultaneous requests lose nothing.
 - That valid requests succeed, with the right replies. Over random histories, each paste's entries,
   each acceptance's report and the lists of members and invitations are compared whole with a plain

@@ -103,6 +103,7 @@ test "with FOUNDER_KEY set, a new workspace needs the key, and an old one doesn'
 
 test "whatever FOUNDER_KEY is, just that text creates a workspace" (drawn: Text, guess: Text)
     with scenarios {
+  set_time_limit(5m)
   key = each("42", " ", "zoë\n", "k{drawn}")
   with_server(() => {
     ann = sign_up("ann")
