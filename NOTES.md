@@ -1,10 +1,7 @@
 # Notes
 
 ## Open questions
-- **Who may correct a name?** Today nobody can, since even an admin's paste only fills an empty one.
-  So a wrong name that a lead gave a guest stays when they join, and so does one that's already
-  stored for a member. The only cure is to remove the person and invite them again. An admin's paste
-  could replace a name, or members could set their own.
+None.
 
 ## Rules that must always hold
 1. Our members and our pending guests together never outnumber our places.
@@ -15,18 +12,24 @@
 4. Accepting an invitation never lowers a role that I have.
 5. I don't wait while a place is free, and nobody who was queued after me gets a place before me.
 6. Nobody outside our workspace can see or change it, and it always has an admin.
-7. I keep my place or my turn for just as long as I'm a member or have an open offer.
-8. My offer stays open until I or an admin take it back, or its guest accepts or leaves.
+7. I keep my place or my turn for just as long as I'm a member or have an open offer. If my
+   invitation expires, my place goes on within 10 seconds, or within 10 of the service's start.
+8. My offer stays open until I or an admin take it back, or its guest accepts, leaves or reaches
+   their deadline.
 9. Only I can replace my code for someone, and it lasts just as long as my offers to them.
 10. Only my password logs in to my account, and a token that I've logged out with never works again.
 11. No paste invites an address that couldn't sign up, or that an admin couldn't withdraw or remove.
 12. A code never gives me a role that its sender couldn't offer me at that moment.
 13. An offer that stands, and that my code didn't open, is still there for me to accept with its
-    sender's code.
+    sender's code. If the first code made me a member, it never expires.
 14. An offer that's withdrawn or used ends, and so does the code of a sender who has no offer left.
 15. Only an admin can change the name of someone who is already a member.
 16. While `FOUNDER_KEY` is set, nobody creates a workspace without it. The key is never stored,
     logged or shown.
+17. Once my deadline has passed, that invitation never gives me a role.
+18. Expiry takes only a pending guest's place, and never before they've had their whole period,
+    however long they queued or the service was stopped before they got it.
+19. While anyone is queued, only an admin can put off a guest's deadline.
 
 ## Other rules
 - A person is an email address. Case, Unicode composition and invisible characters don't count, but
@@ -40,8 +43,17 @@
   lapses, a guest doesn't join, and their place goes to the queue.
 - A queued guest gets their code at once, but it's refused with 409 `queued` until they have a place.
   Nobody is notified when they get one.
-- An invitation has no deadline. A guest who never answers holds a place or a turn until it's
-  withdrawn, even if all its offers would lapse.
+- A guest who never answers holds a place or a turn until their invitation expires or is withdrawn,
+  even if all its offers would lapse.
+- A period goes on running while the service is stopped, for a guest who already has their place.
+- For up to 10 seconds after a deadline, the guest may still be counted and listed. Their invitation
+  is over all the same: accepting gets 410, withdrawing and renewing get 404, a paste makes them a
+  newcomer, and no change of the period saves them.
+- The expired list is in the order of addresses, like the others. When it's full, the earliest
+  deadline goes, and that person's codes get 404 from then on.
+- An expired guest who is invited again doesn't keep their old name. One whose entry gets
+  `queue_full` wasn't invited, and stays on the expired list.
+- A renewal whose `email` isn't an address gets 404, as a withdrawal does.
 - The queue is in the order of pasting, and further offers don't move a guest.
 - A sender's new offer replaces their own earlier one in that team, even if it's lower.
 - A member can be invited to further teams or higher roles, which takes no place and never waits.
@@ -53,8 +65,10 @@
 - Any of Unicode's line breaks ends a pasted line, a bare carriage return too.
 - On a pasted line with one address, all the other words are the name. A line with several is split
   at semicolons, then at commas, then between addresses.
-- A person keeps the first name that's given, and no route corrects it. Any paste can name a guest.
-  Only an admin's can name a member, and anyone else's just makes its offers.
+- A paste only fills an empty name, which may be one that an admin cleared. Any paste can name a
+  guest. Only an admin's can name a member, and anyone else's just makes its offers.
+- An admin's correction of a member's name is stored just as it's sent, and a null `name` counts as
+  left out. A guest's name can't be corrected until they join.
 - What's in single or double quotes just before a `<` is a name, even if it has an address in it.
   Without the quotes, `bo@old.com <bo@x.com>` is two people.
 - Punctuation and symbols around a pasted address are dropped. Any of `#$%&+/=^_~` can begin an
