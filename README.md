@@ -60,7 +60,7 @@ in their own team, even `lead`, and an admin in any team. `roles` is an object s
 | `PUT /workspaces/ID/places` | `places` | Admins |
 | `POST /workspaces/ID/teams` | `name` | Admins |
 | `GET /workspaces/ID/members` | | Members |
-| `PUT /workspaces/ID/members/EMAIL` | `is_admin`, `roles` | Admins. Replaces both |
+| `PUT /workspaces/ID/members/EMAIL` | `is_admin`, `roles`, perhaps `name` | Admins. Replaces each that's sent. A name has up to 200 characters, and `""` clears it |
 | `DELETE /workspaces/ID/members/EMAIL` | | Admins, and a member who is leaving |
 | `POST /workspaces/ID/invitations` | `list`, `roles`, perhaps `new_codes` | Admins, and leads of all those teams |
 | `GET /workspaces/ID/invitations` | | Admins and leads. Says which offers `would_lapse` |

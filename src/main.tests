@@ -580,6 +580,33 @@ test "only an admin's paste names a member, though a lead's names a guest" with 
   })
 }
 
+fn rename_dee(sender: TestClient, acme: Str, name: Str, roles: Str = `{"design":"lead"}`) -> Reply {
+  body = "\{\"is_admin\":false,\"roles\":{roles},\"name\":{json.quote(name)}}"
+  sender.put("{acme}/members/dee@example.com", body)
+}
+
+test "an admin corrects or clears a member's name, and leaving it out keeps it" with scenarios {
+  with_server(() => {
+    Company { acme, ann, dee, .. } = company()
+    members = "{acme}/members"
+    expect rename_dee(ann, acme, "Dee Park").text_at("name") == "Dee Park"
+    expect ann.get(members).text_at("items.1.name") == "Dee Park"
+    expect rename_dee(ann, acme, "Dee Parker").status() == 200
+    expect set_roles(ann, acme, "dee", `{"design":"lead"}`).text_at("name") == "Dee Parker"
+
+    expect rename_dee(ann, acme, "é".repeat(201), roles: "\{}").status() == 400
+    refused = rename_dee(dee, acme, "The Boss")
+    expect refused.status() == 403 and refused.text_at("error") == "not_admin"
+    _ = paste(ann, acme, "Dee Other <dee@example.com>", "design", "viewer")
+    expect ann.get(members).text_at("items.1.name") == "Dee Parker"
+    expect ann.get(members).json_at("items.1.roles") == `{"design":"lead"}`
+
+    expect rename_dee(ann, acme, "é".repeat(200)).text_at("name") == "é".repeat(200)
+    expect rename_dee(ann, acme, "").status() == 200
+    expect ann.get(members).text_at("items.1.name") == ""
+  })
+}
+
 test "a lead can't take a place with an address that no path can name" with scenarios {
   with_server(() => {
     ann = sign_up("ann")

@@ -6,6 +6,7 @@ import server/verbs { Verbs }
 import ./access
 import ./address { Address }
 import ./paging { Listing, Wanted }
+import ./paste { max_name_chars }
 import ./places
 import ./roles { Membership, Role, Team }
 import ./state { database, Person, State }
@@ -39,8 +40,10 @@ fn find_member(state: State, id: Str, email: WithSlashes) -> Address {
   address
 }
 
-// Neither field has a default, so that leaving one out can't take anything away.
-data NewRoles is Json { is_admin: Bool, roles: Map<Team, Role> }
+type Name = Text where it.char_count() <= max_name_chars, "can have at most 200 characters"
+
+// Leaving a field out can't take anything away: the first two are required, and a name is kept.
+data NewRoles is Json { is_admin: Bool, roles: Map<Team, Role>, name: Name? = none }
 
 fn set_roles(
   caller: SignedIn<Text>,
@@ -55,6 +58,7 @@ fn set_roles(
     state.workspace(id).check_teams(new.roles)
     var person = state.person(id, address)
     person.standing = :member(Membership { is_admin: new.is_admin, roles: new.roles })
+    if new.name is some(name) { person.name = name }
     state.people.put((id, address), person)
     http.json_of(200, view(address, person) else panic("they're a member"))
   })

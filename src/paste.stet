@@ -4,7 +4,7 @@ import json { Json }
 import unicode
 import ./address { Address }
 
-const max_name_chars = 200
+pub const max_name_chars = 200
 
 pub data Guest { address: Address, name: Text }  // The name is "" if the list has none.
 
