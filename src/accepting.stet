@@ -35,7 +35,7 @@ fn accept_code(caller: SignedIn<Text>, request: Request, sent: Acceptance) -> Re
     verdicts = accept(edit state, id, address, guest.code_sender)
     membership = state.membership(id, address)
     roles = (membership else Membership {}).roles
-    places.fill(edit state, id)
+    places.fill(edit state, id, tx.now)
     http.json_of(200, Report {
       workspace_id: id,
       is_member: membership is not none,

@@ -1,11 +1,13 @@
 // The route that invites a pasted list of people.
 import error
 import json { Json }
+import time { Timestamp }
 import server/http { Request, Response, SignedIn }
 import server/verbs { Verbs }
 import ./access { Viewer }
 import ./address { Address }
 import ./codes
+import ./deadlines
 import ./invitation { Invitation, max_offers }
 import ./offers { Offer }
 import ./paste { Entry, Guest }
@@ -45,6 +47,7 @@ data EntryView is Json {
   first_line: Int? = none,  // where a duplicate was first seen
   status: Text? = none,
   queue_position: Int? = none,
+  expires_at: Timestamp? = none,
   code: Text? = none,
 }
 
@@ -60,7 +63,7 @@ fn invite_list(caller: SignedIn<Text>, request: Request, id: Str, sent: Paste) -
   database.write(request, caller, (state, tx) => {
     sender = access.member(state, tx.user_id, id)
     offers = access.make_offers(state, sender, sent.roles)
-    views = invite_all(edit state, sender, entries, offers, sent.new_codes)
+    views = invite_all(edit state, sender, entries, offers, sent.new_codes, tx.now)
     tx.mark_response_secret()
     http.json_of(200, PasteView { entries: views })
   })
@@ -101,6 +104,7 @@ fn invite_all(
   entries: [Entry],
   offers: [Offer],
   wants_new_codes: Bool,
+  now: Moment,
 ) -> List<EntryView> {
   require offers.size > 0
   proved require every offer in offers { offer.sender == sender.address }
@@ -130,7 +134,7 @@ fn invite_all(
         if view.first_line is none {
           first_lines[address] = entry.line
           guest = Guest { address, name: names.get(address) else "" }
-          invite(edit state, sender, guest, offers, wants_new_codes, edit view)
+          invite(edit state, sender, guest, offers, wants_new_codes, now, edit view)
         }
       }
     }
@@ -160,6 +164,7 @@ fn invite(
   guest: Guest,
   offers: [Offer],
   wants_new_code: Bool,
+  now: Moment,
   edit view: EntryView,
 ) {
   require offers.size > 0
@@ -192,9 +197,14 @@ fn invite(
 
   may_name = sender.is_admin() or person.standing is not :member(_)
   if may_name and person.name == "" { person.name = guest.name }
+  if person.standing is :pending and not state.people.has((id, guest.address)) {
+    state.start_period(id, guest.address, now)
+  }
+
   state.people.put((id, guest.address), person)
   view.status = person.standing.label()
   view.queue_position = places.queue_position(state, id, person.standing)
+  view.expires_at = deadlines.expires_at(state, id, guest.address)
 }
 
 fn newcomer(state: State, workspace_id: Str) -> Person? {

@@ -11,8 +11,8 @@ import server/two_worlds
 import ./model
 import ./replies
 import ./requests {
-  accept, column, counts, credentials, found, found_with_key, hire, invite, paste, remove,
-  set_places, set_roles, sign_up, withdraw,
+  Company, accept, column, company, counts, credentials, found, found_with_key, hire, invite, paste,
+  remove, set_places, set_roles, sign_up, withdraw,
 }
 
 fn with_server(scene: fn()) { scenarios.run(main, scene) }
@@ -452,19 +452,6 @@ test "a lead withdraws their own offers, and an admin everyone's" with scenarios
     expect withdraw(ann, acme, "cy").status() == 204 and counts(ann, acme) == (2, 1, 0)
     expect withdraw(ann, acme, "a%2Fb").status() == 204 and counts(ann, acme) == (2, 0, 0)
   })
-}
-
-data Company { acme: Text, ann: TestClient, dee: TestClient, fay: TestClient, gil: TestClient }
-
-// A workspace with 4 places. Ann is its admin, Dee leads design and Fay leads finance. Gil has an
-// account, but isn't a member.
-fn company() -> Company {
-  ann = sign_up("ann")
-  acme = found(ann, 4)
-  expect ann.post("{acme}/teams", `{"name":"finance"}`).status() == 201
-  dee = hire(ann, acme, "dee", "design", "lead")
-  fay = hire(ann, acme, "fay", "finance", "lead")
-  Company { acme, ann, dee, fay, gil: sign_up("gil") }
 }
 
 test "a withdrawn offer ends with its code, and the other lead's stay" with scenarios {

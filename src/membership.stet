@@ -72,7 +72,7 @@ fn remove(caller: SignedIn<Text>, request: Request, id: Str, email: WithSlashes)
     address = find_member(state, id, email)
     if address != viewer.address { _ = access.admin(state, tx.user_id, id) }
     state.people.remove((id, address))
-    places.fill(edit state, id)
+    places.fill(edit state, id, tx.now)
     http.empty(204)
   })
 }

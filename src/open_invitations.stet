@@ -1,10 +1,12 @@
 // The routes that list and withdraw invitations.
 import error
 import json { Json }
+import time { Timestamp }
 import server/http { Request, Response, SignedIn, WithSlashes }
 import server/verbs { Verbs }
 import ./access { Viewer }
 import ./address { Address }
+import ./deadlines
 import ./offers { Lapse }
 import ./paging { Listing, Wanted }
 import ./places
@@ -23,6 +25,7 @@ pub data InvitationView is Json {
   name: Text,
   status: Text,
   queue_position: Int?,
+  expires_at: Timestamp?,
   offers: List<OfferView>,
 }
 
@@ -32,6 +35,7 @@ fn view(state: State, id: Str, email: Address, person: Person) -> InvitationView
     name: person.name,
     status: person.standing.label(),
     queue_position: places.queue_position(state, id, person.standing),
+    expires_at: deadlines.expires_at(state, id, email),
     offers: person.invitation.offers.map(offer => {
       OfferView {
         sender: offer.sender,
@@ -65,7 +69,7 @@ fn withdraw(caller: SignedIn<Text>, request: Request, id: Str, email: WithSlashe
   database.write(request, caller, (state, tx) => {
     viewer = access.member(state, tx.user_id, id)
     withdraw_offers(edit state, viewer, address)
-    places.fill(edit state, id)
+    places.fill(edit state, id, tx.now)
     http.empty(204)
   })
 }

@@ -82,7 +82,7 @@ spec fn only_promotes(before: State, after: State, workspace_id: Str) -> Bool {
 }
 
 // Gives the free places to the front of the queue. Call it in each change that may free one.
-pub fn fill(edit state: State, workspace_id: Str) {
+pub fn fill(edit state: State, workspace_id: Str, now: Moment) {
   claim only_promotes(old state, state, workspace_id)
   claim holder_count(state, workspace_id)
     <= max(holder_count(old state, workspace_id), state.workspaces.row(workspace_id)?.places else 0)
@@ -119,11 +119,11 @@ pub fn fill(edit state: State, workspace_id: Str) {
         }
     }
 
-    promote(edit state, workspace_id, address)
+    promote(edit state, workspace_id, address, now)
   }
 }
 
-fn promote(edit state: State, workspace_id: Str, address: Address) {
+fn promote(edit state: State, workspace_id: Str, address: Address, now: Moment) {
   claim only_promotes(old state, state, workspace_id)
   claim state.people.differs_only_at(old state.people, (workspace_id, address))
   claim state.ticket(workspace_id, address) is none
@@ -133,4 +133,5 @@ fn promote(edit state: State, workspace_id: Str, address: Address) {
   if person.standing is not :queued(_) { panic("the queue has only queued guests") }
   person.standing = :pending
   state.people.put((workspace_id, address), person)
+  state.start_period(workspace_id, address, now)
 }

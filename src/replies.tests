@@ -10,6 +10,7 @@ pub data Invitation is Json {
   name: Text,
   status: Text,
   queue_position: Int?,
+  expires_at: Text? = none,
   offers: List<Offer>,
 }
 
@@ -21,6 +22,7 @@ pub data Entry is Json {
   first_line: Int? = none,
   status: Text? = none,
   queue_position: Int? = none,
+  expires_at: Text? = none,
   code: Text? = none,
 }
 

@@ -1,6 +1,8 @@
 // The requests that the scenes and the model send.
 import json { Json }
-import server/scenarios { Reply, TestClient, anonymous, as_user }
+import time
+import server/scenarios { Reply, TestClient, anonymous, as_user, checkpoint, move_clock }
+import ./replies
 
 pub fn credentials(email: Str, password: Str = "a long password") -> Text {
   json.object().put("email", email).put("password", password).finish()
@@ -96,4 +98,39 @@ pub fn withdraw(sender: TestClient, workspace: Str, name: Str) -> Reply {
 
 pub fn set_places(admin: TestClient, workspace: Str, places: Int) -> Reply {
   admin.put("{workspace}/places", json.object().put("places", places).finish())
+}
+
+pub fn set_deadline(admin: TestClient, workspace: Str, seconds: Int) -> Reply {
+  admin.put("{workspace}/deadline", json.object().put("seconds", seconds).finish())
+}
+
+// A person's deadline in the list of invitations, which they have to be on.
+pub fn deadline_of(lead: TestClient, workspace: Str, name: Str) -> Text? {
+  listed = replies.read_all<replies.Invitation>(lead, "{workspace}/invitations")
+  own = listed.first_where(item => item.email == "{name}@example.com") else panic("isn't listed")
+  own.expires_at
+}
+
+// A time such as "09:00:00", on the day after the one on which a scene starts.
+pub fn today(time_of_day: Str) -> Text { "2027-03-02T{time_of_day}Z" }
+
+// Sets the clock for the next request, and gives the server no time to notice. Each write then
+// takes a moment more.
+pub fn at(time_of_day: Str) {
+  moment = time.parse(today(time_of_day)) else panic("not a time")
+  move_clock(moment - Moment.from_ms(checkpoint().at))
+}
+
+pub data Company { acme: Text, ann: TestClient, dee: TestClient, fay: TestClient, gil: TestClient }
+
+// A workspace with 4 places. Ann is its admin, Dee leads design and Fay leads finance. Gil has an
+// account, but isn't a member.
+pub fn company(period: Int = 0) -> Company {
+  ann = sign_up("ann")
+  acme = found(ann, 4)
+  expect ann.post("{acme}/teams", `{"name":"finance"}`).status() == 201
+  dee = hire(ann, acme, "dee", "design", "lead")
+  fay = hire(ann, acme, "fay", "finance", "lead")
+  if period > 0 { expect set_deadline(ann, acme, period).status() == 200 }
+  Company { acme, ann, dee, fay, gil: sign_up("gil") }
 }

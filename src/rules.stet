@@ -7,7 +7,7 @@ pub State is saved_state.Stored {
 
   fn rules(before: State, after: State, edit tx: Tx) {
     // A new table won't compile until it's listed here.
-    State { addresses, workspaces, people } = after
+    State { addresses, workspaces, people, deadlines } = after
     actor = before.addresses.get(tx.user_id)
 
     kept_addresses = tx.keeps_rule(
@@ -28,6 +28,10 @@ pub State is saved_state.Stored {
     kept_only_insiders =
       tx.keeps_rule("only members and guests change a workspace's people", only_insiders)
     proved require kept_only_insiders
+
+    only_pending = deadlines.all_changes(before.deadlines, (key, _, _) => after.fits_deadline(key))
+      and people.all_changes(before.people, (key, _, _) => after.fits_deadline(key))
+    tx.guard_rule("only a pending guest has a deadline", only_pending)
 
     within_places = workspaces.all_changes(
       before.workspaces,
@@ -171,6 +175,10 @@ pub fn State.is_within_places(self, id: Str) -> Bool {
   proof pigeonhole(@place_holders(id).keys(), key => key, indexed.keys())
 
   count <= (@workspaces.get(id)?.places else 0)
+}
+
+fn State.fits_deadline(self, key: (Text, Address)) -> Bool {
+  not @deadlines.has(key) or @is_pending(key)
 }
 
 // Such a guest would hold a place or a turn that they could never use, and nobody could withdraw.

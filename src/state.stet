@@ -14,7 +14,22 @@ pub const max_places = 10_000
 pub type Places = Int where 1 <= it <= max_places
 pub type WorkspaceName = Text where not it.is_blank() and it.char_count() <= 100
 
-pub data Workspace { name: WorkspaceName, places: Places, founder_id: Text, teams: List<Team> = [] }
+// The seconds that a guest has to accept, or 0 for no limit.
+pub type Period = Int where 0 <= it <= 31_536_000
+
+pub data Workspace {
+  name: WorkspaceName,
+  places: Places,
+  founder_id: Text,
+  teams: List<Team> = [],
+  deadline_seconds: Period = 0,
+}
+
+// The end of a whole period that begins now, or none if there's no limit.
+pub fn Workspace.deadline_from(self, now: Moment) -> Moment? {
+  if @deadline_seconds == 0 { return none }
+  now.round_up(1s) + Duration.from_seconds(@deadline_seconds)
+}
 
 pub fn Workspace.check_teams(self, roles: Map<Team, Role>) {
   if not roles.all((team, _) => @teams.has(team)) {
@@ -55,6 +70,7 @@ pub data PersonIndexes {
   holders: store.Index<Text>,
   members: store.Index<Text>,
   admins: store.Index<Text>,
+  pending: store.Index<Text>,
   invited: store.Index<Text>,
   waiting: store.Index<Text>,
   queue: store.Index<(Text, Int)>,
@@ -72,7 +88,10 @@ pub PersonIndexes is store.Indexes<(Text, Address), Person> {
         @member_address.add(address)
         if membership.is_admin { @admins.add(workspace_id) }
       }
-      :pending => @holders.add(workspace_id)
+      :pending => {
+        @holders.add(workspace_id)
+        @pending.add(workspace_id)
+      }
       :queued(ticket) => {
         @waiting.add(workspace_id)
         @queue.add((workspace_id, ticket))
@@ -85,6 +104,10 @@ pub type State {
   pub addresses: store.Table<Text, Address> = store.Table(),  // by account id
   pub workspaces: store.Table<Text, Workspace, store.InMemory, WorkspaceIndexes> = store.Table(),
   pub people: store.Table<(Text, Address), Person, store.InMemory, PersonIndexes> = store.Table(),
+
+  // Only a pending guest has one. They're apart from `people`, since setting a period changes them
+  // all at once, and a whole workspace's invitations don't fit in one change.
+  pub deadlines: store.Table<(Text, Address), Moment> = store.Table(),
 }
 
 pub State is store.Tables
@@ -111,6 +134,10 @@ pub spec fn State.invitation(self, workspace_id: Str, address: Address) -> Invit
   @people.row((workspace_id, address))?.invitation else Invitation {}
 }
 
+pub fn State.is_pending(self, key: (Text, Address)) -> Bool {
+  @people.read(key, person => person.standing is :pending) else false
+}
+
 pub fn State.admin_count(self, workspace_id: Str) -> Int {
   @people.count_by(it => it.admins, workspace_id)
 }
@@ -119,8 +146,19 @@ pub fn State.person(self, workspace_id: Str, address: Address) -> Person {
   @people.get((workspace_id, address)) else panic("the caller has just found this person")
 }
 
+// Call this when a guest gets their place.
+pub fn State.start_period(edit self, workspace_id: Str, address: Address, now: Moment) {
+  if @workspace(workspace_id).deadline_from(now) is some(deadline) {
+    @deadlines.put((workspace_id, address), deadline)
+  }
+}
+
 // A guest who has no offers left gives up their place or their turn.
 pub fn State.save_person(edit self, workspace_id: Str, address: Address, take person: Person) {
+  if person.standing is not :pending or person.invitation.is_empty() {
+    @deadlines.remove((workspace_id, address))
+  }
+
   if person.standing is not :member(_) and person.invitation.is_empty() {
     @people.remove((workspace_id, address))
   } else {

@@ -1,0 +1,70 @@
+import server/scenarios
+import ./main
+import ./requests {
+  Company, accept, at, column, company, counts, deadline_of, paste, remove, set_deadline,
+  set_places, sign_up, today, withdraw,
+}
+
+with scenarios
+
+test "a first period starts everyone's, another moves no deadline, and 0 removes them" {
+  scenarios.run(main.main, () => {
+    Company { acme, ann, dee, gil, .. } = company()
+    expect ann.get(acme).int_at("deadline_seconds") == 0
+    at("07:00:00")
+    pasted = paste(dee, acme, "gil@example.com hal@example.com", "design", "viewer")
+    expect not pasted.contains("expires_at")
+    refused = set_deadline(dee, acme, 3600)
+    expect refused.status() == 403 and refused.text_at("error") == "not_admin"
+    for seconds in ["-1", "31536001", `"7"`, "1.5", "null"] {
+      expect ann.put("{acme}/deadline", "\{\"seconds\":{seconds}}").status() == 400
+    }
+
+    expect ann.put("{acme}/deadline", "\{}").status() == 400
+
+    at("09:00:00")
+    expect set_deadline(ann, acme, 3600).int_at("deadline_seconds") == 3600
+    expect deadline_of(ann, acme, "gil") == today("10:00:00")
+    expect deadline_of(ann, acme, "hal") is none
+    for seconds in [60, 31_536_000] {
+      expect set_deadline(ann, acme, seconds).int_at("deadline_seconds") == seconds
+      expect deadline_of(ann, acme, "gil") == today("10:00:00")
+    }
+
+    at("09:30:00")
+    expect set_deadline(ann, acme, 0).int_at("deadline_seconds") == 0
+    expect deadline_of(ann, acme, "gil") is none
+    at("11:00:00")
+    expect accept(gil, pasted.text_at("entries.0.code")).json_at("is_member") == "true"
+  })
+}
+
+test "a period starts with the place, rounded up to a second, and only a pending guest has one" {
+  scenarios.run(main.main, () => {
+    Company { acme, ann, dee, fay, .. } = company(period: 3600)
+    at("09:00:00.001")
+    list = "gil@example.com hal@example.com ida@example.com jo@example.com fay@example.com"
+    pasted = paste(dee, acme, list, "design", "viewer")
+    expect pasted.text_at("entries.0.expires_at") == today("10:00:01")
+    expect pasted.body.count("expires_at") == 1
+
+    at("09:10:00")
+    again = paste(fay, acme, "gil@example.com", "finance", "viewer", new_codes: true)
+    expect again.text_at("entries.0.expires_at") == today("10:00:01")
+    expect withdraw(dee, acme, "gil").status() == 204
+    expect deadline_of(ann, acme, "gil") == today("10:00:01")
+
+    // Each way of freeing a place starts the next guest's period.
+    at("09:15:00")
+    expect withdraw(fay, acme, "gil").status() == 204
+    at("09:20:00")
+    expect set_places(ann, acme, 5).status() == 200
+    at("09:30:00")
+    expect remove(ann, acme, "fay").status() == 204
+    expect ["hal", "ida", "jo"].map(name => deadline_of(ann, acme, name) else "none")
+      == [today("10:15:00"), today("10:20:00"), today("10:30:00")]
+
+    // Gil's old deadline doesn't follow him into the queue.
+    expect not paste(dee, acme, "gil@example.com", "design", "viewer").contains("expires_at")
+  })
+}
