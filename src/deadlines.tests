@@ -1,14 +1,13 @@
 import server/scenarios
-import ./main
 import ./requests {
-  Company, accept, at, column, company, counts, deadline_of, paste, remove, set_deadline,
-  set_places, sign_up, today, withdraw,
+  Company, with_exact_times, accept, at, column, company, counts, deadline_of, paste, remove,
+  set_deadline, set_places, sign_up, today, withdraw,
 }
 
 with scenarios
 
 test "a first period starts everyone's, another moves no deadline, and 0 removes them" {
-  scenarios.run(main.main, () => {
+  with_exact_times(() => {
     Company { acme, ann, dee, gil, .. } = company()
     expect ann.get(acme).int_at("deadline_seconds") == 0
     at("07:00:00")
@@ -40,7 +39,7 @@ test "a first period starts everyone's, another moves no deadline, and 0 removes
 }
 
 test "a period starts with the place, rounded up to a second, and only a pending guest has one" {
-  scenarios.run(main.main, () => {
+  with_exact_times(() => {
     Company { acme, ann, dee, fay, .. } = company(period: 3600)
     at("09:00:00.001")
     list = "gil@example.com hal@example.com ida@example.com jo@example.com fay@example.com"

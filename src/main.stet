@@ -10,6 +10,7 @@ import server/members
 import server/saved_state
 import ./accepting
 import ./accounts
+import ./expiry
 import ./founders
 import ./inviting
 import ./membership
@@ -25,6 +26,7 @@ fn add_routes(edit router: http.Router<Text>) {
   accepting.add_routes(edit router)
   membership.add_routes(edit router)
   open_invitations.add_routes(edit router)
+  expiry.add_routes(edit router)
   router.health("/healthz", () => true)
 }
 

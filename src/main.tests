@@ -5,14 +5,14 @@ import server/access_test { Customer }
 import server/request_search
 import server/scenarios {
   Reply, TestClient, anonymous, as_user, checkpoint, count_writes_containing, power_loss,
-  run_command, start,
+  run_command, start, wait,
 }
 import server/two_worlds
 import ./model
 import ./replies
 import ./requests {
   Company, accept, column, company, counts, credentials, found, found_with_key, hire, invite, paste,
-  remove, set_places, set_roles, sign_up, withdraw,
+  remove, set_deadline, set_places, set_roles, sign_up, withdraw,
 }
 
 fn with_server(scene: fn()) { scenarios.run(main, scene) }
@@ -748,8 +748,8 @@ test "a reply with codes isn't stored for a repeat" with scenarios {
   })
 }
 
-// A workspace with each kind of member, a pending guest and a queued one. The next three tests find
-// each route by themselves.
+// A workspace with each kind of member, and a pending, a queued and an expired guest. The next
+// three tests find each route by themselves.
 fn set_up_customer(name: Str) -> Customer {
   admin = sign_up(name)
   path = found(admin, 5)
@@ -757,6 +757,14 @@ fn set_up_customer(name: Str) -> Customer {
   spare = hire(admin, path, "{name}-spare", "sales", "lead")
   viewer = hire(lead, path, "{name}-viewer", "design", "viewer")
   _ = set_roles(admin, path, "{name}-spare", `{"sales":"lead"}`, is_admin: true)
+  _ = admin.put(
+    "{path}/members/{name}-viewer@example.com",
+    "\{\"is_admin\":false,\"roles\":\{\"design\":\"viewer\"},\"name\":\"{name} Park\"}",
+  )
+  _ = set_deadline(admin, path, 1)
+  _ = invite(lead, path, "{name}-expired", "design", "editor")
+  _ = set_deadline(admin, path, 3600)
+  wait(5s)
   _ = paste(
     lead,
     path,

@@ -1,4 +1,5 @@
 // Proves that asking about a workspace tells an outsider nothing. Nothing calls this.
+import ./expiry
 import ./membership
 import ./open_invitations
 import ./paging { Wanted }
@@ -34,11 +35,13 @@ pub fn outsider_learns_nothing(
     answer(() => workspaces.view_for(one, user_id, id)),
     answer(() => membership.list_for(one, user_id, id, wanted)),
     answer(() => open_invitations.list_for(one, user_id, id, wanted)),
+    answer(() => expiry.list_for(one, user_id, id, wanted)),
   )
   from_other = (
     answer(() => workspaces.view_for(other, user_id, id)),
     answer(() => membership.list_for(other, user_id, id, wanted)),
     answer(() => open_invitations.list_for(other, user_id, id, wanted)),
+    answer(() => expiry.list_for(other, user_id, id, wanted)),
   )
   proof_only(identical(from_one, from_other))
 }

@@ -1,7 +1,9 @@
 // The requests that the scenes and the model send.
 import json { Json }
+import sim
 import time
 import server/scenarios { Reply, TestClient, anonymous, as_user, checkpoint, move_clock }
+import ./main
 import ./replies
 
 pub fn credentials(email: Str, password: Str = "a long password") -> Text {
@@ -111,11 +113,16 @@ pub fn deadline_of(lead: TestClient, workspace: Str, name: Str) -> Text? {
   own.expires_at
 }
 
+// Runs a scene whose requests take no time, since a deadline is rounded up from the millisecond.
+pub fn with_exact_times(scene: fn()) {
+  sim.set_max_delay(0ms)
+  scenarios.run(main.main, scene)
+}
+
 // A time such as "09:00:00", on the day after the one on which a scene starts.
 pub fn today(time_of_day: Str) -> Text { "2027-03-02T{time_of_day}Z" }
 
-// Sets the clock for the next request, and gives the server no time to notice. Each write then
-// takes a moment more.
+// Sets the clock, and gives the server no time to notice.
 pub fn at(time_of_day: Str) {
   moment = time.parse(today(time_of_day)) else panic("not a time")
   move_clock(moment - Moment.from_ms(checkpoint().at))

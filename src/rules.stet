@@ -7,8 +7,9 @@ pub State is saved_state.Stored {
 
   fn rules(before: State, after: State, edit tx: Tx) {
     // A new table won't compile until it's listed here.
-    State { addresses, workspaces, people, deadlines } = after
+    State { addresses, workspaces, people, deadlines, expired } = after
     actor = before.addresses.get(tx.user_id)
+    clock: Moment = tx.now
 
     kept_addresses = tx.keeps_rule(
       "an account keeps its address",
@@ -21,9 +22,19 @@ pub State is saved_state.Stored {
     kept_only_admins = tx.keeps_rule("only an admin changes a workspace", only_admins)
     proved require kept_only_admins
 
-    only_insiders = people.all_changes(before.people, ((id, _), _, _) => {
-      (actor is some(address) and before.people.has((id, address))) or manages(before, actor, id)
+    // Expiry has no caller. It may only remove overdue guests, list them and promote queued ones.
+    only_insiders = people.all_changes(before.people, (key, was, now) => {
+      is_insider(before, actor, key.0)
+        or (actor is none and (before.is_overdue(key, clock) or is_promotion(was, now)))
     })
+      and deadlines.all_changes(before.deadlines, (key, _, _) => {
+        is_insider(before, actor, key.0)
+          or (actor is none and (before.is_overdue(key, clock) or not before.is_pending(key)))
+      })
+      and expired.all_changes(
+        before.expired,
+        ((id, _), _, _) => is_insider(before, actor, id) or actor is none,
+      )
 
     kept_only_insiders =
       tx.keeps_rule("only members and guests change a workspace's people", only_insiders)
@@ -32,6 +43,16 @@ pub State is saved_state.Stored {
     only_pending = deadlines.all_changes(before.deadlines, (key, _, _) => after.fits_deadline(key))
       and people.all_changes(before.people, (key, _, _) => after.fits_deadline(key))
     tx.guard_rule("only a pending guest has a deadline", only_pending)
+
+    list_is_true = expired.all_changes(before.expired, (key, _, now) => {
+      if now is some(guest) {
+        before.is_overdue(key, clock) and before.deadlines.get(key) == guest.expired_at
+      } else {
+        people.has(key) or expired.count_under(key.0) >= max_expired
+      }
+    })
+
+    tx.guard_rule("the expired list has the latest guests who expired", list_is_true)
 
     within_places = workspaces.all_changes(
       before.workspaces,
@@ -85,14 +106,16 @@ pub State is saved_state.Stored {
 
     offers_stay = people.all_changes(before.people, ((id, address), was, now) => {
       (earlier, later) = (offers_to(was), offers_to(now))
-      later == earlier or manages(before, actor, id) or earlier.all(offer => {
+      is_over = before.is_overdue((id, address), clock)
+      later == earlier or is_over or manages(before, actor, id) or earlier.all(offer => {
         actor == offer.sender
           or later.has(offer)
           or (actor == address and is_settled(before, id, offer, was, now))
       })
     })
 
-    kept_offers_stay = tx.keeps_rule("an offer stays until it's withdrawn or settled", offers_stay)
+    kept_offers_stay =
+      tx.keeps_rule("an offer stays until it's withdrawn, settled or expired", offers_stay)
     proved require kept_offers_stay
 
     codes_are_genuine =
@@ -149,6 +172,16 @@ fn manages(before: State, actor: Address?, workspace_id: Str) -> Bool {
   address = actor else return false
   not before.workspaces.has(workspace_id)
     or before.membership(workspace_id, address)?.is_admin == true
+}
+
+fn is_insider(before: State, actor: Address?, id: Str) -> Bool {
+  (actor is some(address) and before.people.has((id, address))) or manages(before, actor, id)
+}
+
+fn is_promotion(was: Person?, now: Person?) -> Bool {
+  was is some(guest)
+    and guest.standing is :queued(_)
+    and now == Person { ..guest, standing: :pending }
 }
 
 // A proof starts from any rows at all, so it can only show that a change keeps this true. It's true

@@ -10,6 +10,7 @@ import ./offers { Lapse, Offer }
 import ./roles { Membership, Role, Team }
 
 pub const max_places = 10_000
+pub const max_expired = 10_000
 
 pub type Places = Int where 1 <= it <= max_places
 pub type WorkspaceName = Text where not it.is_blank() and it.char_count() <= 100
@@ -100,6 +101,26 @@ pub PersonIndexes is store.Indexes<(Text, Address), Person> {
   }
 }
 
+pub data DeadlineIndexes { due: store.Due, by_time: store.Index<(Text, Moment)> }
+
+pub DeadlineIndexes is store.Indexes<(Text, Address), Moment> {
+  fn add_keys(edit self, key: (Text, Address), deadline: Moment) {
+    @due.add(deadline)
+    @by_time.add((key.0, deadline))
+  }
+}
+
+// A guest whose deadline passed. The codes are kept only so that they can be told so.
+pub data Expired { name: Text, expired_at: Moment, invitation: Invitation }
+
+pub data ExpiredIndexes { by_time: store.Index<(Text, Moment)> }
+
+pub ExpiredIndexes is store.Indexes<(Text, Address), Expired> {
+  fn add_keys(edit self, key: (Text, Address), guest: Expired) {
+    @by_time.add((key.0, guest.expired_at))
+  }
+}
+
 pub type State {
   pub addresses: store.Table<Text, Address> = store.Table(),  // by account id
   pub workspaces: store.Table<Text, Workspace, store.InMemory, WorkspaceIndexes> = store.Table(),
@@ -107,7 +128,10 @@ pub type State {
 
   // Only a pending guest has one. They're apart from `people`, since setting a period changes them
   // all at once, and a whole workspace's invitations don't fit in one change.
-  pub deadlines: store.Table<(Text, Address), Moment> = store.Table(),
+  pub deadlines: store.Table<(Text, Address), Moment, store.InMemory, DeadlineIndexes> =
+    store.Table(),
+  pub expired: store.Table<(Text, Address), Expired, store.InMemory, ExpiredIndexes> =
+    store.Table(),
 }
 
 pub State is store.Tables
@@ -136,6 +160,11 @@ pub spec fn State.invitation(self, workspace_id: Str, address: Address) -> Invit
 
 pub fn State.is_pending(self, key: (Text, Address)) -> Bool {
   @people.read(key, person => person.standing is :pending) else false
+}
+
+// Such a guest's invitation is over, though expiry.stet may not have removed it yet.
+pub fn State.is_overdue(self, key: (Text, Address), now: Moment) -> Bool {
+  @deadlines.get(key) is some(deadline) and deadline <= now and @is_pending(key)
 }
 
 pub fn State.admin_count(self, workspace_id: Str) -> Int {

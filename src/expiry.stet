@@ -1,0 +1,84 @@
+// Ends the invitations whose deadlines have passed, and lists them.
+import json { Json }
+import time { Timestamp }
+import server/http { Request, SignedIn }
+import server/jobs
+import server/saved_state { Tx }
+import server/verbs { Verbs }
+import ./access
+import ./address { Address }
+import ./paging { Listing, Wanted }
+import ./places
+import ./roles { Role, Team }
+import ./state { database, Expired, max_expired, State }
+
+// Other writers wait for a change, but a change for each guest would take too long in all.
+const batch_size = 100
+
+pub fn add_routes(edit router: http.Router<Text>) {
+  router.read("GET /workspaces/:id/expired", list)
+  router.background(() => {
+    jobs.when_due(database, state => state.deadlines.times(it => it.due), expire_batch)
+  })
+}
+
+// Expires this guest and some others who are overdue in their workspace, and hands their places on.
+fn expire_batch(edit state: State, edit tx: Tx, guest: (Text, Address)) {
+  tx.allow_when_full()  // Rows only move from one table to another.
+  (id, _) = guest
+  earliest = state.deadlines.all_by(it => it.by_time).under(id).limit(batch_size).keys()
+  for (_, address) in [guest] + earliest { expire_if_overdue(edit state, id, address, tx.now) }
+
+  excess = state.expired.count_under(id) - max_expired
+  if excess > 0 {
+    _ = state.expired.remove_range_by(it => it.by_time, :under(id), limit: excess)
+  }
+
+  places.fill(edit state, id, tx.now)
+}
+
+fn expire_if_overdue(edit state: State, id: Str, address: Address, now: Moment) {
+  if not state.is_overdue((id, address), now) { return }
+  expired_at = state.deadlines.get((id, address)) else panic("an overdue guest has a deadline")
+  person = state.person(id, address)
+  state.expired.put((id, address), Expired {
+    name: person.name,
+    expired_at,
+    invitation: person.invitation,
+  })
+
+  state.people.remove((id, address))
+  state.deadlines.remove((id, address))
+}
+
+pub data OfferView is Json { sender: Address, team: Team, role: Role }
+
+pub data ExpiredView is Json {
+  email: Address,
+  name: Text,
+  expired_at: Timestamp,
+  offers: List<OfferView>,
+}
+
+fn view(email: Address, guest: Expired) -> ExpiredView {
+  ExpiredView {
+    email,
+    name: guest.name,
+    expired_at: Timestamp.of(guest.expired_at),
+    offers: guest.invitation.offers.map(offer => OfferView {
+      sender: offer.sender,
+      team: offer.team,
+      role: offer.role,
+    }),
+  }
+}
+
+fn list(caller: SignedIn<Text>, request: Request, id: Str, wanted: Wanted) -> Listing<ExpiredView> {
+  database.read(request, state => list_for(state, caller.id, id, wanted))
+}
+
+pub fn list_for(state: State, user_id: Str, id: Str, wanted: Wanted) -> Listing<ExpiredView> {
+  viewer = access.lead_or_admin(state, user_id, id)
+  rows = state.expired.all().under(viewer.workspace_id)
+  paging.listing(rows.page(wanted.from, wanted.limit, ((_, email), guest) => view(email, guest)))
+}
