@@ -26,7 +26,7 @@ data Report is Json {
 
 fn accept_code(caller: SignedIn<Text>, request: Request, sent: Acceptance) -> Response {
   database.write(request, caller, (state, tx) => {
-    guest = access.guest(state, tx.user_id, sent.code)
+    guest = access.guest(state, tx.user_id, sent.code, tx.now)
     (id, address) = (guest.workspace_id, guest.address)
     if places.queue_position(state, id, state.person(id, address).standing) is some(position) {
       fail error.conflict("You're number {position} in the queue. Keep your code.", code: "queued")

@@ -61,8 +61,9 @@ pub check Guest {
   pub readonly code_sender: Address,
 }
 
-// A code that's wrong, used up or meant for someone else gets the same 404.
-pub fn guest(state: State, user_id: Str, code: Str) -> Guest {
+// A code that's wrong, used up or meant for someone else gets the same 404. One that has expired
+// gets 410.
+pub fn guest(state: State, user_id: Str, code: Str, now: Moment) -> Guest {
   claim if succeeds {
     state.addresses.row(user_id) == result.address
       and state.people.row((result.workspace_id, result.address))?.invitation.codes
@@ -71,7 +72,13 @@ pub fn guest(state: State, user_id: Str, code: Str) -> Guest {
   }
 
   (workspace_id, address) = (codes.workspace_id(code), state.address_of(user_id))
-  person = error.found(state.people.get((workspace_id, address)))
-  code_sender = error.found(person.invitation.sender_of(codes.hash(code)))
+  key = (workspace_id, address)
+  open = state.people.get(key)?.invitation
+  invitation = error.found(open else state.expired.get(key)?.invitation)
+  code_sender = error.found(invitation.sender_of(codes.hash(code)))
+  if open is none or state.is_overdue(key, now) {
+    fail error.new(410, "This invitation has expired. Ask for a new one.", code: "expired")
+  }
+
   Guest { workspace_id, address, code_sender }
 }

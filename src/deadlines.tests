@@ -1,7 +1,8 @@
 import server/scenarios
+import ./state { Person }
 import ./requests {
-  Company, with_exact_times, accept, at, column, company, counts, deadline_of, paste, remove,
-  set_deadline, set_places, sign_up, today, withdraw,
+  Company, just_before, with_exact_times, accept, at, column, company, counts, deadline_of, paste,
+  remove, set_deadline, set_places, sign_up, today, withdraw,
 }
 
 with scenarios
@@ -21,7 +22,7 @@ test "a first period starts everyone's, another moves no deadline, and 0 removes
 
     expect ann.put("{acme}/deadline", "\{}").status() == 400
 
-    at("09:00:00")
+    just_before("09:00:00")
     expect set_deadline(ann, acme, 3600).int_at("deadline_seconds") == 3600
     expect deadline_of(ann, acme, "gil") == today("10:00:00")
     expect deadline_of(ann, acme, "hal") is none
@@ -54,11 +55,11 @@ test "a period starts with the place, rounded up to a second, and only a pending
     expect deadline_of(ann, acme, "gil") == today("10:00:01")
 
     // Each way of freeing a place starts the next guest's period.
-    at("09:15:00")
+    just_before("09:15:00")
     expect withdraw(fay, acme, "gil").status() == 204
-    at("09:20:00")
+    just_before("09:20:00")
     expect set_places(ann, acme, 5).status() == 200
-    at("09:30:00")
+    just_before("09:30:00")
     expect remove(ann, acme, "fay").status() == 204
     expect ["hal", "ida", "jo"].map(name => deadline_of(ann, acme, name) else "none")
       == [today("10:15:00"), today("10:20:00"), today("10:30:00")]
@@ -66,4 +67,31 @@ test "a period starts with the place, rounded up to a second, and only a pending
     // Gil's old deadline doesn't follow him into the queue.
     expect not paste(dee, acme, "gil@example.com", "design", "viewer").contains("expires_at")
   })
+}
+
+// A store in which Gil is pending, and whose workspace is given a period.
+fn with_guest(period: Period, now: Moment) -> State {
+  var state = State {}
+  state.workspaces.put("w", Workspace { name: "Acme", places: 2, founder_id: "ann" })
+  state.people.put(("w", Address("gil")), Person { standing: :pending })
+  set_period(edit state, "w", period, now)
+  state
+}
+
+test "going to 0 and back doesn't revive a deadline that has passed" {
+  key = (Text("w"), Address("gil"))
+  deadline = Moment.from_seconds(100)
+  var state = with_guest(100, Moment.epoch())
+  for period in [0, 3600] {
+    set_period(edit state, "w", period, deadline)
+    expect state.deadlines.get(key) == deadline
+  }
+}
+
+test "a whole second isn't rounded up, and a guest is overdue from the deadline itself" {
+  key = (Text("w"), Address("gil"))
+  (start, end) = each((7_000, 67_000), (7_001, 68_000), (7_999, 68_000))
+  state = with_guest(60, Moment.from_ms(start))
+  expect not state.is_overdue(key, Moment.from_ms(end - 1))
+  expect state.is_overdue(key, Moment.from_ms(end))
 }

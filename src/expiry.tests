@@ -1,8 +1,8 @@
-import server/scenarios { TestClient, kill, send_sigterm, start, wait }
+import server/scenarios { Reply, TestClient, kill, send_sigterm, start, wait }
 import ./replies
 import ./requests {
-  Company, with_exact_times, accept, at, column, company, counts, deadline_of, invite, paste,
-  sign_up, today,
+  Company, just_before, set_deadline, with_exact_times, accept, at, column, company, counts,
+  deadline_of, invite, paste, sign_up, today, withdraw,
 }
 
 with scenarios
@@ -11,7 +11,7 @@ data GilAndHal { gil_from_dee: Text, gil_from_fay: Text, hal_from_dee: Text }
 
 // Gil gets the last place at 09:00, and Hal is queued. Returns their codes.
 fn invite_gil_and_hal(acme: Str, dee: TestClient, fay: TestClient) -> GilAndHal {
-  at("09:00:00")
+  just_before("09:00:00")
   first = paste(dee, acme, "Gil Roy <gil@example.com>\nhal@example.com", "design", "viewer")
   at("09:30:00")
   second = paste(fay, acme, "gil@example.com", "finance", "editor")
@@ -22,6 +22,10 @@ fn invite_gil_and_hal(acme: Str, dee: TestClient, fay: TestClient) -> GilAndHal 
     gil_from_fay: second.text_at("entries.0.code"),
     hal_from_dee: first.text_at("entries.1.code"),
   }
+}
+
+fn expect_expired(reply: Reply) {
+  expect reply.status() == 410 and reply.text_at("error") == "expired"
 }
 
 fn is_between(deadline: Text?, earliest: Str, latest: Str) -> Bool {
@@ -50,6 +54,11 @@ test "a silent guest's place goes to the front of the queue, with no request" {
     ]
 
     hal = sign_up("hal")
+    for code in [given.gil_from_dee, given.gil_from_fay] {
+      expect_expired(accept(gil, code))
+      expect accept(hal, code).status() == 404 and accept(gil, "{code}0").status() == 404
+    }
+
     expect accept(hal, given.hal_from_dee).json_at("roles") == `{"design":"viewer"}`
     refused = hal.get("{acme}/expired")
     expect refused.status() == 403 and refused.text_at("error") == "not_lead"
@@ -61,7 +70,7 @@ test "a guest who accepts in the last second is a member, whose other offers nev
   with_exact_times(() => {
     Company { acme, ann, dee, fay, gil } = company(period: 3600)
     given = invite_gil_and_hal(acme, dee, fay)
-    at(each("09:59:59", "09:59:59.999"))
+    at(each("09:59:59", "09:59:59.990"))
     expect accept(gil, given.gil_from_dee).json_at("is_member") == "true"
     expect column(ann.get("{acme}/invitations"), "items.0.offers", "sender") == "fay@example.com"
     expect deadline_of(ann, acme, "gil") is none
@@ -73,10 +82,51 @@ test "a guest who accepts in the last second is a member, whose other offers nev
   })
 }
 
+test "from its deadline an invitation is over, even before the guest has left the counts" {
+  with_exact_times(() => {
+    Company { acme, ann, dee, fay, gil } = company(period: 3600)
+    given = invite_gil_and_hal(acme, dee, fay)
+    at("10:00:00")
+
+    // The background work takes about as long as one request, so each of these goes first.
+    match each(0..5) {
+      0 => expect_expired(accept(gil, given.gil_from_dee))
+      1 => expect accept(ann, given.gil_from_dee).status() == 404
+      2 => expect accept(gil, given.hal_from_dee).status() == 404
+      3 => expect withdraw(each(ann, dee), acme, "gil").status() == 404
+      else => expect set_deadline(ann, acme, 0).status() == 200
+    }
+
+    expect_expired(accept(gil, given.gil_from_dee))
+    wait(10s)
+    expect counts(ann, acme) == (3, 1, 0)
+    expect ann.get("{acme}/expired").int_at("items.0.offers.size") == 2
+
+    // Nor does a clock that's set back revive it.
+    at("09:45:00")
+    expect_expired(accept(gil, given.gil_from_fay))
+  })
+}
+
+test "a code that had ended before the deadline still gets 404" {
+  with_exact_times(() => {
+    Company { acme, dee, fay, gil, .. } = company(period: 3600)
+    given = invite_gil_and_hal(acme, dee, fay)
+    expect withdraw(fay, acme, "gil").status() == 204
+    replaced = paste(dee, acme, "gil@example.com", "design", "viewer", new_codes: true)
+    at("10:00:00")
+    wait(each(0s, 10s))
+    expect_expired(accept(gil, replaced.text_at("entries.0.code")))
+    for code in [given.gil_from_dee, given.gil_from_fay] {
+      expect accept(gil, code).status() == 404
+    }
+  })
+}
+
 test "after a long stop, the next guest still gets a whole period" {
   with_exact_times(() => {
     Company { acme, ann, dee, .. } = company(period: 3600)
-    at("09:00:00")
+    just_before("09:00:00")
     _ = paste(dee, acme, "gil@example.com hal@example.com ida@example.com", "design", "viewer")
     at("09:10:00")
     if each(false, true) { kill() } else { send_sigterm() }

@@ -68,6 +68,7 @@ fn withdraw(caller: SignedIn<Text>, request: Request, id: Str, email: WithSlashe
   address = error.found(Address.read(email.text))
   database.write(request, caller, (state, tx) => {
     viewer = access.member(state, tx.user_id, id)
+    if state.is_overdue((id, address), tx.now) { fail error.not_found() }
     withdraw_offers(edit state, viewer, address)
     places.fill(edit state, id, tx.now)
     http.empty(204)

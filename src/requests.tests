@@ -113,7 +113,7 @@ pub fn deadline_of(lead: TestClient, workspace: Str, name: Str) -> Text? {
   own.expires_at
 }
 
-// Runs a scene whose requests take no time, since a deadline is rounded up from the millisecond.
+// Runs a scene in which a request reaches the store within about a millisecond.
 pub fn with_exact_times(scene: fn()) {
   sim.set_max_delay(0ms)
   scenarios.run(main.main, scene)
@@ -126,6 +126,12 @@ pub fn today(time_of_day: Str) -> Text { "2027-03-02T{time_of_day}Z" }
 pub fn at(time_of_day: Str) {
   moment = time.parse(today(time_of_day)) else panic("not a time")
   move_clock(moment - Moment.from_ms(checkpoint().at))
+}
+
+// For a request that starts a period, and has to be rounded up to this second and not the next.
+pub fn just_before(time_of_day: Str) {
+  at(time_of_day)
+  move_clock(-10ms)
 }
 
 pub data Company { acme: Text, ann: TestClient, dee: TestClient, fay: TestClient, gil: TestClient }
