@@ -3,6 +3,7 @@ import json { Json }
 import time { Timestamp }
 import server/http { Request, SignedIn }
 import server/jobs
+import server/rules
 import server/saved_state { Tx }
 import server/verbs { Verbs }
 import ./access
@@ -18,16 +19,28 @@ const batch_size = 100
 pub fn add_routes(edit router: http.Router<Text>) {
   router.read("GET /workspaces/:id/expired", list)
   router.background(() => {
-    jobs.when_due(database, state => state.deadlines.times(it => it.due), expire_batch)
+    jobs.when_due(database, state => state.deadlines.times(it => it.due), expire_with_others)
   })
 }
 
-// Expires this guest and some others who are overdue in their workspace, and hands their places on.
-fn expire_batch(edit state: State, edit tx: Tx, guest: (Text, Address)) {
-  tx.allow_when_full()  // Rows only move from one table to another.
-  (id, _) = guest
+// The job calls this for an overdue guest. It takes others in their workspace along.
+fn expire_with_others(edit state: State, edit tx: Tx, guest: (Text, Address)) {
+  (id, address) = guest
   earliest = state.deadlines.all_by(it => it.by_time).under(id).limit(batch_size).keys()
-  for (_, address) in [guest] + earliest { expire_if_overdue(edit state, id, address, tx.now) }
+  expire(edit state, edit tx, id, [address] + earliest.map(key => key.1))
+}
+
+// Expires those of these people who are overdue, without waiting for the job.
+pub fn catch_up(id: Str, addresses: [Address]) {
+  for batch in addresses.chunks(batch_size) {
+    database.change(rules.no_caller(), (state, tx) => expire(edit state, edit tx, id, batch))
+  }
+}
+
+// Moves those of these people who are overdue to the expired list, and hands their places on.
+fn expire(edit state: State, edit tx: Tx, id: Str, addresses: [Address]) {
+  tx.allow_when_full()  // Rows only move from one table to another.
+  for address in addresses { expire_if_overdue(edit state, id, address, tx.now) }
 
   excess = state.expired.count_under(id) - max_expired
   if excess > 0 {

@@ -1,4 +1,7 @@
-import server/scenarios { Reply, TestClient, kill, send_sigterm, start, wait }
+import json
+import tasks
+import server/scenarios { Reply, TestClient, becomes_true, kill, send_sigterm, start, wait }
+import ./main
 import ./replies
 import ./requests {
   Company, just_before, set_deadline, with_exact_times, accept, at, column, company, counts,
@@ -141,5 +144,93 @@ test "after a long stop, the next guest still gets a whole period" {
     expect column(listed, "items", "status") == "pending queued"
     expect listed.int_at("items.1.queue_position") == 1
     expect is_between(deadline_of(ann, acme, "hal"), "16:00:00", "16:00:10")
+  })
+}
+
+test "from the deadline on, a paste makes the guest a newcomer at the back of the queue" {
+  with_exact_times(() => {
+    Company { acme, ann, dee, fay, gil } = company(period: 3600)
+    given = invite_gil_and_hal(acme, dee, fay)
+    at("10:00:00")
+    wait(each(0s, 10s))
+    keyed = dee.with_header("idempotency-key", "k")
+    entry = json.decode_strict<replies.Pasted>(
+      paste(keyed, acme, "gil@example.com", "design", "editor").body
+    ).entries[0]
+    expect entry.result == "invited" and entry.status == "queued" and entry.queue_position == 1
+    expect entry.expires_at is none
+    expect paste(keyed, acme, "gil@example.com", "design", "editor").text_at("error")
+      == "already_done"
+
+    listed = ann.get("{acme}/invitations")
+    expect column(listed, "items", "status") == "queued pending"
+    expect column(listed, "items.0.offers", "role") == "editor"
+      and listed.text_at("items.0.name") == ""
+    expect ann.get("{acme}/expired").int_at("items.size") == 0
+    for code in [given.gil_from_dee, given.gil_from_fay] {
+      expect accept(gil, code).status() == 404
+    }
+
+    expect accept(gil, entry.code else "none").text_at("error") == "queued"
+  })
+}
+
+test "with nobody queued, a guest who is invited again has a place and a whole new period" {
+  with_exact_times(() => {
+    Company { acme, dee, gil, .. } = company(period: 3600)
+    just_before("09:00:00")
+    first_code = invite(dee, acme, "gil", "design", "lead")
+    just_before("10:00:01")
+    again = paste(dee, acme, "gil@example.com", "design", "viewer")
+    expect again.text_at("entries.0.expires_at") == today("11:00:01")
+    expect accept(gil, first_code).status() == 404
+    expect accept(gil, again.text_at("entries.0.code")).json_at("roles") == `{"design":"viewer"}`
+  })
+}
+
+test "an acceptance and two pastes that race the deadline each fall on one side of it" {
+  scenarios.run(main.main, () => {
+    Company { acme, ann, dee, fay, gil } = company(period: 3600)
+    at("08:59:59.500")
+    code = paste(dee, acme, "gil@example.com hal@example.com", "design", "lead")
+      .text_at("entries.0.code")
+    at(each("09:59:59.990", "10:00:00"))
+    answers = simulate(only: [], () => tasks.map_index(3, turn => match turn {
+      0 => accept(gil, code)
+      1 => paste(fay, acme, "gil@example.com", "finance", "viewer")
+      else => paste(ann, acme, "gil@example.com", "finance", "editor")
+    }))
+
+    wait(10s)
+    statuses = answers[1..].map(answer => answer.text_at("entries.0.status"))
+    is_listed = ann.get("{acme}/expired").int_at("items.size") == 1
+    if answers[0].status() == 200 {
+      expect counts(ann, acme) == (4, 0, 1) and not is_listed and not statuses.has("queued")
+    } else if statuses.has("queued") {
+      expect answers[0].status() is 404 | 410
+      expect counts(ann, acme) == (3, 1, 1) and not is_listed
+    } else {
+      expect_expired(answers[0])
+      expect counts(ann, acme) == (3, 1, 0) and is_listed
+    }
+  })
+}
+
+// This runs many times, with a crash, a power loss, a full disk or a failed sync at each write.
+test "whatever fails, an expiry is saved whole, and only once" {
+  scenarios.run(main.main, () => {
+    Company { acme, ann, dee, gil, .. } = company(period: 3600)
+    at("08:59:59.500")
+    list = "gil@example.com hal@example.com ida@example.com"
+    code = paste(dee, acme, list, "design", "lead").text_at("entries.0.code")
+    at("10:00:00")
+    pasted = simulate(() => paste(dee, acme, "gil@example.com", "design", "viewer"))
+
+    expect becomes_true(2m, () => ann.get("{acme}/invitations").contains("T11:"))
+    expect (deadline_of(ann, acme, "hal") else "") >= today("11:00:00")
+    is_listed = ann.get("{acme}/expired").int_at("items.size") == 1
+    if pasted.end is :status(200) { expect not is_listed }
+    expect counts(ann, acme) == if is_listed { (3, 1, 1) } else { (3, 1, 2) }
+    expect accept(gil, code).status() == if is_listed { 410 } else { 404 }
   })
 }

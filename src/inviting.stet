@@ -8,6 +8,7 @@ import ./access { Viewer }
 import ./address { Address }
 import ./codes
 import ./deadlines
+import ./expiry
 import ./invitation { Invitation, max_offers }
 import ./offers { Offer }
 import ./paste { Entry, Guest }
@@ -60,9 +61,35 @@ fn invite_list(caller: SignedIn<Text>, request: Request, id: Str, sent: Paste) -
     fail error.bad_request("The list must have 1 to {max_entries} entries.", code: "list_size")
   }
 
+  // An overdue guest is invited as a newcomer, so their old invitation has to be expired first.
+  // That takes changes of its own, since it may move as many rows as the paste does.
+  loop {
+    return save_paste(caller, request, id, sent, entries) catch failure {
+      if failure.client_code() != "overdue" { fail failure }
+      expiry.catch_up(id, entries.filter_map(entry => entry.address()))
+      continue
+    }
+  }
+}
+
+// Fails with `overdue`, and saves nothing, if the list has a guest whose deadline has passed.
+fn save_paste(
+  caller: SignedIn<Text>,
+  request: Request,
+  id: Str,
+  sent: Paste,
+  entries: [Entry],
+) -> Response {
   database.write(request, caller, (state, tx) => {
     sender = access.member(state, tx.user_id, id)
     offers = access.make_offers(state, sender, sent.roles)
+    if entries.any(
+      entry => entry.address() is some(address) and state.is_overdue((id, address), tx.now)
+    ) {
+      tx.rollback()  // so that the request may write again
+      fail error.conflict(code: "overdue")
+    }
+
     views = invite_all(edit state, sender, entries, offers, sent.new_codes, tx.now)
     tx.mark_response_secret()
     http.json_of(200, PasteView { entries: views })
@@ -202,6 +229,7 @@ fn invite(
   }
 
   state.people.put((id, guest.address), person)
+  state.expired.remove((id, guest.address))
   view.status = person.standing.label()
   view.queue_position = places.queue_position(state, id, person.standing)
   view.expires_at = deadlines.expires_at(state, id, guest.address)

@@ -16,6 +16,10 @@ pub type Reading = guest(Guest) | unreadable(Problem)
 // `line` counts from 1, and `text` is the entry's words, without their brackets and quotes.
 pub data Entry { line: Int, text: Text, reading: Reading }
 
+pub fn Entry.address(self) -> Address? {
+  if @reading is :guest(guest) { guest.address } else { none }
+}
+
 // A candidate is a word with an @, which is meant to be an address.
 type Token = word(Text) | candidate(Text) | comma | semicolon
 
