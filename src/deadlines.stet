@@ -1,7 +1,17 @@
 // How long a pending guest has to accept.
+import error
+import json { Json }
 import time { Timestamp }
+import server/http { Request, Response, SignedIn }
+import server/verbs { Verbs }
+import ./access { Viewer }
 import ./address { Address }
-import ./state { Period, State, Workspace }
+import ./places
+import ./state { database, Period, State, Workspace }
+
+pub fn add_routes(edit router: http.Router<Text>) {
+  router.write("POST /workspaces/:id/renewals", renew_guest)
+}
 
 // A person's deadline, as a reply shows it.
 pub fn expires_at(state: State, id: Str, address: Address) -> Timestamp? {
@@ -19,4 +29,36 @@ pub fn set_period(edit state: State, id: Str, period: Period, now: Moment) {
       else => {}
     }
   }
+}
+
+data Renewal is Json { email: Text }
+data RenewalView is Json { email: Address, expires_at: Timestamp }
+
+fn renew_guest(caller: SignedIn<Text>, request: Request, id: Str, sent: Renewal) -> Response {
+  email = error.found(Address.read(sent.email))
+  database.write(request, caller, (state, tx) => {
+    deadline = renew(edit state, access.member(state, tx.user_id, id), email, tx.now)
+    http.json_of(200, RenewalView { email, expires_at: Timestamp.of(deadline) })
+  })
+}
+
+// Gives a pending guest a whole period from now, unless they have longer. Returns their deadline.
+fn renew(edit state: State, viewer: Viewer, address: Address, now: Moment) -> Moment {
+  id = viewer.workspace_id
+  offers = error.found(state.people.get((id, address))).invitation.offers
+  may_renew = offers.any(offer => {
+    viewer.is_admin() or (offer.sender == viewer.address and state.lapse(id, offer) is none)
+  })
+
+  if not may_renew or state.is_overdue((id, address), now) { fail error.not_found() }
+  current = state.deadlines.get((id, address))
+    else fail error.conflict("That person has no deadline.", code: "no_deadline")
+  if not viewer.is_admin() and places.queue_length(state, id) > 0 {
+    fail error.conflict("Only an admin can renew while others are queued.", code: "others_waiting")
+  }
+
+  whole = state.workspace(id).deadline_from(now) else panic("going to 0 removes open deadlines")
+  deadline = max(current, whole)
+  state.deadlines.put((id, address), deadline)
+  deadline
 }

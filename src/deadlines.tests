@@ -1,8 +1,8 @@
-import server/scenarios
+import server/scenarios { Reply, wait }
 import ./state { Person }
 import ./requests {
-  Company, just_before, with_exact_times, accept, at, column, company, counts, deadline_of, paste,
-  remove, set_deadline, set_places, sign_up, today, withdraw,
+  Company, invite, just_before, send_renewal, set_roles, with_exact_times, accept, at, column,
+  company, counts, deadline_of, paste, remove, set_deadline, set_places, sign_up, today, withdraw,
 }
 
 with scenarios
@@ -66,6 +66,66 @@ test "a period starts with the place, rounded up to a second, and only a pending
 
     // Gil's old deadline doesn't follow him into the queue.
     expect not paste(dee, acme, "gil@example.com", "design", "viewer").contains("expires_at")
+  })
+}
+
+fn conflict(reply: Reply) -> Text {
+  expect reply.status() == 409
+  reply.text_at("error")
+}
+
+test "a sender renews a guest while nobody waits, and an admin at any time before the deadline" {
+  with_exact_times(() => {
+    Company { acme, ann, dee, fay, .. } = company(period: 3600)
+    just_before("09:00:00")
+    _ = invite(dee, acme, "gil", "design", "viewer")
+    just_before("09:30:00")
+    expect send_renewal(dee, acme, "gil").body
+      == `{"email":"gil@example.com","expires_at":"2027-03-02T10:30:00Z"}`
+    expect send_renewal(fay, acme, "gil").status() == 404
+    _ = invite(fay, acme, "hal", "finance", "viewer")
+    expect conflict(send_renewal(fay, acme, "hal")) == "no_deadline"
+
+    at("09:39:00")
+    expect conflict(send_renewal(dee, acme, "gil")) == "others_waiting"
+    again = paste(dee, acme, "gil@example.com", "design", "viewer", new_codes: true)
+    expect again.text_at("entries.0.expires_at") == today("10:30:00")
+    just_before("09:40:00")
+    renewed = send_renewal(ann, acme, "GIL")
+    expect renewed.text_at("email") == "gil@example.com"
+    expect renewed.text_at("expires_at") == today("10:40:00")
+    expect set_deadline(ann, acme, 60).status() == 200
+    expect send_renewal(ann, acme, "gil").text_at("expires_at") == today("10:40:00")
+
+    expect set_roles(ann, acme, "dee", "\{}").status() == 200
+    expect send_renewal(dee, acme, "gil").status() == 404
+    at("10:40:00")
+    expect send_renewal(ann, acme, "gil").status() == 404
+  })
+}
+
+test "a renewal keeps a guest's code, and needs an open invitation with a deadline" {
+  with_exact_times(() => {
+    Company { acme, ann, dee, gil, .. } = company()
+    code = invite(dee, acme, "gil", "design", "viewer")
+    _ = invite(dee, acme, "fay", "design", "viewer")
+    for name in ["gil", "fay"] {
+      expect conflict(send_renewal(dee, acme, name)) == "no_deadline"
+    }
+
+    for name in ["dee", "nobody", "not an "] {
+      expect send_renewal(ann, acme, name).status() == 404
+    }
+
+    just_before("09:00:00")
+    expect set_deadline(ann, acme, 3600).status() == 200
+    expect conflict(send_renewal(ann, acme, "fay")) == "no_deadline"
+    expect send_renewal(gil, acme, "gil").status() == 404
+    at("09:59:00")
+    expect send_renewal(dee, acme, "gil").status() == 200
+    at("10:58:00")
+    wait(10s)
+    expect accept(gil, code).json_at("roles") == `{"design":"viewer"}`
   })
 }
 

@@ -10,6 +10,7 @@ import server/members
 import server/saved_state
 import ./accepting
 import ./accounts
+import ./deadlines
 import ./expiry
 import ./founders
 import ./inviting
@@ -26,6 +27,7 @@ fn add_routes(edit router: http.Router<Text>) {
   accepting.add_routes(edit router)
   membership.add_routes(edit router)
   open_invitations.add_routes(edit router)
+  deadlines.add_routes(edit router)
   expiry.add_routes(edit router)
   router.health("/healthz", () => true)
 }

@@ -12,7 +12,7 @@ import ./model
 import ./replies
 import ./requests {
   Company, accept, column, company, counts, credentials, found, found_with_key, hire, invite, paste,
-  remove, set_deadline, set_places, set_roles, sign_up, withdraw,
+  remove, send_renewal, set_deadline, set_places, set_roles, sign_up, withdraw,
 }
 
 fn with_server(scene: fn()) { scenarios.run(main, scene) }
@@ -774,6 +774,7 @@ fn set_up_customer(name: Str) -> Customer {
   )
   _ = withdraw(admin, path, "{name}-gone")
   _ = set_places(admin, path, 5)
+  _ = send_renewal(admin, path, "{name}-pending")
   _ = anonymous().post("/login", credentials("{name}@example.com"))
   Customer {
     people: [admin, spare, lead, viewer],
@@ -823,6 +824,9 @@ test "not even an admin can see a lead's code, or tell that it was replaced" wit
 
     // Dee can tell, and since she's queued, trying changes nothing.
     _ = accept(dee, first_code)
-    for outsider in [ann, cy] { _ = remove(outsider, acme, "dee") }
+    for outsider in [ann, cy] {
+      _ = remove(outsider, acme, "dee")
+      _ = send_renewal(outsider, acme, "dee")
+    }
   })
 }

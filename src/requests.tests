@@ -106,6 +106,10 @@ pub fn set_deadline(admin: TestClient, workspace: Str, seconds: Int) -> Reply {
   admin.put("{workspace}/deadline", json.object().put("seconds", seconds).finish())
 }
 
+pub fn send_renewal(sender: TestClient, workspace: Str, name: Str) -> Reply {
+  sender.post("{workspace}/renewals", json.object().put("email", "{name}@example.com").finish())
+}
+
 // A person's deadline in the list of invitations, which they have to be on.
 pub fn deadline_of(lead: TestClient, workspace: Str, name: Str) -> Text? {
   listed = replies.read_all<replies.Invitation>(lead, "{workspace}/invitations")
