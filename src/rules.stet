@@ -44,6 +44,40 @@ pub State is saved_state.Stored {
       and people.all_changes(before.people, (key, _, _) => after.fits_deadline(key))
     tx.guard_rule("only a pending guest has a deadline", only_pending)
 
+    // An overdue guest can't be kept by any change: not as a member, and not with more time.
+    deadlines_are_final = people.all_changes(
+      before.people,
+      (key, _, _) => stays_over(before, after, key, clock),
+    )
+      and deadlines.all_changes(
+        before.deadlines,
+        (key, _, _) => stays_over(before, after, key, clock),
+      )
+    kept_deadlines_are_final =
+      tx.keeps_rule("nothing revives an expired invitation", deadlines_are_final)
+    proved require kept_deadlines_are_final
+
+    periods_are_whole = people.all_changes(
+      before.people,
+      (key, _, _) => has_whole_period(before, after, key, clock),
+    )
+      and deadlines.all_changes(
+        before.deadlines,
+        (key, _, _) => has_whole_period(before, after, key, clock),
+      )
+    kept_periods_are_whole = tx.keeps_rule("a guest gets their whole period", periods_are_whole)
+    proved require kept_periods_are_whole
+
+    no_favors = deadlines.all_changes(before.deadlines, (key, was, now) => {
+      not is_put_off(was, now)
+        or manages(before, actor, key.0)
+        or not (before.is_pending(key) and after.is_pending(key))
+        or before.people.count_by(it => it.waiting, key.0) == 0
+    })
+
+    kept_no_favors = tx.keeps_rule("only an admin puts off a deadline while others wait", no_favors)
+    proved require kept_no_favors
+
     list_is_true = expired.all_changes(before.expired, (key, _, now) => {
       if now is some(guest) {
         before.is_overdue(key, clock) and before.deadlines.get(key) == guest.expired_at
@@ -212,6 +246,28 @@ pub fn State.is_within_places(self, id: Str) -> Bool {
 
 fn State.fits_deadline(self, key: (Text, Address)) -> Bool {
   not @deadlines.has(key) or @is_pending(key)
+}
+
+fn stays_over(before: State, after: State, key: (Text, Address), clock: Moment) -> Bool {
+  not before.is_overdue(key, clock) or not after.people.has(key)
+}
+
+// A deadline never comes forward. A new one, or that of a guest who has just got their place, is a
+// whole period away.
+fn has_whole_period(before: State, after: State, key: (Text, Address), clock: Moment) -> Bool {
+  if not after.is_pending(key) { return true }
+  deadline = after.deadlines.get(key) else return true
+  if before.is_pending(key) and before.deadlines.get(key) is some(earlier) {
+    return deadline >= earlier
+  }
+
+  seconds = after.workspaces.get(key.0)?.deadline_seconds else 0
+  seconds > 0 and deadline >= clock + Duration.from_seconds(seconds)
+}
+
+fn is_put_off(was: Moment?, now: Moment?) -> Bool {
+  earlier = was else return false
+  (now else return true) > earlier
 }
 
 // Such a guest would hold a place or a turn that they could never use, and nobody could withdraw.

@@ -38,6 +38,10 @@ fn holding(roles: [(Team, Role)]) -> Standing { :member(Membership { roles: Map.
 // Returns the rule that the edit breaks, or "". The workspace is full: Ann is its admin, Bo leads
 // design, Cy is pending, and Dee and then Eve are queued.
 fn broken_rule(user_id: Str, make_edit: fn(edit State)) -> Text {
+  broken_between(acme(), user_id, Moment.epoch(), make_edit)
+}
+
+fn acme() -> State {
   var before = State {}
   for name in ["ann", "bo", "cy", "dee", "eve", "outsider"] {
     before.addresses.put(name, Address(name))
@@ -49,8 +53,11 @@ fn broken_rule(user_id: Str, make_edit: fn(edit State)) -> Text {
   before.set("cy", :pending, [offer("bo", "design", :editor), offer("bo", "sales", :editor)])
   before.move("dee", :queued(2))
   before.move("eve", :queued(4))
+  before
+}
 
-  var after = copy before, tx = saved_state.fake_tx(user_id, Moment.epoch())
+fn broken_between(before: State, user_id: Str, now: Moment, make_edit: fn(edit State)) -> Text {
+  var after = copy before, tx = saved_state.fake_tx(user_id, now)
   make_edit(edit after)
   saved_state.run_rules(before, after, edit tx)
   "{(tx.broken_rule else return "").text()}"
@@ -211,4 +218,114 @@ test "only an admin changes a member's name, even their own" {
 
   is_allowed = user_id == "ann" or named is "cy" | "dee"
   expect if is_allowed { broken == "" } else { broken.contains("a member's name") }
+}
+
+fn State.set_deadline(edit self, name: Str, second: Int) {
+  @deadlines.put(("w", Address(name)), Moment.from_seconds(second))
+}
+
+fn State.drop_deadline(edit self, name: Str) { @deadlines.remove(("w", Address(name))) }
+
+// The same workspace with a period of 60, in which Cy's deadline is second 100.
+fn timed_acme() -> State {
+  var state = acme()
+  state.workspaces.put("w", Workspace { ..state.workspace("w"), deadline_seconds: 60 })
+  state.set_deadline("cy", 100)
+  state
+}
+
+fn broken_at(second: Int, user_id: Str, make_edit: fn(edit State)) -> Text {
+  broken_between(timed_acme(), user_id, Moment.from_seconds(second), make_edit)
+}
+
+fn State.replace_cy_with_dee(edit self, deadline: Int) {
+  @drop_person("cy")
+  @drop_deadline("cy")
+  @move("dee", :pending)
+  @set_deadline("dee", deadline)
+}
+
+fn State.list_as_expired(edit self, name: Str, second: Int) {
+  guest = Expired { name: "", expired_at: Moment.from_seconds(second), invitation: Invitation {} }
+  @expired.put(("w", Address(name)), guest)
+}
+
+test "from its deadline an invitation gives no role, and not even an admin revives it" {
+  (second, revival) = (each(99, 100), each(0..4))
+  broken = broken_at(second, if revival == 0 { "cy" } else { "ann" }, state => match revival {
+    0 => {
+      state.set("cy", holding([("design", :editor)]))
+      state.drop_deadline("cy")
+    }
+    1 => state.drop_deadline("cy")
+    2 => state.set_deadline("cy", 200)
+    else => state.change_invitation("cy", open => send(edit open, offer("ann", "sales", :lead)))
+  })
+
+  expect if second == 99 { broken == "" } else { broken.contains("nothing revives") }
+}
+
+test "expiry takes only an overdue guest, and changes nothing else" {
+  expect broken_at(100, "", state => state.replace_cy_with_dee(160)) == ""
+  expect broken_at(99, "", state => state.replace_cy_with_dee(160)).contains("only members")
+  expect broken_at(99, "dee", state => state.replace_cy_with_dee(160)).contains("an offer stays")
+  expect broken_at(100, "outsider", state => state.replace_cy_with_dee(160))
+    .contains("only members")
+  expect broken_at(99, each("", "outsider"), state => state.set_deadline("cy", 200))
+    .contains("only members")
+
+  (name, is_removed) = (each("bo", "dee", "eve"), each(false, true))
+  expect broken_at(100, "", state => {
+    state.replace_cy_with_dee(160)
+    if is_removed {
+      state.drop_person(name)
+    } else {
+      expect state.people.update(("w", Address(name)), person => { person.name = "Kim" })
+    }
+  }).contains("only members")
+}
+
+test "a deadline is a whole period away, never comes forward, and is only a pending guest's" {
+  expect broken_at(500, "", state => state.replace_cy_with_dee(560)) == ""
+  expect broken_at(500, "", state => state.replace_cy_with_dee(559)).contains("whole period")
+  expect broken_at(0, "ann", state => state.set_deadline("cy", 99)).contains("whole period")
+  expect broken_rule("ann", state => state.set_deadline("cy", 99)).contains("whole period")
+  expect broken_at(0, "ann", state => state.set_deadline(each("bo", "dee", "outsider"), 100))
+    .contains("only a pending guest")
+  expect broken_at(0, "cy", state => state.set("cy", holding([("design", :editor)])))
+    .contains("only a pending guest")
+}
+
+test "while anyone is queued, only an admin puts off a deadline or removes it" {
+  (user_id, has_queue, is_removed) = (each("ann", "bo", "cy"), each(false, true), each(false, true))
+  var before = timed_acme()
+  if not has_queue {
+    for name in ["dee", "eve"] { before.drop_person(name) }
+  }
+
+  broken = broken_between(before, user_id, Moment.epoch(), state => {
+    if is_removed { state.drop_deadline("cy") } else { state.set_deadline("cy", 101) }
+  })
+
+  expect if user_id == "ann" or not has_queue { broken == "" } else { broken.contains("puts off") }
+}
+
+test "the expired list takes only an overdue guest, and keeps them until they're invited again" {
+  (name, second) = (each("cy", "dee"), each(100, 101))
+  broken = broken_at(101, "", state => {
+    state.replace_cy_with_dee(161)
+    state.list_as_expired(name, second)
+  })
+
+  expect if name == "cy" and second == 100 { broken == "" } else { broken.contains("expired list") }
+
+  var before = acme()
+  before.list_as_expired("fay", 0)
+  is_invited = each(false, true)
+  unlisted = broken_between(before, "ann", Moment.epoch(), state => {
+    state.expired.remove(("w", Address("fay")))
+    if is_invited { state.move("fay", :queued(5)) }
+  })
+
+  expect if is_invited { unlisted == "" } else { unlisted.contains("expired list") }
 }
