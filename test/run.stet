@@ -3,6 +3,7 @@
 import exec
 import json { Json }
 import settings
+import tasks
 import web
 
 data Joined is Json { token: Text }
@@ -11,6 +12,8 @@ data Paste is Json { list: Text, roles: Map<Text, Text> }
 data Entry is Json { result: Text, status: Text?, code: Text? }
 data Pasted is Json { entries: List<Entry> }
 data Report is Json { roles: Map<Text, Text> }
+data Listed is Json { email: Text }
+data Page is Json { items: List<Listed>, next: Text? }
 
 // Starts the server, and waits until it says that it's ready.
 fn start() -> exec.Child {
@@ -68,18 +71,77 @@ fn check_counts(admin: web.Client, id: Str, members: Int, pending: Int, queued: 
   }
 }
 
-fn main() {
-  url = settings.url("URL") else panic("URL isn't set")
-  var server = start()
-  admin = sign_up(url, 0)
-  id = admin.post_json<Workspace>("/workspaces", `{"name":"Acme","places":1}`).id
-  for number in 0..200 {
+fn found(admin: web.Client, places: Int, team_count: Int) -> Text {
+  body = json.object().put("name", "Acme").put("places", places).finish()
+  id = admin.post_json<Workspace>("/workspaces", body).id
+  for number in 0..team_count {
     _ = admin.post_json<Workspace>(
       "/workspaces/{id}/teams",
       json.object().put("name", team(number)).finish(),
     )
   }
 
+  id
+}
+
+fn set_period(admin: web.Client, id: Str, seconds: Int) {
+  body = json.object().put("seconds", seconds).finish()
+  _ = admin.request("/workspaces/{id}/deadline", web.Request { method: "PUT", body: :json(body) })
+}
+
+// Call this just after giving everyone `period`. It waits for no longer than expiry may take.
+fn await_expiry(admin: web.Client, id: Str, period: Duration, pending: Int) {
+  latest = Clock.now().round_up(1s) + period + 10s
+  while admin.get_json<Workspace>("/workspaces/{id}").pending != pending {
+    if Clock.now() > latest { panic("expiry took over 10 seconds") }
+    _ = tasks.sleep(100ms)
+  }
+}
+
+fn expired(admin: web.Client, id: Str) -> Set<Text> {
+  var emails = Set<Text>(), from = ""
+  loop {
+    page = admin.get_json<Page>("/workspaces/{id}/expired?limit=200&from={from}")
+    for item in page.items { emails.add(item.email) }
+    from = page.next else return emails
+  }
+}
+
+// A full workspace expires at once, behind a full queue, and then the queue does too.
+fn check_expiry(admin: web.Client, edit server: exec.Child) {
+  id = found(admin, 10_000, 20)
+  for thousand in 0..12 { _ = paste(admin, id, thousand, 0, 20) }  // The first is the admin.
+  check_counts(admin, id, 1, 9_999, 2_000)
+  set_period(admin, id, 5)
+  set_period(admin, id, 3_600)
+  await_expiry(admin, id, 5s, 2_000)
+  for is_restarted in [false, true] {
+    if is_restarted {
+      _ = exec.stop(server, :kill, 0s)
+      server = start()
+    }
+
+    check_counts(admin, id, 1, 2_000, 0)
+    if expired(admin, id) != Set.of(List.filled_by(9_999, at => address(1 + at))) {
+      panic("the wrong guests expired")
+    }
+  }
+
+  set_period(admin, id, 0)
+  set_period(admin, id, 1)
+  await_expiry(admin, id, 1s, 0)
+  latest = expired(admin, id)
+  if latest.size != 10_000
+      or not latest.has_all(Set.of(List.filled_by(2_000, at => address(10_000 + at)))) {
+    panic("the expired list doesn't have the latest 10,000")
+  }
+}
+
+fn main() {
+  url = settings.url("URL") else panic("URL isn't set")
+  var server = start()
+  admin = sign_up(url, 0)
+  id = found(admin, 1, 200)
   paste_amid(admin, id, "_", ".")
   paste_amid(admin, id, "“", "\u{200b}")
   paste_amid(admin, id, "' ", " ’")
@@ -114,5 +176,6 @@ fn main() {
   if report.roles.size != 50 { panic("some offers were lost") }
   check_counts(admin, id, 2, 9_998, 1)
 
+  check_expiry(admin, edit server)
   if exec.stop(server, :term, 10s) is not :exited(0) { panic("the server didn't stop cleanly") }
 }
