@@ -568,8 +568,7 @@ test "only an admin's paste names a member, though a lead's names a guest" with 
 }
 
 fn rename_dee(sender: TestClient, acme: Str, name: Str, roles: Str = `{"design":"lead"}`) -> Reply {
-  body = "\{\"is_admin\":false,\"roles\":{roles},\"name\":{json.quote(name)}}"
-  sender.put("{acme}/members/dee@example.com", body)
+  set_roles(sender, acme, "dee", roles, full_name: name)
 }
 
 test "an admin corrects or clears a member's name, and leaving it out keeps it" with scenarios {
@@ -757,10 +756,7 @@ fn set_up_customer(name: Str) -> Customer {
   spare = hire(admin, path, "{name}-spare", "sales", "lead")
   viewer = hire(lead, path, "{name}-viewer", "design", "viewer")
   _ = set_roles(admin, path, "{name}-spare", `{"sales":"lead"}`, is_admin: true)
-  _ = admin.put(
-    "{path}/members/{name}-viewer@example.com",
-    "\{\"is_admin\":false,\"roles\":\{\"design\":\"viewer\"},\"name\":\"{name} Park\"}",
-  )
+  _ = set_roles(admin, path, "{name}-viewer", `{"design":"viewer"}`, full_name: "{name} Park")
   _ = set_deadline(admin, path, 1)
   _ = invite(lead, path, "{name}-expired", "design", "editor")
   _ = set_deadline(admin, path, 3600)

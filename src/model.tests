@@ -1,9 +1,10 @@
 // A slow, plain model of one workspace, which calls none of the server's code. It has no tickets
 // and no promotions: guests stand in one line, and those at the front have the places that are
-// left.
+// left. It takes one action a minute, and no deadline falls near one.
 import json
 import random
-import server/scenarios { Reply, TestClient, kill, start }
+import time { Timestamp }
+import server/scenarios { Reply, TestClient, checkpoint, kill, move_clock, start, wait }
 import ./replies
 import ./requests
 
@@ -21,13 +22,15 @@ type Action =
   | invite(Paste)
   | accept(guest: Name, nth: Int)
   | withdraw(sender: Name, guest: Name)
-  | set_roles(sender: Name, member: Name, team: Team, role: Role, is_admin: Bool)
+  | set_roles(sender: Name, member: Name, team: Team, role: Role, is_admin: Bool, name: Text?)
   | remove(sender: Name, member: Name)
   | set_places(sender: Name, places: Int)
+  | set_period(sender: Name, seconds: Int)
+  | renew(sender: Name, guest: Name)
   | crash
 
 data Offer { sender: Name, guest: Name, team: Team, role: Role }
-data Code { sender: Name, guest: Name, text: Text, works: Bool = true }
+data Code { sender: Name, guest: Name, text: Text, works: Bool = true, has_expired: Bool = false }
 
 data Model {
   path: Text,
@@ -39,6 +42,11 @@ data Model {
   offers: List<Offer> = [],
   codes: List<Code> = [],
   full_names: List<(Name, Text)> = [],  // A person's first counts.
+  now: Moment,
+  period: Duration = 0s,
+  placed: List<Name> = [],  // the guests who have been seen to get a place
+  deadlines: Map<Name, Moment> = Map(),
+  expired: Map<Name, replies.Expired> = Map(),
 }
 
 fn Name.email(self) -> Text { "{@name}@example.com" }
@@ -95,6 +103,63 @@ fn Model.queue_position(self, name: Name) -> Int? { (try @line[@pending()..].fin
 fn Model.status(self, name: Name) -> Text {
   if @members.has(name) { return "member" }
   if @queue_position(name) is none { "pending" } else { "queued" }
+}
+
+fn Model.expires_at(self, name: Name) -> Text? { "{Timestamp.of(try @deadlines.get(name))}" }
+
+// Returns the guests who have got a place since the last call, and starts their periods.
+fn Model.note_places(edit self) -> List<Name> {
+  holders = copy @line[..@pending()]
+  newly_placed = holders.filter(name => not @placed.has(name))
+  @deadlines.retain((name, _) => holders.has(name))
+  for name in newly_placed {
+    if @period > 0s { @deadlines[name] = @now + @period }
+  }
+
+  @placed = holders
+  newly_placed
+}
+
+fn Model.expire(edit self, guest: Name) {
+  @expired[guest] = replies.Expired {
+    email: guest.email(),
+    name: @full_name(guest),
+    expired_at: @expires_at(guest) else panic("they have a deadline"),
+    offers: @offers.filter(offer => offer.guest == guest).map(offer => replies.ExpiredOffer {
+      sender: offer.sender.email(),
+      team: offer.team.name,
+      role: offer.role.name,
+    }),
+  }
+
+  for edit code in @codes {
+    if code.guest == guest and code.works { code.has_expired = true }
+  }
+
+  @offers.retain(offer => offer.guest != guest)
+}
+
+fn set_clock(moment: Moment) { move_clock(moment - Moment.from_ms(checkpoint().at)) }
+
+// Goes on to the next minute. Just when a place is handed on, in its 10 seconds, is up to the
+// server.
+fn Model.tick(edit self, admin: TestClient) {
+  @now += 1m
+  overdue = Name.all.filter(name => @deadlines.get(name) is some(deadline) and deadline <= @now)
+  if not overdue.is_empty() {
+    set_clock(@now - 20s)
+    wait(10s)
+    for guest in overdue { @expire(guest) }
+    @forget_ended()
+    for guest in @note_places() {
+      shown = time.parse(requests.deadline_of(admin, @path, guest.name) else continue)
+        else panic("not a time")
+      expect @now - 20s <= shown - @period <= @now - 10s
+      @deadlines[guest] = shown
+    }
+  }
+
+  set_clock(@now - 500ms)
 }
 
 fn Model.admin_refusal(self, sender: Name) -> Int? {
@@ -156,12 +221,20 @@ fn Model.invite_one(
   }
 
   if not @members.has(guest) { @line.push_unique(guest) }
+  _ = @note_places()
+  _ = @expired.swap_remove(guest)
+  for edit code in @codes {
+    if code.guest == guest { code.has_expired = false }
+  }
+
+  entry.expires_at = @expires_at(guest)
   entry.status = @status(guest)
   entry.queue_position = @queue_position(guest)
 }
 
 fn Model.accept(edit self, code: Code, reply: Reply) -> Int {
   guest = code.guest
+  if code.has_expired { return 410 }
   if not code.works { return 404 }
   if @queue_position(guest) is not none { return 409 }
 
@@ -210,7 +283,13 @@ fn Model.withdraw(edit self, sender: Name, guest: Name) -> Int {
   if @offers.size < count { 204 } else { 404 }
 }
 
-fn Model.set_roles(edit self, sender: Name, grant: (Name, Team, Role), is_admin: Bool) -> Int {
+fn Model.set_roles(
+  edit self,
+  sender: Name,
+  grant: (Name, Team, Role),
+  is_admin: Bool,
+  name: Text?,
+) -> Int {
   member = grant.0
   if @admin_refusal(sender) is some(status) { return status }
   if not @members.has(member) { return 404 }
@@ -218,6 +297,11 @@ fn Model.set_roles(edit self, sender: Name, grant: (Name, Team, Role), is_admin:
   @strip(member)
   @grants.push(grant)
   if is_admin { @admins.push(member) }
+  if name is some(full_name) {
+    @full_names.retain(given => given.0 != member)
+    if full_name != "" { @full_names.push((member, full_name)) }
+  }
+
   200
 }
 
@@ -243,6 +327,38 @@ fn Model.set_places(edit self, sender: Name, places: Int) -> Int {
   200
 }
 
+fn Model.set_period(edit self, sender: Name, period: Duration) -> Int {
+  if @admin_refusal(sender) is some(status) { return status }
+  if period == 0s {
+    @deadlines.clear()
+  } else if @period == 0s {
+    for name in @placed { @deadlines[name] = @now + period }
+  }
+
+  @period = period
+  200
+}
+
+fn Model.renew(edit self, sender: Name, guest: Name, reply: Reply) -> Int {
+  is_admin = @admins.has(sender)
+  offers = @offers.filter(offer => offer.guest == guest)
+  has_own = offers.any(offer => offer.sender == sender and @lapse(offer) is none)
+  if offers.is_empty() or not (is_admin or has_own) { return 404 }
+  deadline = @deadlines.get(guest) else {
+    expect reply.text_at("error") == "no_deadline"
+    return 409
+  }
+
+  if @line.size > @pending() and not is_admin {
+    expect reply.text_at("error") == "others_waiting"
+    return 409
+  }
+
+  if deadline < @now + @period { @deadlines[guest] = @now + @period }
+  expect reply.text_at("expires_at") == @expires_at(guest)
+  200
+}
+
 // Takes the action in both the server and the model.
 fn Model.step(edit self, clients: [TestClient], action: Action) {
   match action {
@@ -261,10 +377,10 @@ fn Model.step(edit self, clients: [TestClient], action: Action) {
       reply = requests.withdraw(clients[Int(sender)], @path, guest.name)
       expect reply.status() == @withdraw(sender, guest)
     }
-    :set_roles(sender, member, team, role, is_admin) => {
+    :set_roles(sender, member, team, role, is_admin, name) => {
       roles = json.object().put(team.name, role.name).finish()
-      reply = requests.set_roles(clients[Int(sender)], @path, member.name, roles, is_admin)
-      expect reply.status() == @set_roles(sender, (member, team, role), is_admin)
+      reply = requests.set_roles(clients[Int(sender)], @path, member.name, roles, is_admin, name)
+      expect reply.status() == @set_roles(sender, (member, team, role), is_admin, name)
     }
     :remove(sender, member) => {
       reply = requests.remove(clients[Int(sender)], @path, member.name)
@@ -274,12 +390,25 @@ fn Model.step(edit self, clients: [TestClient], action: Action) {
       reply = requests.set_places(clients[Int(sender)], @path, places)
       expect reply.status() == @set_places(sender, places)
     }
+    :set_period(sender, seconds) => {
+      reply = requests.set_deadline(clients[Int(sender)], @path, seconds)
+      expect reply.status() == @set_period(sender, Duration.from_seconds(seconds))
+    }
+    :renew(sender, guest) => {
+      reply = requests.send_renewal(clients[Int(sender)], @path, guest.name)
+      expect reply.status() == @renew(sender, guest, reply)
+    }
     :crash => {
       kill()
       start([])
     }
   }
 
+  @forget_ended()
+  _ = @note_places()
+}
+
+fn Model.forget_ended(edit self) {
   @line.retain(name => not @members.has(name) and @offers.any(offer => offer.guest == name))
   @full_names.retain(((name, _)) => @members.has(name) or @line.has(name))
   for edit code in @codes {
@@ -306,6 +435,7 @@ fn Model.invitation(self, guest: Name) -> replies.Invitation? {
     name: @full_name(guest),
     status: @status(guest),
     queue_position: @queue_position(guest),
+    expires_at: @expires_at(guest),
     offers: offers.map(offer => replies.Offer {
       sender: offer.sender.email(),
       team: offer.team.name,
@@ -318,9 +448,9 @@ fn Model.invitation(self, guest: Name) -> replies.Invitation? {
 // Compares all that the viewer may see, and expects the rest to be refused.
 fn Model.compare(self, clients: [TestClient], viewer: Name) {
   client = clients[Int(viewer)]
-  (members, invitations) = ("{@path}/members", "{@path}/invitations")
+  (members, invitations, expired) = ("{@path}/members", "{@path}/invitations", "{@path}/expired")
   if not @members.has(viewer) {
-    for path in [@path, members, invitations] { expect client.get(path).status() == 404 }
+    for path in [@path, members, invitations, expired] { expect client.get(path).status() == 404 }
     expect client.get("/workspaces").int_at("items.size") == 0
     return
   }
@@ -328,15 +458,18 @@ fn Model.compare(self, clients: [TestClient], viewer: Name) {
   shown = client.get(@path)
   expect ["places", "members", "pending", "queued"].map(field => shown.int_at(field))
     == [@places, @members.size, @pending(), @line.size - @pending()]
+  expect shown.int_at("deadline_seconds") == @period.seconds()
 
-  // Both lists are in the order of the addresses, which is Name's.
+  // The lists are in the order of the addresses, which is Name's.
   expect replies.read_all<replies.Member>(client, members)
     == Name.all.filter(name => @members.has(name)).map(name => @member(name))
   if Team.all.any(team => @may_invite(viewer, team)) {
     expect replies.read_all<replies.Invitation>(client, invitations)
       == Name.all.filter_map(name => @invitation(name))
+    expect replies.read_all<replies.Expired>(client, expired)
+      == Name.all.filter_map(name => @expired.get(name))
   } else {
-    expect client.get(invitations).status() == 403
+    for path in [invitations, expired] { expect client.get(path).status() == 403 }
   }
 }
 
@@ -380,14 +513,17 @@ fn Model.choose_paste(self, edit rng: random.Rng) -> Paste {
 fn Model.choose(self, edit rng: random.Rng) -> Action {
   (team, role) = (pick(edit rng, Team.all), pick_role(edit rng))
   (admin, member) = (someone(edit rng, @admins), someone(edit rng, @members))
-  guest = someone(edit rng, @offers.map(offer => offer.guest))
-  match rng.below(100) {
+  guest = someone(edit rng, @offers.map(offer => offer.guest) + @expired.keys())
+  name = pick<Text?>(edit rng, [none, none, "", "Sam"])
+  match rng.below(116) {
     0..=39 => :invite(@choose_paste(edit rng))
     40..=64 => :accept(guest, pick(edit rng, [0, 0, 1, 2]))
     65..=69 => :withdraw(member, guest)
-    70..=81 => :set_roles(admin, member, team, role, rng.chance(0.2))
+    70..=81 => :set_roles(admin, member, team, role, rng.chance(0.2), name)
     82..=93 => :remove(pick(edit rng, [admin, member]), member)
     94..=98 => :set_places(admin, rng.between(1, 5))
+    99..=104 => :set_period(admin, pick(edit rng, [0, 0, 90, 330, 930]))
+    105..=114 => :renew(member, guest)
     else => :crash
   }
 }
@@ -395,8 +531,10 @@ fn Model.choose(self, edit rng: random.Rng) -> Action {
 // Call this in a scene.
 pub fn compare_with_server(seed: u64) {
   clients = Name.all.map(name => requests.sign_up(name.name))
-  var model = Model { path: requests.found(clients[0], 4) }, rng = random.new(seed)
-  for _ in 0..150 {
+  now = Moment.from_ms(checkpoint().at).round_up(1m)
+  var model = Model { path: requests.found(clients[0], 4), now }, rng = random.new(seed)
+  for _ in 0..175 {
+    model.tick(clients[Int(model.admins[0])])
     model.step(clients, model.choose(edit rng))
     model.compare(clients, model.admins[0])
     if rng.chance(0.2) { model.compare(clients, pick(edit rng, Name.all)) }

@@ -83,10 +83,12 @@ pub fn set_roles(
   name: Str,
   roles: Str,
   is_admin: Bool = false,
+  full_name: Text? = none,
 ) -> Reply {
+  naming = if full_name is some(given) { ",\"name\":{json.quote(given)}" } else { "" }
   admin.put(
     "{workspace}/members/{name}@example.com",
-    "\{\"is_admin\":{is_admin},\"roles\":{roles}}",
+    "\{\"is_admin\":{is_admin},\"roles\":{roles}{naming}}",
   )
 }
 
