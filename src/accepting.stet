@@ -129,6 +129,11 @@ fn accept(edit state: State, id: Str, guest: Address, code_sender: Address) -> L
 
   claim state.people.differs_only_at(old state.people, (id, guest))
 
+  // A guest who is still pending keeps their deadline, and one who has joined has none.
+  claim state.deadlines.differs_only_at(old state.deadlines, (id, guest))
+  claim state.deadlines.row((id, guest))
+    == if state.has_pending((id, guest)) { (old state).deadlines.row((id, guest)) } else { none }
+
   var person = state.person(id, guest)
   held = person.membership() else Membership {}
   standing = person.invitation.offers.filter(offer => state.lapse(id, offer) is none)

@@ -69,6 +69,7 @@ pub fn guest(state: State, user_id: Str, code: Str, now: Moment) -> Guest {
       and state.people.row((result.workspace_id, result.address))?.invitation.codes
           .get(result.code_sender)
         == codes.hash(code)
+      and not state.has_overdue((result.workspace_id, result.address), now)
   }
 
   (workspace_id, address) = (codes.workspace_id(code), state.address_of(user_id))

@@ -18,11 +18,32 @@ pub fn expires_at(state: State, id: Str, address: Address) -> Timestamp? {
   Timestamp.of(try state.deadlines.get((id, address)))
 }
 
+// No deadline differs, except that pending guests who had none may have a whole period, and those
+// that haven't passed may be gone if there's no limit.
+spec fn only_follows_period(before: State, after: State, id: Str, now: Moment) -> Bool {
+  every key: (Text, Address) {
+    after.deadlines.row(key) == before.deadlines.row(key)
+      or (key.0 == id
+        and before.has_pending(key)
+        and not before.has_overdue(key, now)
+        and (before.deadlines.row(key) is none or after.deadlines.row(key) is none)
+        and after.workspaces.row(id) is some(workspace)
+        and workspace.is_whole_period(after.deadlines.row(key), now))
+  }
+}
+
 // A deadline that has been given doesn't move, and one that has passed isn't removed.
 pub fn set_period(edit state: State, id: Str, period: Period, now: Moment) {
+  claim state.workspaces.differs_only_at(old state.workspaces, id)
+  claim (old state).workspaces.row(id) is some(was)
+    and identical(state.workspaces.row(id), some(Workspace { ..was, deadline_seconds: period }))
+  claim only_follows_period(old state, state, id, now)
+
   state.workspaces.put(id, Workspace { ..state.workspace(id), deadline_seconds: period })
   new_deadline = state.workspace(id).deadline_from(now)
   for key in state.people.all_with_key(it => it.pending, id).keys() {
+    invariant only_follows_period(old state, state, id, now)
+
     match (state.deadlines.get(key), new_deadline) {
       (none, some(deadline)) => state.deadlines.put(key, deadline)
       (some(deadline), none) if now < deadline => state.deadlines.remove(key)

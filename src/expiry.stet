@@ -40,7 +40,7 @@ pub fn catch_up(id: Str, addresses: [Address]) {
 // Moves those of these people who are overdue to the expired list, and hands their places on.
 fn expire(edit state: State, edit tx: Tx, id: Str, addresses: [Address]) {
   tx.allow_when_full()  // Rows only move from one table to another.
-  for address in addresses { expire_if_overdue(edit state, id, address, tx.now) }
+  remove_overdue(edit state, id, addresses, tx.now)
 
   excess = state.expired.count_under(id) - max_expired
   if excess > 0 {
@@ -48,6 +48,31 @@ fn expire(edit state: State, edit tx: Tx, id: Str, addresses: [Address]) {
   }
 
   places.fill(edit state, id, tx.now)
+}
+
+// No person or deadline differs, except that some of this workspace's overdue guests are gone.
+spec fn only_removes_overdue(before: State, after: State, id: Str, now: Moment) -> Bool {
+  every key: (Text, Address) {
+    (identical(after.people.row(key), before.people.row(key))
+        and after.deadlines.row(key) == before.deadlines.row(key))
+      or (key.0 == id
+        and before.has_overdue(key, now)
+        and after.people.row(key) is none
+        and after.deadlines.row(key) is none)
+  }
+}
+
+fn remove_overdue(edit state: State, id: Str, addresses: [Address], now: Moment) {
+  claim only_removes_overdue(old state, state, id, now)
+  claim every address in addresses { not state.has_overdue((id, address), now) }
+  claim places.holder_count(state, id) <= places.holder_count(old state, id)
+
+  for address in addresses {
+    invariant only_removes_overdue(old state, state, id, now)
+    invariant places.holder_count(state, id) <= places.holder_count(old state, id)
+
+    expire_if_overdue(edit state, id, address, now)
+  }
 }
 
 fn expire_if_overdue(edit state: State, id: Str, address: Address, now: Moment) {

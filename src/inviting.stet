@@ -14,7 +14,7 @@ import ./offers { Offer }
 import ./paste { Entry, Guest }
 import ./places
 import ./roles { Role, Team }
-import ./state { database, keeps_member_name, nobody_overtakes, Person, State }
+import ./state { database, keeps_member_name, nobody_overtakes, only_starts_periods, Person, State }
 
 const max_entries = 1_000
 
@@ -116,6 +116,7 @@ spec fn is_invited(was: Person?, now: Person, sender: Address, offers: [Offer]) 
   })
     and (any offer in now.invitation.offers { offer.sender == sender })
     and now.invitation.codes.has(sender)
+    and (now.invitation.codes_match_offers() or not earlier.codes_match_offers())
     and (every other: Address {
       other == sender or now.invitation.codes.get(other) == earlier.codes.get(other)
     })
@@ -123,6 +124,15 @@ spec fn is_invited(was: Person?, now: Person, sender: Address, offers: [Offer]) 
     and (every offer in earlier.offers {
       offer.sender == sender or now.invitation.offers.has(offer)
     })
+}
+
+// Whoever isn't in the list is left alone.
+spec fn only_touches(before: State, after: State, id: Str, entries: [Entry]) -> Bool {
+  every key: (Text, Address) {
+    (identical(after.people.row(key), before.people.row(key))
+        and identical(after.expired.row(key), before.expired.row(key)))
+      or (key.0 == id and any entry in entries { entry.address() == key.1 })
+  }
 }
 
 fn invite_all(
@@ -136,6 +146,8 @@ fn invite_all(
   require offers.size > 0
   proved require every offer in offers { offer.sender == sender.address }
   claim only_invites(old state, state, sender, offers)
+  claim only_starts_periods(old state, state, now)
+  claim only_touches(old state, state, sender.workspace_id, entries)
   claim nobody_overtakes(old state, state)
   claim if (old state).is_within_places(sender.workspace_id) {
     state.is_within_places(sender.workspace_id)
@@ -147,6 +159,8 @@ fn invite_all(
   spec limit = max(places.holder_count(state, id), state.workspaces.row(id)?.places else 0)
   for entry in entries {
     invariant only_invites(old state, state, sender, offers)
+    invariant only_starts_periods(old state, state, now)
+    invariant only_touches(old state, state, id, entries)
     invariant nobody_overtakes(old state, state)  // Each newcomer joins behind all who wait.
     invariant places.holder_count(state, id) <= limit
 
@@ -197,6 +211,9 @@ fn invite(
   require offers.size > 0
   proved require every offer in offers { offer.sender == sender.address }
   claim only_invites(old state, state, sender, offers)
+  claim only_starts_periods(old state, state, now)
+  claim state.people.differs_only_at(old state.people, (sender.workspace_id, guest.address))
+  claim state.expired.differs_only_at(old state.expired, (sender.workspace_id, guest.address))
   claim nobody_overtakes(old state, state)
   claim places.holder_count(state, sender.workspace_id) <= max(
     places.holder_count(old state, sender.workspace_id),

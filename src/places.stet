@@ -1,6 +1,6 @@
 // Who holds a place, and who waits for one.
 import ./address { Address }
-import ./state { Person, Places, Standing, State }
+import ./state { only_starts_periods, Person, Places, Standing, State }
 
 // A whole queue of the largest invitations has to fit in the one change that gives it places.
 const max_queue = 2_000
@@ -84,6 +84,7 @@ spec fn only_promotes(before: State, after: State, workspace_id: Str) -> Bool {
 // Gives the free places to the front of the queue. Call it in each change that may free one.
 pub fn fill(edit state: State, workspace_id: Str, now: Moment) {
   claim only_promotes(old state, state, workspace_id)
+  claim only_starts_periods(old state, state, now)
   claim holder_count(state, workspace_id)
     <= max(holder_count(old state, workspace_id), state.workspaces.row(workspace_id)?.places else 0)
 
@@ -109,6 +110,7 @@ pub fn fill(edit state: State, workspace_id: Str, now: Moment) {
   front = front_of_queue(state, workspace_id, free)
   for done, (_, address) in front {
     invariant only_promotes(old state, state, workspace_id)
+    invariant only_starts_periods(old state, state, now)
     invariant holder_count(state, workspace_id) == taken + done
     invariant every guest: Address {
       state.ticket(workspace_id, guest)
@@ -125,6 +127,7 @@ pub fn fill(edit state: State, workspace_id: Str, now: Moment) {
 
 fn promote(edit state: State, workspace_id: Str, address: Address, now: Moment) {
   claim only_promotes(old state, state, workspace_id)
+  claim only_starts_periods(old state, state, now)
   claim state.people.differs_only_at(old state.people, (workspace_id, address))
   claim state.ticket(workspace_id, address) is none
   claim places_taken(state, workspace_id) == min(places_taken(old state, workspace_id) + 1, 1 << 50)

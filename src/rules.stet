@@ -23,17 +23,18 @@ pub State is saved_state.Stored {
     proved require kept_only_admins
 
     // Expiry has no caller. It may only remove overdue guests, list them and promote queued ones.
+    has_no_caller = tx.user_id == ""
     only_insiders = people.all_changes(before.people, (key, was, now) => {
       is_insider(before, actor, key.0)
-        or (actor is none and (before.is_overdue(key, clock) or is_promotion(was, now)))
+        or (has_no_caller and (before.is_overdue(key, clock) or is_promotion(was, now)))
     })
       and deadlines.all_changes(before.deadlines, (key, _, _) => {
         is_insider(before, actor, key.0)
-          or (actor is none and (before.is_overdue(key, clock) or not before.is_pending(key)))
+          or (has_no_caller and (before.is_overdue(key, clock) or not before.is_pending(key)))
       })
       and expired.all_changes(
         before.expired,
-        ((id, _), _, _) => is_insider(before, actor, id) or actor is none,
+        ((id, _), _, _) => is_insider(before, actor, id) or has_no_caller,
       )
 
     kept_only_insiders =

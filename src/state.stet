@@ -28,6 +28,8 @@ pub data Workspace {
 
 // The end of a whole period that begins now, or none if there's no limit.
 pub fn Workspace.deadline_from(self, now: Moment) -> Moment? {
+  claim @is_whole_period(result, now)
+
   if @deadline_seconds == 0 { return none }
   now.round_up(1s) + Duration.from_seconds(@deadline_seconds)
 }
@@ -158,12 +160,25 @@ pub spec fn State.invitation(self, workspace_id: Str, address: Address) -> Invit
   @people.row((workspace_id, address))?.invitation else Invitation {}
 }
 
+pub spec fn State.has_pending(self, key: (Text, Address)) -> Bool {
+  @people.row(key)?.standing is some(:pending)
+}
+
+pub spec fn State.has_overdue(self, key: (Text, Address), now: Moment) -> Bool {
+  @has_pending(key) and @deadlines.row(key) is some(deadline) and now >= deadline
+}
+
 pub fn State.is_pending(self, key: (Text, Address)) -> Bool {
+  claim result == @has_pending(key)
+
   @people.read(key, person => person.standing is :pending) else false
 }
 
 // Such a guest's invitation is over, though expiry.stet may not have removed it yet.
 pub fn State.is_overdue(self, key: (Text, Address), now: Moment) -> Bool {
+  // The rules and the routes both call this, so only this claim would notice a mistake in it.
+  claim result == @has_overdue(key, now)
+
   @deadlines.get(key) is some(deadline) and deadline <= now and @is_pending(key)
 }
 
@@ -179,6 +194,28 @@ pub fn State.person(self, workspace_id: Str, address: Address) -> Person {
 pub fn State.start_period(edit self, workspace_id: Str, address: Address, now: Moment) {
   if @workspace(workspace_id).deadline_from(now) is some(deadline) {
     @deadlines.put((workspace_id, address), deadline)
+  } else {
+    @deadlines.remove((workspace_id, address))
+  }
+}
+
+// No deadline differs, except that each guest who has just got a place has a whole period.
+pub spec fn only_starts_periods(before: State, after: State, now: Moment) -> Bool {
+  every key: (Text, Address) {
+    if after.has_pending(key) and not before.has_pending(key) {
+      before.workspaces.row(key.0) is some(workspace)
+        and workspace.is_whole_period(after.deadlines.row(key), now)
+    } else {
+      after.deadlines.row(key) == before.deadlines.row(key)
+    }
+  }
+}
+
+pub spec fn Workspace.is_whole_period(self, deadline: Moment?, now: Moment) -> Bool {
+  if deadline is some(end) {
+    @deadline_seconds > 0 and end >= now + Duration.from_seconds(@deadline_seconds)
+  } else {
+    @deadline_seconds == 0
   }
 }
 
