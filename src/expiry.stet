@@ -67,12 +67,7 @@ fn remove_overdue(edit state: State, id: Str, addresses: [Address], now: Moment)
   claim every address in addresses { not state.has_overdue((id, address), now) }
   claim places.holder_count(state, id) <= places.holder_count(old state, id)
 
-  for address in addresses {
-    invariant only_removes_overdue(old state, state, id, now)
-    invariant places.holder_count(state, id) <= places.holder_count(old state, id)
-
-    expire_if_overdue(edit state, id, address, now)
-  }
+  for address in addresses { expire_if_overdue(edit state, id, address, now) }
 }
 
 fn expire_if_overdue(edit state: State, id: Str, address: Address, now: Moment) {

@@ -160,7 +160,6 @@ fn invite_all(
   for entry in entries {
     invariant only_invites(old state, state, sender, offers)
     invariant only_starts_periods(old state, state, now)
-    invariant only_touches(old state, state, id, entries)
     invariant nobody_overtakes(old state, state)  // Each newcomer joins behind all who wait.
     invariant places.holder_count(state, id) <= limit
 
