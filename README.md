@@ -4,6 +4,7 @@ An HTTP service with which team leads invite people into a workspace that has a 
 places. A lead pastes an untidy list, chooses teams and roles, and gets codes to hand out. The service
 spots duplicates, combines the offers to one person, holds a place for each guest and queues the
 overflow. When a guest accepts, it checks each sender's authority again, and reports on every offer.
+A workspace can give its guests a deadline, so that silent ones hand their places on.
 
 It sends no mail, so it doesn't confirm addresses, and someone else can sign up first with a guest's
 address. They get nothing without a code, but a lead can get one by inviting that address, and can
@@ -56,8 +57,9 @@ in their own team, even `lead`, and an admin in any team. `roles` is an object s
 | `POST /join`, `POST /login` | `email`, `password` | Anyone. Returns a bearer `token`, which `POST /logout` ends |
 | `POST /workspaces` | `name`, `places`, perhaps `founder_key` | Any account, with the key if one is set. It becomes the admin, and takes a place |
 | `GET /workspaces` | | Any account. Lists those that it's a member of |
-| `GET /workspaces/ID` | | Members. Has the teams, and counts `members`, `pending` and `queued` |
+| `GET /workspaces/ID` | | Members. Has the teams and `deadline_seconds`, and counts `members`, `pending` and `queued` |
 | `PUT /workspaces/ID/places` | `places` | Admins |
+| `PUT /workspaces/ID/deadline` | `seconds` | Admins. Sets the period that a guest has to accept: 1 to 31,536,000, or 0 for no limit |
 | `POST /workspaces/ID/teams` | `name` | Admins |
 | `GET /workspaces/ID/members` | | Members |
 | `PUT /workspaces/ID/members/EMAIL` | `is_admin`, `roles`, perhaps `name` | Admins. Replaces each that's sent. A name has up to 200 characters, and `""` clears it |
@@ -65,6 +67,8 @@ in their own team, even `lead`, and an admin in any team. `roles` is an object s
 | `POST /workspaces/ID/invitations` | `list`, `roles`, perhaps `new_codes` | Admins, and leads of all those teams |
 | `GET /workspaces/ID/invitations` | | Admins and leads. Says which offers `would_lapse` |
 | `DELETE /workspaces/ID/invitations/EMAIL` | | A sender withdraws their offers, and an admin all of them |
+| `POST /workspaces/ID/renewals` | `email` | Admins, and a sender whose offer still stands. Puts off a guest's deadline |
+| `GET /workspaces/ID/expired` | | Admins and leads. Has `email`, `name`, `expired_at` and `offers` |
 | `POST /accept` | `code` | The account with the invited address |
 
 A list takes `?limit=` (up to 200) and `?from=`, and returns `items` and the `next` value of `from`.
@@ -97,10 +101,43 @@ makes them a member, and the others take no further place and never wait.
 | `sender_left`, `sender_not_lead` | It lapsed, since its sender could no longer make it |
 | `needs_own_code` | This code didn't open it. It's still open, and its sender's code still works |
 
-## How the rules are checked
-The proofs trust the store and its indexes, and the library that says who is signed in.
+## Deadlines
+A workspace begins with no limit. Once an admin sets a period, a guest's deadline is the moment that
+they get their place, rounded up to a second, plus the period. Paste entries and the list of
+invitations show it as `expires_at`, like `2027-01-06T10:00:00Z`. Further offers and new codes don't
+move it. Queued guests and members have none, and a member's open offers never expire.
 
-**Proved for every route** (src/rules.stet):
+**A queued guest isn't told when their period starts.** It starts when a place comes free, and can
+run out before they know of it. So senders should watch the list of invitations and tell them, and
+admins should choose a period that leaves time for that.
+
+| Changing the period | Does this to pending guests |
+|-|-|
+| From 0 | Gives each the whole period from now |
+| From one period to another | Nothing |
+| To 0 | Removes the deadlines that haven't passed |
+
+**From `expires_at` on, the whole invitation is over,** whoever sent its offers. Within 10 seconds, or
+within 10 of the service's start, the guest leaves the counts and the list of invitations, and their
+place goes to the front of the queue. They go on the expired list, which keeps a workspace's 10,000
+latest. From the deadline, and while they're on it, their codes get 410 `expired` from their own
+account. A paste takes them off it, as a newcomer at the back of the queue, with only the new offers
+and a new code.
+
+On a 4-core machine, 10,000 guests who expire together took 2 seconds with 20 offers each, and 6
+with the largest invitations. Several such workspaces at the same moment could take over 10 seconds
+to hand their places on, though the codes still stop working on time.
+
+**A renewal** gives a pending guest the whole period from now, unless their deadline is already later,
+and returns `email` and `expires_at`. It gets 404 unless the person has an open invitation and the
+caller may renew it, then 409 `no_deadline` if they have none, and then 409 `others_waiting` if
+anyone is queued and the caller isn't an admin.
+
+## How the rules are checked
+The proofs trust the store and its indexes, the machine's clock, and the library that says who is
+signed in.
+
+**Proved for every route, and for expiry** (src/rules.stet):
 - No change takes a workspace's members and pending guests over its places. Exactly those people are
   counted.
 - No change leaves a guest pending or queued without an open offer. That offer may be one that would
@@ -108,33 +145,46 @@ The proofs trust the store and its indexes, and the library that says who is sig
 - While a guest waits, nobody who was behind them, or who came in a later paste, gets a place or
   moves ahead of them. Nobody who has a place is sent back to the queue.
 - A new offer is in the name of whoever is signed in, and they're an admin or that team's lead.
-- Only an offer's sender, an admin or its guest can end it. The guest can do so only if they then
-  have at least its role, or it has lapsed, or they're a member who is leaving.
+- Unless its guest is pending and their deadline has come, only an offer's sender, an admin or its
+  guest can end it. The guest can do so only if they then have at least its role, or it has lapsed,
+  or they're a member who is leaving.
+- Once a pending guest's deadline has come, the only change to them is their removal. So that
+  invitation gives no role, and gets no more time or offers.
+- A deadline is given at least a whole period ahead, as of the change that gives the guest their
+  place or a deadline that they lacked. No change brings it forward, though an admin can remove it
+  and then set a shorter period.
+- While anyone is queued, only an admin puts off or removes a pending guest's deadline.
 - Only its sender can issue or replace a code. A sender has a code for a person just as long as they
   have an offer open to them.
 - Unless an admin makes the change, whether someone is a member, and with which roles, changes only
   when that person leaves or accepts. Each role that they gain then comes from an offer whose sender
   is still an admin or that team's lead, and no role goes down.
 - Only an admin changes a member's name.
-- Only an admin changes a workspace's places or teams, and only its members and guests change
-  anything else in it.
+- Only an admin changes a workspace's places, period or teams, and only its members and guests
+  change anything else in it. The exception is expiry, which has no caller. It only removes overdue
+  guests, gives places and deadlines to the queue, and edits the expired list.
 
 **Proved of single functions.** That the routes call them with the right values is only tested.
 - Accepting, for admins too: no role goes down, and none is gained without an offer that stands, or
   in a team where the code's sender couldn't offer it. If that sender has an offer that stands, the
   guest gets at least the role of every offer that stands in the sender's teams, and those offers
   end. Lapsed offers end too, and so does the code. Every other offer stays, with its sender's code.
-  The guest has each role that's reported as `granted`. The other outcomes are only tested.
+  A guest who is still pending keeps their deadline, and a member has none. The guest has each role
+  that's reported as `granted`. The other outcomes are only tested.
 - Withdrawing: a sender's own offers to that person end, and an admin ends all of them.
 - Checking a code: it passes only if its hash is stored for the account's own address. That a wrong
   code has another hash is only tested, and codes are as hard to guess as the library's random bytes.
 - Filling free places: they go to the front of the queue, and none stays free while someone waits.
-- Showing a workspace, its members or its invitations: someone who isn't a member gets the same
-  answer whatever it holds, and whether or not it exists (src/privacy.stet). That says nothing of
-  timing. `GET /workspaces`, and the refusals of writes, are only tested for leaks.
+- Filling places and pasting: whoever gets a place gets a deadline just if there's a period, and no
+  other deadline moves.
+- Showing a workspace, its members, its invitations or its expired list: someone who isn't a member
+  gets the same answer whatever it holds, and whether or not it exists (src/privacy.stet). That says
+  nothing of timing. `GET /workspaces`, and the refusals of writes, are only tested for leaks.
 
 **Checked after every change,** which isn't saved if it fails: nobody waits while a place is free, no
 two guests get the same turn, a workspace has an admin, and an account creates at most 20 workspaces.
+Only a pending guest has a deadline. Only an overdue guest joins the expired list, and nobody leaves
+it unless they're invited again or it's full.
 
 **Only tested:**
 - Reading pasted lists, and that one paste's guests are queued in its order. Every punctuation mark
@@ -150,7 +200,11 @@ two guests get the same turn, a workspace has an admin, and an account creates a
   not that they do end.
 - That only `FOUNDER_KEY`'s exact text creates a workspace, and that it isn't stored, logged or
   shown.
+- That a deadline is no later than it should be, that changing the period reaches every pending
+  guest, and who may renew while nobody is queued.
+- That expiry does happen within 10 seconds, that the expired list keeps the latest 10,000, and which
+  codes get 410.
 - That crashes and simultaneous requests lose nothing.
 - That valid requests succeed, with the right replies. Over random histories, each paste's entries,
-  each acceptance's report and the lists of members and invitations are compared whole with a plain
-  model. test/run.stet runs the built server at its largest sizes.
+  each acceptance's report and the lists of members, invitations and expired guests are compared
+  whole with a plain model. test/run.stet runs the built server at its largest sizes.
