@@ -46,6 +46,7 @@ None.
 - A guest who never answers holds a place or a turn until their invitation expires or is withdrawn,
   even if all its offers would lapse.
 - A period goes on running while the service is stopped, for a guest who already has their place.
+- Deadlines go by the machine's clock. Setting it back doesn't revive a guest on the expired list.
 - For up to 10 seconds after a deadline, the guest may still be counted and listed. Their invitation
   is over all the same: accepting gets 410, withdrawing and renewing get 404, a paste makes them a
   newcomer, and no change of the period saves them.

@@ -224,7 +224,10 @@ test "whatever fails, an expiry is saved whole, and only once" {
     list = "gil@example.com hal@example.com ida@example.com"
     code = paste(dee, acme, list, "design", "lead").text_at("entries.0.code")
     at("10:00:00")
-    pasted = simulate(() => paste(dee, acme, "gil@example.com", "design", "viewer"))
+
+    // With the clock set back, the paste would rightly come before the deadline.
+    pasted =
+      simulate(except: [:clock_jump], () => paste(dee, acme, "gil@example.com", "design", "viewer"))
 
     expect becomes_true(2m, () => ann.get("{acme}/invitations").contains("T11:"))
     expect (deadline_of(ann, acme, "hal") else "") >= today("11:00:00")
