@@ -194,9 +194,13 @@ test "an acceptance and two pastes that race the deadline each fall on one side 
     at("08:59:59.500")
     code = paste(dee, acme, "gil@example.com hal@example.com", "design", "lead")
       .text_at("entries.0.code")
-    at(each("09:59:59.990", "10:00:00"))
+    at(each("09:59:59.900", "09:59:59.990", "10:00:00"))
+    hesitation = each(0s, 100ms)
     answers = simulate(only: [], () => tasks.map_index(3, turn => match turn {
-      0 => accept(gil, code)
+      0 => {
+        wait(hesitation)
+        accept(gil, code)
+      }
       1 => paste(fay, acme, "gil@example.com", "finance", "viewer")
       else => paste(ann, acme, "gil@example.com", "finance", "editor")
     }))
