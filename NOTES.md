@@ -1,7 +1,9 @@
 # Notes
 
 ## Open questions
-None.
+- Should a guest who declines one sender's offers leave, even if another sender's are still open? The
+  ticket on declining says that the guest leaves, but ends only the offers of the code's sender.
+  Leaving would break rules 7 and 8, so such a guest stays until they've declined each sender's.
 
 ## Rules that must always hold
 1. Our members and our pending guests together never outnumber our places.
@@ -14,15 +16,16 @@ None.
 6. Nobody outside our workspace can see or change it, and it always has an admin.
 7. I keep my place or my turn for just as long as I'm a member or have an open offer. If my
    invitation expires, my place goes on within 10 seconds, or within 10 of the service's start.
-8. My offer stays open until I or an admin take it back, or its guest accepts, leaves or reaches
-   their deadline.
+8. My offer stays open until I or an admin take it back, or its guest accepts, declines it with
+   my code, leaves or reaches their deadline.
 9. Only I can replace my code for someone, and it lasts just as long as my offers to them.
 10. Only my password logs in to my account, and a token that I've logged out with never works again.
 11. No paste invites an address that couldn't sign up, or that an admin couldn't withdraw or remove.
 12. A code never gives me a role that its sender couldn't offer me at that moment.
 13. An offer that stands, and that my code didn't open, is still there for me to accept with its
     sender's code. If the first code made me a member, it never expires.
-14. An offer that's withdrawn or used ends, and so does the code of a sender who has no offer left.
+14. An offer that's withdrawn, declined or used ends, and so does the code of a sender who has no
+    offer left.
 15. Only an admin can change the name of someone who is already a member.
 16. While `FOUNDER_KEY` is set, nobody creates a workspace without it. The key is never stored,
     logged or shown.
@@ -30,6 +33,8 @@ None.
 18. Expiry takes only a pending guest's place, and never before they've had their whole period,
     however long they queued or the service was stopped before they got it.
 19. While anyone is queued, only an admin can put off a guest's deadline.
+20. Nobody can decline for me without both my account and my code.
+21. An offer that I've declined never gives me a role.
 
 ## Other rules
 - A person is an email address. Case, Unicode composition and invisible characters don't count, but
@@ -45,11 +50,16 @@ None.
   Nobody is notified when they get one.
 - A guest who never answers holds a place or a turn until their invitation expires or is withdrawn,
   even if all its offers would lapse.
+- A guest who declines, and still has another sender's offer, keeps their place or turn, their
+  deadline and their name, even if that offer would lapse. An admin's code declines only that admin's
+  own offers.
+- A member can decline further offers, and keeps their place and roles.
+- A guest who has gone by declining doesn't keep their old name if they're invited again.
 - A period goes on running while the service is stopped, for a guest who already has their place.
 - Deadlines go by the machine's clock. Setting it back doesn't revive a guest on the expired list.
 - For up to 10 seconds after a deadline, the guest may still be counted and listed. Their invitation
-  is over all the same: accepting gets 410, withdrawing and renewing get 404, a paste makes them a
-  newcomer, and no change of the period saves them.
+  is over all the same: accepting and declining get 410, withdrawing and renewing get 404, a paste
+  makes them a newcomer, and no change of the period saves them.
 - The expired list is in the order of addresses, like the others. When it's full, the earliest
   deadline goes, and that person's codes get 404 from then on.
 - An expired guest who is invited again doesn't keep their old name. One whose entry gets
