@@ -50,8 +50,8 @@ test "a silent guest's place goes to the front of the queue, with no request" {
         name: "Gil Roy",
         expired_at: today("10:00:00"),
         offers: [
-          replies.ExpiredOffer { sender: "dee@example.com", team: "design", role: "viewer" },
-          replies.ExpiredOffer { sender: "fay@example.com", team: "finance", role: "editor" },
+          replies.EndedOffer { sender: "dee@example.com", team: "design", role: "viewer" },
+          replies.EndedOffer { sender: "fay@example.com", team: "finance", role: "editor" },
         ],
       },
     ]

@@ -11,6 +11,7 @@ import server/saved_state
 import ./accepting
 import ./accounts
 import ./deadlines
+import ./declining
 import ./expiry
 import ./founders
 import ./inviting
@@ -25,6 +26,7 @@ fn add_routes(edit router: http.Router<Text>) {
   workspaces.add_routes(edit router)
   inviting.add_routes(edit router)
   accepting.add_routes(edit router)
+  declining.add_routes(edit router)
   membership.add_routes(edit router)
   open_invitations.add_routes(edit router)
   deadlines.add_routes(edit router)

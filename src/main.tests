@@ -12,7 +12,7 @@ import ./model
 import ./replies
 import ./requests {
   Company, accept, column, company, counts, credentials, found, found_with_key, hire, invite, paste,
-  remove, send_renewal, set_deadline, set_places, set_roles, sign_up, withdraw,
+  remove, send_decline, send_renewal, set_deadline, set_places, set_roles, sign_up, withdraw,
 }
 
 fn with_server(scene: fn()) { scenarios.run(main, scene) }
@@ -757,6 +757,7 @@ fn set_up_customer(name: Str) -> Customer {
   viewer = hire(lead, path, "{name}-viewer", "design", "viewer")
   _ = set_roles(admin, path, "{name}-spare", `{"sales":"lead"}`, is_admin: true)
   _ = set_roles(admin, path, "{name}-viewer", `{"design":"viewer"}`, full_name: "{name} Park")
+  _ = send_decline(viewer, invite(lead, path, "{name}-viewer", "design", "editor"))
   _ = set_deadline(admin, path, 1)
   _ = invite(lead, path, "{name}-expired", "design", "editor")
   _ = set_deadline(admin, path, 3600)

@@ -125,7 +125,7 @@ fn Model.expire(edit self, guest: Name) {
     email: guest.email(),
     name: @full_name(guest),
     expired_at: @expires_at(guest) else panic("they have a deadline"),
-    offers: @offers.filter(offer => offer.guest == guest).map(offer => replies.ExpiredOffer {
+    offers: @offers.filter(offer => offer.guest == guest).map(offer => replies.EndedOffer {
       sender: offer.sender.email(),
       team: offer.team.name,
       role: offer.role.name,

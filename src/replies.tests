@@ -14,8 +14,9 @@ pub data Invitation is Json {
   offers: List<Offer>,
 }
 
-pub data ExpiredOffer is Json { sender: Text, team: Text, role: Text }
-pub data Expired is Json { email: Text, name: Text, expired_at: Text, offers: List<ExpiredOffer> }
+pub data EndedOffer is Json { sender: Text, team: Text, role: Text }
+pub data Expired is Json { email: Text, name: Text, expired_at: Text, offers: List<EndedOffer> }
+pub data Declined is Json { workspace_id: Text, offers: List<EndedOffer> }
 
 pub data Entry is Json {
   line: Int,

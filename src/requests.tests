@@ -71,6 +71,10 @@ pub fn accept(guest: TestClient, code: Str) -> Reply {
   guest.post("/accept", json.object().put("code", code).finish())
 }
 
+pub fn send_decline(guest: TestClient, code: Str) -> Reply {
+  guest.post("/decline", json.object().put("code", code).finish())
+}
+
 pub fn hire(sender: TestClient, workspace: Str, name: Str, team: Str, role: Str) -> TestClient {
   guest = sign_up(name)
   expect accept(guest, invite(sender, workspace, name, team, role)).status() == 200

@@ -146,11 +146,14 @@ pub State is saved_state.Stored {
         actor == offer.sender
           or later.has(offer)
           or (actor == address and is_settled(before, id, offer, was, now))
+          or (actor == address and is_declined(offer, was, now))
       })
     })
 
-    kept_offers_stay =
-      tx.keeps_rule("an offer stays until it's withdrawn, settled or expired", offers_stay)
+    kept_offers_stay = tx.keeps_rule(
+      "an offer stays until it's withdrawn, settled, declined or expired",
+      offers_stay,
+    )
     proved require kept_offers_stay
 
     codes_are_genuine =
@@ -328,6 +331,12 @@ fn is_settled(before: State, id: Str, offer: Offer, was: Person?, now: Person?) 
   (now?.membership() is some(raised) and raised.rank_in(offer.team) >= offer.role.rank)
     or before.lapse(id, offer) is not none
     or (was?.membership() is not none and now is none)
+}
+
+// All of its sender's offers end, and nobody else's, and the guest's roles stay as they were.
+fn is_declined(offer: Offer, was: Person?, now: Person?) -> Bool {
+  keeps_roles(was, now)
+    and offers_to(now) == offers_to(was).filter(other => other.sender != offer.sender)
 }
 
 fn only_issues_own_code(actor: Address?, was: Person?, now: Person?) -> Bool {

@@ -163,16 +163,36 @@ test "only its sender or an admin takes an offer away, and with the last one the
     .contains("an offer stays")
 }
 
-test "a guest loses an offer that stands only by getting its role, or by leaving as a member" {
+test "a guest loses an offer that stands only by getting its role, declining or leaving" {
   expect broken_by_invitation("cy", "cy", open => open.retain(kept => kept.team == "design")) == ""
   expect broken_by_invitation("cy", "cy", open => open.retain(kept => kept.team == "sales"))
     .contains("an offer stays")
   expect broken_rule("cy", state => state.set("cy", holding([]))).contains("an offer stays")
-  expect broken_rule("dee", state => state.drop_person("dee")).contains("an offer stays")
+  expect broken_rule("dee", state => state.drop_person("dee")) == ""
   expect broken_rule("bo", state => {
     state.drop_person("bo")
     state.move("dee", :pending)
   }) == ""
+}
+
+test "only its guest declines an offer, along with just the same sender's others" {
+  var before = acme()
+  before.set("dee", :queued(2), [
+    offer("ann", "design", :viewer),
+    offer("ann", "sales", :viewer),
+    offer("bo", "design", :editor),
+  ])
+
+  (user_id, ending) = (each("dee", "eve"), each(0..4))
+  broken = broken_between(before, user_id, Moment.epoch(), state => match ending {
+    0 => state.change_invitation("dee", open => open.retain(kept => kept.sender == Address("bo")))
+    1 => state.change_invitation("dee", open => open.retain(kept => kept.team == "design"))
+    2 => state.change_invitation("dee", open => open.retain(kept => kept.team == "sales"))
+    else => state.drop_person("dee")
+  })
+
+  is_allowed = user_id == "dee" and ending == 0
+  expect if is_allowed { broken == "" } else { broken.contains("an offer stays") }
 }
 
 test "a guest gets only what a standing offer gives, and loses nothing" {
