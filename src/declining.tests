@@ -1,9 +1,13 @@
 import json
-import server/scenarios { Reply, TestClient, anonymous, power_loss, start, wait }
+import tasks
+import server/scenarios {
+  Reply, TestClient, anonymous, checkpoint, count_writes_containing, power_loss, start, wait,
+}
+import ./main
 import ./replies
 import ./requests {
-  Paste, accept, at, column, counts, deadline_of, found, hire, just_before, paste, send_decline,
-  send_paste, set_deadline, set_roles, sign_up, today, with_exact_times,
+  Paste, accept, at, column, counts, deadline_of, found, hire, invite, just_before, paste,
+  send_decline, send_paste, set_deadline, set_roles, sign_up, today, with_exact_times,
 }
 
 with scenarios
@@ -21,9 +25,10 @@ fn small_company() -> SmallCompany {
 }
 
 // Gil gets the last place at 09:00, and Hal and Ida are queued. Returns Gil's code and Hal's.
-fn invite_three(dee: TestClient, acme: Str) -> (Text, Text) {
+fn invite_three(sender: TestClient, acme: Str) -> (Text, Text) {
   just_before("09:00:00")
-  pasted = paste(dee, acme, "gil@example.com hal@example.com ida@example.com", "design", "viewer")
+  pasted =
+    paste(sender, acme, "gil@example.com hal@example.com ida@example.com", "design", "viewer")
   (pasted.text_at("entries.0.code"), pasted.text_at("entries.1.code"))
 }
 
@@ -167,5 +172,133 @@ test "a guest who declines in the last second never expires" {
     expect send_decline(gil, code).status() == 200
     wait(11s)
     expect ann.get("{acme}/expired").int_at("items.size") == 0
+  })
+}
+
+test "a guest with another sender's offer keeps their place or turn until they decline that too" {
+  with_exact_times(() => {
+    SmallCompany { acme, ann, dee, gil, hal } = small_company()
+    (gil_from_dee, hal_from_dee) = invite_three(dee, acme)
+    from_ann = paste(ann, acme, "gil@example.com hal@example.com", "design", "lead")
+    if each(false, true) { expect set_roles(ann, acme, "dee", "\{}").status() == 200 }
+
+    at("09:20:00")
+    for index, guest in [gil, hal] {
+      code = from_ann.text_at("entries.{index}.code")
+      expect_declined(send_decline(guest, code), acme, "ann", [("design", "lead")])
+    }
+
+    listed = ann.get("{acme}/invitations")
+    expect counts(ann, acme) == (2, 1, 2) and listed.int_at("items.1.queue_position") == 1
+    expect deadline_of(ann, acme, "gil") == today("10:00:00")
+
+    expect_declined(send_decline(hal, hal_from_dee), acme, "dee", [("design", "viewer")])
+    expect_declined(send_decline(gil, gil_from_dee), acme, "dee", [("design", "viewer")])
+    expect column(ann.get("{acme}/invitations"), "items", "status") == "pending"
+  })
+}
+
+test "another sender's code doesn't open an offer that was declined" {
+  with_exact_times(() => {
+    SmallCompany { acme, ann, dee, gil, .. } = small_company()
+    (declined_sender, other) = each((ann, dee), (dee, ann))
+    declined = invite(declined_sender, acme, "gil", "design", "lead")
+    kept = invite(other, acme, "gil", "design", "viewer")
+    expect send_decline(gil, declined).status() == 200
+    expect accept(gil, declined).status() == 404
+
+    report = accept(gil, kept)
+    expect report.json_at("roles") == `{"design":"viewer"}` and report.int_at("offers.size") == 1
+  })
+}
+
+test "a member who declines further offers keeps their place and roles" {
+  with_exact_times(() => {
+    SmallCompany { acme, ann, dee, .. } = small_company()
+    _ = invite_three(dee, acme)
+    paths = [acme, "{acme}/members", "{acme}/invitations"]
+    shown = paths.map(path => ann.get(path).body)
+    member = each(ann, dee)
+    code = invite(ann, acme, member.name, "finance", "lead")
+    expect_declined(send_decline(member, code), acme, "ann", [("finance", "lead")])
+    expect accept(member, code).status() == 404
+    expect paths.map(path => ann.get(path).body) == shown
+  })
+}
+
+test "when the rest of an invitation expires, what was declined isn't part of it" {
+  with_exact_times(() => {
+    SmallCompany { acme, ann, dee, gil, .. } = small_company()
+    (from_dee, _) = invite_three(dee, acme)
+    from_ann = invite(ann, acme, "gil", "finance", "editor")
+    expect send_decline(gil, from_dee).status() == 200
+    wait(61m)
+    expect column(ann.get("{acme}/expired"), "items.0.offers", "sender") == "ann@example.com"
+    expect send_decline(gil, from_dee).status() == 404
+    expect send_decline(gil, from_ann).status() == 410
+  })
+}
+
+test "a declined code isn't stored, logged or shown, even with a repeat or a mistake" {
+  with_exact_times(() => {
+    SmallCompany { acme, dee, gil, hal, .. } = small_company()
+    (code, _) = invite_three(dee, acme)
+    secret = code.cut('.').1 else panic("a code has a dot")
+    since = checkpoint()
+    keyed = gil.with_header("idempotency-key", "k")
+    answers = [
+      send_decline(hal, code),
+      gil.post("/decline", "\{\"code\":\"{code}\" ?}"),
+      send_decline(keyed, code),
+      send_decline(keyed, code),
+    ]
+    expect answers.map(answer => Int(answer.status())) == [404, 400, 200, 409]
+    expect answers[3].text_at("error") == "already_done"
+    expect not answers.any(answer => answer.contains(secret))
+    expect count_writes_containing(secret) == 0
+    expect since.was_logged("POST /decline") and since.places_reached(secret).is_empty()
+  })
+}
+
+test "a decline that races an acceptance falls before or after it, while the queue declines too" {
+  scenarios.run(main.main, () => {
+    SmallCompany { acme, ann, dee, gil, hal } = small_company()
+    (code, hals_code) = invite_three(dee, acme)
+    late_turn = each(0..3)
+    statuses = simulate(only: [], () => tasks.map_index(3, turn => {
+      if turn == late_turn { wait(10ms) }
+      match turn {
+        0 => accept(gil, code)
+        1 => send_decline(gil, code)
+        else => send_decline(hal, hals_code)
+      }
+    })).map(answer => Int(answer.status()))
+
+    if statuses[0] == 200 {
+      expect statuses == [200, 404, 200] and counts(ann, acme) == (3, 0, 1)
+    } else {
+      expect statuses == [404, 200, 200] and counts(ann, acme) == (2, 1, 0)
+    }
+
+    expect column(ann.get("{acme}/invitations"), "items", "email") == "ida@example.com"
+  })
+}
+
+// This runs many times, with a crash, a power loss, a full disk or a failed sync at each write.
+test "whatever fails, a decline and the handing on of its place are saved together" {
+  scenarios.run(main.main, () => {
+    ann = sign_up("ann")
+    acme = found(ann, 2)
+    (code, _) = invite_three(ann, acme)
+    gil = sign_up("gil")
+    declined = simulate(() => send_decline(gil, code))
+
+    is_gone = not ann.get("{acme}/invitations").contains("gil@example.com")
+    if declined.end is :status(200) { expect is_gone }
+    expect counts(ann, acme) == if is_gone { (1, 1, 1) } else { (1, 1, 2) }
+
+    // Someone who got no reply tries again.
+    expect send_decline(gil, code).status() == if is_gone { 404 } else { 200 }
+    expect accept(gil, code).status() == 404 and counts(ann, acme) == (1, 1, 1)
   })
 }
