@@ -17,10 +17,12 @@ type Style = bare | shouted | named(Text) | mistyped
 data Line { guest: Name, style: Style }
 data Paste { sender: Name, lines: List<Line>, roles: List<(Team, Role)>, new_codes: Bool }
 
-// `accept` uses the nth code that the guest was ever given, counting back from the latest.
+// `accept` and `decline` use the nth code that the guest was ever given, counting back from the
+// latest.
 type Action =
   | invite(Paste)
   | accept(guest: Name, nth: Int)
+  | decline(guest: Name, nth: Int)
   | withdraw(sender: Name, guest: Name)
   | set_roles(sender: Name, member: Name, team: Team, role: Role, is_admin: Bool, name: Text?)
   | remove(sender: Name, member: Name)
@@ -274,6 +276,24 @@ fn Model.accept(edit self, code: Code, reply: Reply) -> Int {
   200
 }
 
+fn Model.decline(edit self, code: Code, reply: Reply) -> Int {
+  if code.has_expired { return 410 }
+  if not code.works { return 404 }
+
+  var ended = List<replies.EndedOffer>()
+  for team in Team.all {  // They're in the order of their names.
+    at = @offers.find_where(
+      offer => (offer.sender, offer.guest, offer.team) == (code.sender, code.guest, team)
+    ) else continue
+    role = @offers.remove(at).role
+    ended.push(replies.EndedOffer { sender: code.sender.email(), team: team.name, role: role.name })
+  }
+
+  expect json.decode_strict<replies.Declined>(reply.body)
+    == replies.Declined { workspace_id: @path.trim_prefix("/workspaces/"), offers: ended }
+  200
+}
+
 fn Model.withdraw(edit self, sender: Name, guest: Name) -> Int {
   if not @members.has(sender) { return 404 }
   count = @offers.size
@@ -359,6 +379,11 @@ fn Model.renew(edit self, sender: Name, guest: Name, reply: Reply) -> Int {
   200
 }
 
+fn Model.nth_code(self, guest: Name, nth: Int) -> Code? {
+  given = @codes.filter(code => code.guest == guest).reversed()
+  if given.is_empty() { none } else { given[nth % given.size] }
+}
+
 // Takes the action in both the server and the model.
 fn Model.step(edit self, clients: [TestClient], action: Action) {
   match action {
@@ -367,11 +392,14 @@ fn Model.step(edit self, clients: [TestClient], action: Action) {
       expect reply.status() == @invite(paste, reply)
     }
     :accept(guest, nth) => {
-      given = @codes.filter(code => code.guest == guest).reversed()
-      if given.is_empty() { return }
-      code = given[nth % given.size]
+      code = @nth_code(guest, nth) else return
       reply = requests.accept(clients[Int(guest)], code.text)
       expect reply.status() == @accept(code, reply)
+    }
+    :decline(guest, nth) => {
+      code = @nth_code(guest, nth) else return
+      reply = requests.send_decline(clients[Int(guest)], code.text)
+      expect reply.status() == @decline(code, reply)
     }
     :withdraw(sender, guest) => {
       reply = requests.withdraw(clients[Int(sender)], @path, guest.name)
@@ -515,7 +543,7 @@ fn Model.choose(self, edit rng: random.Rng) -> Action {
   (admin, member) = (someone(edit rng, @admins), someone(edit rng, @members))
   guest = someone(edit rng, @offers.map(offer => offer.guest) + @expired.keys())
   name = pick<Text?>(edit rng, [none, none, "", "Sam"])
-  match rng.below(116) {
+  match rng.below(128) {
     0..=39 => :invite(@choose_paste(edit rng))
     40..=64 => :accept(guest, pick(edit rng, [0, 0, 1, 2]))
     65..=69 => :withdraw(member, guest)
@@ -524,6 +552,7 @@ fn Model.choose(self, edit rng: random.Rng) -> Action {
     94..=98 => :set_places(admin, rng.between(1, 5))
     99..=104 => :set_period(admin, pick(edit rng, [0, 0, 90, 330, 930]))
     105..=114 => :renew(member, guest)
+    115..=126 => :decline(guest, pick(edit rng, [0, 0, 1, 2]))
     else => :crash
   }
 }
@@ -533,7 +562,7 @@ pub fn compare_with_server(seed: u64) {
   clients = Name.all.map(name => requests.sign_up(name.name))
   now = Moment.from_ms(checkpoint().at).round_up(1m)
   var model = Model { path: requests.found(clients[0], 4), now }, rng = random.new(seed)
-  for _ in 0..175 {
+  for _ in 0..195 {
     model.tick(clients[Int(model.admins[0])])
     model.step(clients, model.choose(edit rng))
     model.compare(clients, model.admins[0])
