@@ -12,6 +12,8 @@ data Paste is Json { list: Text, roles: Map<Text, Text> }
 data Entry is Json { result: Text, status: Text?, code: Text? }
 data Pasted is Json { entries: List<Entry> }
 data Report is Json { roles: Map<Text, Text> }
+data Offer is Json { team: Text }
+data Declined is Json { offers: List<Offer> }
 data Listed is Json { email: Text }
 data Page is Json { items: List<Listed>, next: Text? }
 
@@ -63,6 +65,10 @@ fn paste_amid(admin: web.Client, id: Str, opening: Str, closing: Str) {
   body = json.encode(Paste { list, roles: Map.of_pairs([(team(0), "lead")]) })
   entries = admin.post_json<Pasted>("/workspaces/{id}/invitations", body).entries
   if entries.size != 1 or entries[0].status != "member" { panic("signs got into the address") }
+}
+
+fn code_body(entry: Entry) -> Text {
+  json.object().put("code", entry.code else panic("a new guest gets a code")).finish()
 }
 
 fn check_counts(admin: web.Client, id: Str, members: Int, pending: Int, queued: Int) {
@@ -147,7 +153,7 @@ fn main() {
   paste_amid(admin, id, "' ", " ’")
 
   // Fill the queue with people who have 50 offers each, and then give them all places at once.
-  code = paste(admin, id, 1, 0, 20)[0].code else panic("a new guest gets a code")
+  invited = paste(admin, id, 1, 0, 20)
   _ = paste(admin, id, 2, 0, 20)
   for thousand in 1..=2 {
     _ = paste(admin, id, thousand, 20, 20)
@@ -171,10 +177,16 @@ fn main() {
   _ = exec.stop(server, :kill, 0s)
   server = start()
   check_counts(admin, id, 1, 9_999, 1)
-  report =
-    sign_up(url, 1_000).post_json<Report>("/accept", json.object().put("code", code).finish())
+  report = sign_up(url, 1_000).post_json<Report>("/accept", code_body(invited[0]))
   if report.roles.size != 50 { panic("some offers were lost") }
   check_counts(admin, id, 2, 9_998, 1)
+
+  declined = sign_up(url, 1_001).post_json<Declined>("/decline", code_body(invited[1]))
+  if declined.offers.map(offer => offer.team) != List.filled_by(50, number => team(number)) {
+    panic("the wrong offers were declined")
+  }
+
+  check_counts(admin, id, 2, 9_998, 0)
 
   check_expiry(admin, edit server)
   if exec.stop(server, :term, 10s) is not :exited(0) { panic("the server didn't stop cleanly") }
