@@ -4,7 +4,8 @@ An HTTP service with which team leads invite people into a workspace that has a 
 places. A lead pastes an untidy list, chooses teams and roles, and gets codes to hand out. The service
 spots duplicates, combines the offers to one person, holds a place for each guest and queues the
 overflow. When a guest accepts, it checks each sender's authority again, and reports on every offer.
-A workspace can give its guests a deadline, so that silent ones hand their places on.
+A guest can decline, and a workspace can give its guests a deadline, so that silent ones hand their
+places on.
 
 It sends no mail, so it doesn't confirm addresses, and someone else can sign up first with a guest's
 address. They get nothing without a code, but a lead can get one by inviting that address, and can
@@ -70,6 +71,7 @@ in their own team, even `lead`, and an admin in any team. `roles` is an object s
 | `POST /workspaces/ID/renewals` | `email` | Admins, and a sender whose offer still stands. Puts off a guest's deadline |
 | `GET /workspaces/ID/expired` | | Admins and leads. Has `email`, `name`, `expired_at` and `offers` |
 | `POST /accept` | `code` | The account with the invited address |
+| `POST /decline` | `code` | The account with the invited address. Ends the offers that the code's sender made to it |
 
 A list takes `?limit=` (up to 200) and `?from=`, and returns `items` and the `next` value of `from`.
 A refusal is `{"error": CODE, "message": …}`. `GET /healthz` says whether the service is up.
@@ -100,6 +102,22 @@ makes them a member, and the others take no further place and never wait.
 | `outranked` | Another offer gave them a higher role in the team |
 | `sender_left`, `sender_not_lead` | It lapsed, since its sender could no longer make it |
 | `needs_own_code` | This code didn't open it. It's still open, and its sender's code still works |
+
+## Declining
+`POST /decline` ends the code, and the offers that its sender made to that person, whether they stand
+or would lapse. It returns `workspace_id` and `offers`, which has the `sender`, `team` and `role` of
+each offer that ended, in order of team name. A queued guest needn't wait for a place to decline.
+
+A guest who has no offer left leaves the counts and the list of invitations at once. Their place goes
+to the front of the queue, and that guest's period begins. If they were queued, those behind them move
+up. They don't go on the expired list, and can be invited again, as a newcomer with a new code.
+
+**Other senders' offers stay,** even if the code is an admin's, and with them the guest's place or
+turn and their deadline. So to leave, a guest declines with each sender's code. A member who declines
+further offers keeps their place and roles.
+
+A code that's wrong, replaced, used, withdrawn, declined or meant for someone else gets 404. An
+expired one gets 410 `expired`, just when accepting would. A refusal changes nothing.
 
 ## Deadlines
 A workspace begins with no limit. Once an admin sets a period, a guest's deadline is the moment that
@@ -147,7 +165,8 @@ signed in.
 - A new offer is in the name of whoever is signed in, and they're an admin or that team's lead.
 - Unless its guest is pending and their deadline has come, only an offer's sender, an admin or its
   guest can end it. The guest can do so only if they then have at least its role, or it has lapsed,
-  or they're a member who is leaving.
+  or they're a member who is leaving, or they're declining: all of that sender's offers end, nobody
+  else's do, and the guest's roles don't change.
 - Once a pending guest's deadline has come, the only change to them is their removal. So that
   invitation gives no role, and gets no more time or offers.
 - A deadline is given at least a whole period ahead, as of the change that gives the guest their
@@ -171,6 +190,10 @@ signed in.
   end. Lapsed offers end too, and so does the code. Every other offer stays, with its sender's code.
   A guest who is still pending keeps their deadline, and a member has none. The guest has each role
   that's reported as `granted`. The other outcomes are only tested.
+- Declining: the sender's offers to that person are removed, so no code can open them, and so is the
+  sender's code. Every other offer stays, with its code, the guest's place or turn, and a pending
+  guest's deadline. A guest who has no offer left is gone. No role changes, and nor does the expired
+  list. It can only be called for an account and a code that have passed the check below.
 - Withdrawing: a sender's own offers to that person end, and an admin ends all of them.
 - Checking a code: it passes only if its hash is stored for the account's own address. That a wrong
   code has another hash is only tested, and codes are as hard to guess as the library's random bytes.
@@ -204,7 +227,8 @@ it unless they're invited again or it's full.
   guest, and who may renew while nobody is queued.
 - That expiry does happen within 10 seconds, that the expired list keeps the latest 10,000, and which
   codes get 410.
+- That a code that's sent to decline isn't stored, logged or shown.
 - That crashes and simultaneous requests lose nothing.
 - That valid requests succeed, with the right replies. Over random histories, each paste's entries,
-  each acceptance's report and the lists of members, invitations and expired guests are compared
-  whole with a plain model. test/run.stet runs the built server at its largest sizes.
+  the report of each acceptance and decline, and the lists of members, invitations and expired guests
+  are compared whole with a plain model. test/run.stet runs the built server at its largest sizes.
