@@ -163,37 +163,42 @@ signed in.
 - While a guest waits, nobody who was behind them, or who came in a later paste, gets a place or
   moves ahead of them. Nobody who has a place is sent back to the queue.
 - A new offer is in the name of whoever is signed in, and they're an admin or that team's lead.
-- Unless its guest is pending and their deadline has come, only an offer's sender, an admin or its
-  guest can end it. The guest can do so only if they then have at least its role, or it has lapsed,
-  or they're a member who is leaving, or they're declining: all of that sender's offers end, nobody
-  else's do, and the guest's roles don't change.
+- Only expiry, an offer's sender, an admin or its guest can end the offer. The guest can do so only
+  if it has lapsed, if they then have at least its role, by leaving as a member, or by declining.
+  Declining ends all of one sender's offers to them, ends nobody else's, and changes no role.
 - Once a pending guest's deadline has come, the only change to them is their removal. So that
   invitation gives no role, and gets no more time or offers.
-- A deadline is given at least a whole period ahead, as of the change that gives the guest their
-  place or a deadline that they lacked. No change brings it forward, though an admin can remove it
-  and then set a shorter period.
+- A guest's deadline is at least a whole period away when they're given it. It's never brought
+  forward, though an admin can remove it and then set a shorter period.
 - While anyone is queued, only an admin puts off or removes a pending guest's deadline.
 - Only its sender can issue or replace a code. A sender has a code for a person just as long as they
   have an offer open to them.
-- Unless an admin makes the change, whether someone is a member, and with which roles, changes only
-  when that person leaves or accepts. Each role that they gain then comes from an offer whose sender
-  is still an admin or that team's lead, and no role goes down.
+- Only an admin changes someone else's membership or roles. Anyone else can only leave, or take up an
+  offer whose sender is still an admin or that team's lead, which lowers none of their roles.
 - Only an admin changes a member's name.
 - Only an admin changes a workspace's places, period or teams, and only its members and guests
   change anything else in it. The exception is expiry, which has no caller. It only removes overdue
   guests, gives places and deadlines to the queue, and edits the expired list.
 
-**Proved of single functions.** That the routes call them with the right values is only tested.
-- Accepting, for admins too: no role goes down, and none is gained without an offer that stands, or
-  in a team where the code's sender couldn't offer it. If that sender has an offer that stands, the
-  guest gets at least the role of every offer that stands in the sender's teams, and those offers
-  end. Lapsed offers end too, and so does the code. Every other offer stays, with its sender's code.
-  A guest who is still pending keeps their deadline, and a member has none. The guest has each role
-  that's reported as `granted`. The other outcomes are only tested.
-- Declining: the sender's offers to that person are removed, so no code can open them, and so is the
-  sender's code. Every other offer stays, with its code, the guest's place or turn, and a pending
-  guest's deadline. A guest who has no offer left is gone. No role changes, and nor does the expired
-  list. It can only be called for an account and a code that have passed the check below.
+Those rules say whose account can make a change, and not whether it has to show a code. So they
+don't prove that accepting or declining needs one.
+
+**Proved of single functions.** That the routes call them with the right values is only tested. That
+includes `POST /accept` checking its code.
+- Accepting, for admins too:
+  - No role goes down. None is gained without an offer that stands, or in a team where the code's
+    sender couldn't offer it.
+  - If that sender has an offer that stands, the guest gets at least the role of every offer that
+    stands in the sender's teams, and those offers end.
+  - Lapsed offers end too, and so does the code. Every other offer stays, with its sender's code.
+  - A guest who is still pending keeps their deadline, and a member has none.
+  - The guest has each role that's reported as `granted`. The other outcomes are only tested.
+- Declining:
+  - It can only be called for an account and a code that have passed "Checking a code" below.
+  - The sender's code and their offers to that person are removed, so no code can open those offers.
+  - Every other offer stays, with its code. While one does, the guest keeps their place or turn, and
+    their deadline. A guest who has none left is gone.
+  - No role changes, and nor does the expired list.
 - Withdrawing: a sender's own offers to that person end, and an admin ends all of them.
 - Checking a code: it passes only if its hash is stored for the account's own address. That a wrong
   code has another hash is only tested, and codes are as hard to guess as the library's random bytes.
@@ -219,6 +224,7 @@ it unless they're invited again or it's full.
   ASCII sign is tried inside one, and short mixes of slashes, dots and escapes.
 - That a wrong password is refused, that logging out ends a token, and that nobody else sees a
   sender's code.
+- That among members, only admins and leads see the invitations and the expired list.
 - That a new offer or code ends the one that it replaces. The proofs say who may replace these, and
   not that they do end.
 - That only `FOUNDER_KEY`'s exact text creates a workspace, and that it isn't stored, logged or
