@@ -7,6 +7,14 @@ fn summary(list: Str) -> List<Text> {
   })
 }
 
+// Like `summary`, without the words of what can't be read.
+fn results(list: Str) -> List<Text> {
+  read_list(list).map<Text>(entry => match entry.reading {
+    :guest(guest) => "{guest.name}={guest.address}"
+    :unreadable(problem) => problem.name
+  })
+}
+
 fn addresses(list: Str) -> List<Text> {
   read_list(list)
     .filter_map(entry => if entry.reading is :guest(guest) { Text(guest.address) } else { none })
@@ -270,4 +278,40 @@ test "an @ outside quotes is never passed over" (list: Text) {
   unquoted = list.replace("\"", "")
   expect read_list(unquoted).sum(entry => entry.text.count("@")) == unquoted.count("@")
   expect read_list(list).all(entry => not entry.text.is_empty())
+}
+
+test "a mistyped address isn't cut down to someone else's" {
+  expect results(
+    each(
+      "Gil Roy <gil. roy@x.com>",
+      "Gil Roy <gil,roy@x.com>",
+      "Gil Roy <gil roy@x.com>",
+      "Gil <gil@x.co m>",
+      "pat.o&#39;neil@x.com",
+      "\u{fffd}mile@x.com",
+    )
+  ) == ["bad_address"]
+
+  expect results("Gil Roy <gil,roy@x.com>, Hal <hal@x.com>") == ["bad_address", "Hal=hal@x.com"]
+}
+
+test "untidy brackets and columns don't spoil a whole address" {
+  found = addresses(
+    each(
+      "Gil < gil@x.com >",
+      "Gil <mailto:gil@x.com>",
+      "Gil <gil@x.com",
+      "Gil <gil@x.com<mailto:gil@x.com>>",
+      "R&D;gil@x.com",
+      "Gil,https://x.com/gil,gil@x.com",
+      "Gil <3 <gil@x.com>",
+      "<b>gil@x.com</b>",
+      "<gil@x.com> -> lead",
+    )
+  )
+  expect Set.of(found).keys() == ["gil@x.com"]
+
+  expect addresses("<gil@x.com, hal@x.com>") == ["gil@x.com", "hal@x.com"]
+  expect results("Roy, Gil <gil@x.com>; Ito, Hal <hal@x.com>")
+    == ["Roy Gil=gil@x.com", "Ito Hal=hal@x.com"]
 }
