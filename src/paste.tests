@@ -233,7 +233,16 @@ test "a name has at most 200 characters" {
 }
 
 type Style = bare | angled | quoted | commented | columns | curly | french | japanese | bulleted
-type Gap = newline | comma | semicolon | space | wide_comma | wide_semicolon | no_break_space
+
+table Gap        | typed: Str {
+  newline        | "\n"
+  comma          | ","
+  semicolon      | "; "
+  space          | " "
+  wide_comma     | "、"
+  wide_semicolon | "；"
+  no_break_space | "\u{a0}"
+}
 
 table Spelling | typed: Str          | shown: Str {
   ascii        | "p"                 | "p"
@@ -260,15 +269,7 @@ test "every address is found once, in any mix of styles" (people: List<(Spelling
       :bulleted => "→‘{address}’"
     })
 
-    list.add(match gap {
-      :newline => "\n"
-      :comma => ","
-      :semicolon => "; "
-      :space => " "
-      :wide_comma => "、"
-      :wide_semicolon => "；"
-      :no_break_space => "\u{a0}"
-    })
+    list.add(gap.typed)
   }
 
   expect addresses(list) == expected
@@ -314,4 +315,53 @@ test "untidy brackets and columns don't spoil a whole address" {
   expect addresses("<gil@x.com, hal@x.com>") == ["gil@x.com", "hal@x.com"]
   expect results("Roy, Gil <gil@x.com>; Ito, Hal <hal@x.com>")
     == ["Roy Gil=gil@x.com", "Ito Hal=hal@x.com"]
+}
+
+test "whatever gets into an address in angle brackets, it's invited whole or not at all" {
+  (opening, closing) = each(("<", ">"), ("＜", "＞"), ("< mailto:", ". >"))
+  signs = chars_with("Punctuation") + chars_with("Math_Symbol") + " \t\u{a0}`$^\u{0}".char_list()
+  for sign in signs {
+    if sign == '@' { continue }
+    for typed in ["gil{sign}roy@x.com", "1{sign}2@x.com", "gil@x.co{sign}m"] {
+      found = results("Gil {opening}{typed}{closing}")
+      expect found == ["bad_address"] or found == ["Gil={typed}"]
+    }
+  }
+}
+
+table Slip      | typed: Str {
+  space         | " "
+  dot_and_space | ". "
+  comma         | ","
+  semicolon     | ";"
+  colon         | ":"
+  quote         | "\""
+  parenthesis   | "("
+  tab           | "\t"
+  reference     | "&#39;"
+  lost_letter   | "\u{fffd}"
+}
+
+test "each mistyped address is one entry, and spoils no other" (people: List<(List<Slip>, Gap)>) {
+  var list = "", expected = List<Text>()
+  for number, (slips, gap) in people {
+    address = "p{slips.map<Text>(slip => "{slip.typed}q").join("")}{number}@x.com"
+    list.add("Kim{number} <{address}>{gap.typed}")
+    expected.push(if slips.is_empty() { "Kim{number}={address}" } else { "bad_address" })
+  }
+
+  expect results(list) == expected
+}
+
+test "an address that a wrong encoding has damaged is one entry, with or without brackets" {
+  mark = each("\u{fffd}", "&#39;", "&#x27;", "&#X2F;", "&#233;&#233;")
+  pattern = each("?mile@x.com", "?.mile@x.com", "a?b?c@x.com", "a?@x.com", "'?mile@x.com'")
+  (opening, closing) = each(("", ""), ("Emile <", ">"), ("(mailto:", ")"))
+  damaged = "{opening}{pattern.replace("?", mark)}{closing}"
+  expect results(damaged) == ["bad_address"]
+  expect results("a@x.com, {damaged}, b@x.com") == ["=a@x.com", "bad_address", "=b@x.com"]
+  expect results("gil@x.co{mark}") == ["bad_address"]
+
+  // A damaged name doesn't count against its address.
+  expect addresses("Ren{mark} a@x.com, Ren{mark}<b@x.com>") == ["a@x.com", "b@x.com"]
 }
