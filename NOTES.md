@@ -35,6 +35,7 @@
 19. While anyone is queued, only an admin can put off a guest's deadline.
 20. Nobody can decline for me without both my account and my code.
 21. An offer that I've declined never gives me a role.
+22. A lone address that I paste in angle brackets is invited whole or not at all.
 
 ## Other rules
 - A person is an email address. Case, Unicode composition and invisible characters don't count, but
@@ -82,7 +83,12 @@
   left out. A guest's name can't be corrected until they join.
 - What's in single or double quotes just before a `<` is a name, even if it has an address in it.
   Without the quotes, `bo@old.com <bo@x.com>` is two people.
-- Punctuation and symbols around a pasted address are dropped. Any of `#$%&+/=^_~` can begin an
+- Angle brackets with exactly one @ between them hold one whole address. If anything but spaces,
+  `mailto:` and punctuation is around it, it's a `bad_address`. So is one with a further bracket typed
+  into it, as in `<gil>roy@x.com>`.
+- A pasted address is a `bad_address` if its word has U+FFFD in it, or if it directly follows a numeric
+  character reference such as `&#39;` or `&#x27;`.
+- Other punctuation and symbols around a pasted address are dropped. Any of `#$%&+/=^_~` can begin an
   address, so it stays at the front unless it also follows the address. An address with a sign beyond
   ASCII inside it, such as a long dash or a curly apostrophe, is a `bad_address`.
 - A pasted address with a styled form of an ASCII letter or digit, such as `ﬁ` or a full-width `ｘ`,

@@ -624,14 +624,16 @@ test "whomever a paste invites, an admin can withdraw, and they can join and be 
       mixes(["/", ".", "%2e", "\u{200b}"], 4),
     )
 
+    (opening, closing) = each(("", ""), ("<", ">"))
     for number, middle in middles {
-      list = "a{middle}b{number}@example.com"
+      list = "{opening}a{middle}b{number}@example.com{closing}"
       pasted = paste(ann, acme, list, "design", "viewer")
       for entry in json.decode<replies.Pasted>(pasted.body).entries {
         email = entry.email else continue
         expect ann.delete("{acme}/invitations/{email.percent_encode()}").status() == 204
 
-        code = paste(ann, acme, email, "design", "viewer").text_at("entries.0.code")
+        again = paste(ann, acme, "{opening}{email}{closing}", "design", "viewer")
+        code = again.text_at("entries.0.code")
         guest = as_user("guest").with_login(anonymous().post("/join", credentials(email)))
         expect accept(guest, code).status() == 200
         expect ann.delete("{acme}/members/{email.percent_encode()}").status() == 204

@@ -48,15 +48,19 @@ fn tokenize(line: Str) -> List<Token> {
     if not is_in_quotes and display_name(rest) is some((name, after)) {
       if not name.is_blank() { tokens.push(:word(unicode.trim(name))) }
       rest = after
+    } else if in_angle_brackets(rest) is some((inside, after)) and inside.count("@") == 1 {
+      tokens.push(to_candidate(unwrap(inside)))
+      rest = after
     } else if is_separator(first) {
       if is_quote(first) { is_in_quotes = not is_in_quotes }
       if is_comma(first) { tokens.push(:comma) }
       if is_semicolon(first) { tokens.push(:semicolon) }
       rest = rest[first.utf8_size()..]
     } else {
-      (word, after) = unicode.split_prefix_where(rest, char => not is_separator(char))
-      if classify(word) is some(token) { tokens.push(token) }
-      rest = after
+      word = first_word(rest)
+      reference = last_reference(line[..line.size - rest.size])
+      tokens.append(if word.has('@') { [to_candidate(reference + word)] } else { to_words(word) })
+      rest = rest[word.size..]
     }
   }
 
@@ -98,6 +102,59 @@ fn in_single_quotes(text: Str) -> (Str, Str)? {
   none
 }
 
+// Returns what's between a pair of angle brackets, and the text from the closing one on.
+fn in_angle_brackets(text: Str) -> (Str, Str)? {
+  inside = try after_mark(text, char => is_opening_angle(char))
+  (nearest, rest) = unicode.split_prefix_where(inside, char => not is_angle(char))
+  later = try after_mark(rest, char => is_angle(char))
+  after = unicode.split_prefix_where(later, char => not is_angle(char)).1
+  wider = inside[..inside.size - after.size]
+  if starts_with_closing_angle(after) and has_mistyped_angle(wider) { return (wider, after) }
+  if starts_with_closing_angle(rest) { (nearest, rest) } else { none }
+}
+
+// In `<ann>lee@example.com>`, the middle bracket is a slip for the dot on the same key.
+fn has_mistyped_angle(inside: Str) -> Bool {
+  address = unwrap(inside)
+  address.count("@") == 1
+    and address.chars.any(char => is_angle(char))
+    and not address.chars.any(char => char.is_space() or is_comma(char) or is_semicolon(char))
+}
+
+// Drops the spaces, signs and `mailto:` around a bracketed address. Any other word makes it a bad
+// one, since `<ann. lee@example.com>` isn't meant for Lee.
+fn unwrap(inside: Str) -> Str {
+  words = unicode.split_where(inside, char => is_separator(char)).filter(word => {
+    bare = unicode.trim_where(word, char => is_punctuation(char))
+    not (bare.is_empty() or bare.equals_no_case_ascii("mailto"))
+  })
+
+  if words is [address] { address } else { unicode.trim(inside) }
+}
+
+// Until a word has an @, it runs on past the semicolon of a reference, as in `o&#39;neil@x.com`.
+fn first_word(text: Str) -> Str {
+  var size = 0
+  loop {
+    (part, after) = unicode.split_prefix_where(text[size..], char => not is_separator(char))
+    size += part.size
+    if part.has('@') or not after.starts_with(";") or last_reference(text[..size + 1]).is_empty() {
+      return text[..size]
+    }
+
+    size += 1
+  }
+}
+
+// Returns the numeric character reference that ends `text`, such as `&#39;` or `&#x27;`, or "".
+fn last_reference(text: Str) -> Str {
+  body = text.strip_suffix(";") else return ""
+  (start, digits) = unicode.split_suffix_where(body, char => char.to_digit(16) is not none)
+  decimal = if digits.bytes.all(byte => byte.is_digit()) { start.strip_suffix("&#") } else { none }
+  before = decimal else start.strip_suffix("&#x") else start.strip_suffix("&#X") else return ""
+  if digits.is_empty() { "" } else { text[before.size..] }
+}
+
 fn after_mark(text: Str, is_mark: fn(Char) -> Bool) -> Str? {
   first = try text.chars.first()
   if is_mark(first) { text[first.utf8_size()..] } else { none }
@@ -111,12 +168,23 @@ fn is_comma(char: Char) -> Bool { char is ',' | '，' | '、' | '\u{60c}' }
 
 fn is_semicolon(char: Char) -> Bool { char is ';' | '；' | '\u{61b}' }
 
+fn is_opening_angle(char: Char) -> Bool { char is '<' | '＜' }
+
+fn is_closing_angle(char: Char) -> Bool { char is '>' | '＞' }
+
+fn is_angle(char: Char) -> Bool { is_opening_angle(char) or is_closing_angle(char) }
+
+fn starts_with_closing_angle(text: Str) -> Bool {
+  text.chars.first() is some(first) and is_closing_angle(first)
+}
+
 fn is_separator(char: Char) -> Bool {
   char.is_space()
     or is_quote(char)
     or is_comma(char)
     or is_semicolon(char)
-    or char is ':' | '|' | '<' | '>' | '：' | '｜' | '＜' | '＞'
+    or is_angle(char)
+    or char is ':' | '|' | '：' | '｜'
     or unicode.category(char) is :open_punctuation | :close_punctuation
 }
 
@@ -138,17 +206,25 @@ fn trim_punctuation(word: Str) -> Str {
 // `https://example.com/@ann.lee` has an address's shape after its colon.
 fn is_link(word: Str) -> Bool { word.starts_with("//") or word.contains("/@") }
 
-// Returns none for decoration, such as a bullet or an item's number.
-fn classify(word: Str) -> Token? {
-  if word.has('@') {
-    return :candidate(if is_link(word) { word } else { trim_punctuation(word) })
+// Trimming a link, or the U+FFFD that stands for a lost letter, could leave a stranger's address.
+fn to_candidate(word: Str) -> Token {
+  :candidate(if is_link(word) or word.contains("\u{fffd}") { word } else { trim_punctuation(word) })
+}
+
+// In a word with no @, the semicolon of a reference divides like any other.
+fn to_words(word: Str) -> List<Token> {
+  var tokens = List<Token>()
+  for index, part in word.split(';').list() {
+    if index > 0 { tokens.push(:semicolon) }
+    if not is_decoration(part) { tokens.push(:word(part)) }
   }
 
-  if word.equals_no_case_ascii("mailto") or not word.chars.any(char => unicode.is_letter(char)) {
-    return none
-  }
+  tokens
+}
 
-  :word(word)
+// Such as a bullet or an item's number.
+fn is_decoration(word: Str) -> Bool {
+  word.equals_no_case_ascii("mailto") or not word.chars.any(char => unicode.is_letter(char))
 }
 
 fn count_candidates(tokens: [Token]) -> Int { tokens.count(token => token is :candidate(_)) }

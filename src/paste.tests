@@ -58,7 +58,7 @@ test "other languages' punctuation stays out of an address" {
 
 test "no sign around an address gets into it, but for those that can begin one" {
   for sign in chars_with("Punctuation") + chars_with("Symbol") {
-    if sign == '@' { continue }
+    if sign is '@' | '\u{fffd}' { continue }  // U+FFFD stands for a letter that was lost.
     expect summary("{sign}zoë@x.com{sign}") == ["=zoë@x.com"]
     expect summary("zoë@x.com{sign}") == ["=zoë@x.com"]
     kept = if "#$%&+/=^_~".contains("{sign}") { "{sign}" } else { "" }
@@ -364,4 +364,9 @@ test "an address that a wrong encoding has damaged is one entry, with or without
 
   // A damaged name doesn't count against its address.
   expect addresses("Ren{mark} a@x.com, Ren{mark}<b@x.com>") == ["a@x.com", "b@x.com"]
+}
+
+test "only a whole numeric reference counts against the address after it" {
+  expect addresses("R{each("&amp;", "&#;", "&#x;", "&#3f;", "#39;")}gil@x.com") == ["gil@x.com"]
+  expect results("a@x.com&#44;b@x.com&#44;c@x.com") == ["bad_address", "bad_address", "bad_address"]
 }
