@@ -370,3 +370,11 @@ test "only a whole numeric reference counts against the address after it" {
   expect addresses("R{each("&amp;", "&#;", "&#x;", "&#3f;", "#39;")}gil@x.com") == ["gil@x.com"]
   expect results("a@x.com&#44;b@x.com&#44;c@x.com") == ["bad_address", "bad_address", "bad_address"]
 }
+
+test "someone whose address has no @ isn't lost in a neighbor's name" {
+  expect results("Gil Roy <gil@x.com>; Hal Ito <hal@x.com>, Ida Wu <ida.x.com>")
+    == ["Gil Roy=gil@x.com", "Hal Ito=hal@x.com", "no_address"]
+  expect results(each("Gil Roy <gil@x.com>; Hal Ito <hal.x.com>", "Gil Roy <gil@x.com>, Hal"))
+    == ["Gil Roy=gil@x.com", "no_address"]
+  expect results("Ida Wu <ida.x.com> , Gil Roy <gil@x.com>;") == ["no_address", "Gil Roy=gil@x.com"]
+}
