@@ -378,3 +378,59 @@ test "someone whose address has no @ isn't lost in a neighbor's name" {
     == ["Gil Roy=gil@x.com", "no_address"]
   expect results("Ida Wu <ida.x.com> , Gil Roy <gil@x.com>;") == ["no_address", "Gil Roy=gil@x.com"]
 }
+
+table Divider    | typed: Str {
+  comma          | ", "
+  semicolon      | ";"
+  spaced_comma   | " \t\u{a0}\u{200e},"
+  wide_comma     | "，"
+  wide_semicolon | "；"
+}
+
+type Inside = whole | no_at | comma_for_at | nothing | split
+type Setting = plain | quoted | in_a_cell | with_a_remark | after_a_bare_address
+
+test "everyone who is pasted as Name <…> gets their own entry" (
+  people: List<(Inside, Setting, Divider)>,
+) {
+  var list = "", expected = List<Text>()
+  for number, (inside, setting, divider) in people {
+    address = match inside {
+      :whole => "p{number}@x.com"
+      :no_at => "p{number}.x.com"
+      :comma_for_at => "p{number},x.com"
+      :nothing => ""
+      :split => "p, q{number}@x.com"
+    }
+
+    (typed, name) = match setting {
+      :plain => ("Kim{number} <{address}>", "Kim{number}")
+      :quoted => ("\"Kim{number}, Bo; Jr\" <{address}>", "Kim{number}, Bo; Jr")
+      :in_a_cell => ("\"Kim{number} <{address}>\"", "Kim{number}")
+      :with_a_remark => ("Kim{number} <{address}> (new)", "Kim{number} new")
+      :after_a_bare_address =>
+        ("b{number}@x.com{divider.typed}Kim{number} <{address}>", "Kim{number}")
+    }
+
+    list.add("{typed}{divider.typed}")
+    if setting == :after_a_bare_address { expected.push("=b{number}@x.com") }
+    expected.push(match inside {
+      :whole => "{name}={address}"
+      :split => "bad_address"
+      :no_at | :comma_for_at | :nothing => "no_address"
+    })
+  }
+
+  expect results(list) == expected
+}
+
+test "a comma or semicolon after a bracket ends a person, but for one in a quoted name" {
+  divider = each(Divider.all).typed
+  expect results("Roy, Gil {each("<gil@x.com>", "＜gil@x.com＞")}{divider}Ito, Hal")
+    == ["Roy Gil=gil@x.com", "no_address"]
+  expect results("Gil <gil@x.com>{divider}Ida{divider}Hal <hal@x.com>")
+    == ["Gil=gil@x.com", "no_address", "Hal=hal@x.com"]
+  expect results(`"Gil <boss>, Roy" <gil@x.com>`) == ["Gil <boss>, Roy=gil@x.com"]
+  expect results("Roy, Gil <Sales> gil@x.com") == ["Roy Gil Sales=gil@x.com"]
+  expect results("Gil, gil@x.com, <none>") == ["Gil none=gil@x.com"]
+}
