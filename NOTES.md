@@ -36,6 +36,8 @@
 20. Nobody can decline for me without both my account and my code.
 21. An offer that I've declined never gives me a role.
 22. A lone address that I paste in angle brackets is invited whole or not at all.
+23. Everyone whom I paste as `Name <…>`, divided by commas or semicolons, gets an entry of their own,
+    even if their address has no @.
 
 ## Other rules
 - A person is an email address. Case, Unicode composition and invisible characters don't count, but
@@ -75,8 +77,11 @@
   and the last admin can't leave or step down.
 - A paste is refused whole if it names a team that's unknown or that the sender can't invite to.
 - Any of Unicode's line breaks ends a pasted line, a bare carriage return too.
-- On a pasted line with one address, all the other words are the name. A line with several is split
-  at semicolons, then at commas, then between addresses.
+- A pasted line with several addresses is split at semicolons, then at commas, then between addresses.
+  On a line with one, all the other words are the name, apart from the next two rules.
+- Outside a quoted name, a comma or semicolon that follows `>`, perhaps after spaces, ends a person.
+- `Name <…>` with no @ is a `no_address` wherever a comma or semicolon divides it from the next
+  address, as in `gil@x.com, Hal <hal.x.com>`. A comma or semicolon inside its brackets divides nothing.
 - A paste only fills an empty name, which may be one that an admin cleared. Any paste can name a
   guest. Only an admin's can name a member, and anyone else's just makes its offers.
 - An admin's correction of a member's name is stored just as it's sent, and a null `name` counts as

@@ -20,8 +20,13 @@ pub fn Entry.address(self) -> Address? {
   if @reading is :guest(guest) { guest.address } else { none }
 }
 
-// A candidate is a word with an @, which is meant to be an address.
-type Token = word(Text) | candidate(Text) | comma | semicolon
+type Token =
+  | word(Text)
+  | candidate(Text)  // a word with an @, which is meant to be an address
+  | missing_address  // ends `Name <…>` if the brackets have no @
+  | comma
+  | semicolon
+  | end_of_person  // between a `>` and the comma or semicolon that follows it
 
 pub fn read_list(list: Str) -> List<Entry> {
   var entries = List<Entry>()
@@ -48,14 +53,15 @@ fn tokenize(line: Str) -> List<Token> {
     if not is_in_quotes and display_name(rest) is some((name, after)) {
       if not name.is_blank() { tokens.push(:word(unicode.trim(name))) }
       rest = after
-    } else if in_angle_brackets(rest) is some((inside, after)) and inside.count("@") == 1 {
-      tokens.push(to_candidate(unwrap(inside)))
+    } else if in_angle_brackets(rest) is some((inside, after)) and inside.count("@") <= 1 {
+      tokens.append(to_bracketed(inside, tokens.last()))
       rest = after
     } else if is_separator(first) {
       if is_quote(first) { is_in_quotes = not is_in_quotes }
       if is_comma(first) { tokens.push(:comma) }
       if is_semicolon(first) { tokens.push(:semicolon) }
       rest = rest[first.utf8_size()..]
+      if is_closing_angle(first) and starts_with_divider(rest) { tokens.push(:end_of_person) }
     } else {
       word = first_word(rest)
       reference = last_reference(line[..line.size - rest.size])
@@ -71,8 +77,7 @@ fn tokenize(line: Str) -> List<Token> {
 // Returns it, and the text that follows.
 fn display_name(text: Str) -> (Str, Str)? {
   (name, rest) = try (in_double_quotes(text) else in_single_quotes(text))
-  (_, after) =
-    unicode.split_prefix_where(rest, char => char.is_space() or unicode.is_default_ignorable(char))
+  after = skip_spaces(rest)
   if after.starts_with("<") and not spans_people(name) { (name, after) } else { none }
 }
 
@@ -155,6 +160,14 @@ fn last_reference(text: Str) -> Str {
   if digits.is_empty() { "" } else { text[before.size..] }
 }
 
+fn skip_spaces(text: Str) -> Str {
+  unicode.split_prefix_where(text, char => char.is_space() or unicode.is_default_ignorable(char)).1
+}
+
+fn starts_with_divider(text: Str) -> Bool {
+  skip_spaces(text).chars.first() is some(first) and (is_comma(first) or is_semicolon(first))
+}
+
 fn after_mark(text: Str, is_mark: fn(Char) -> Bool) -> Str? {
   first = try text.chars.first()
   if is_mark(first) { text[first.utf8_size()..] } else { none }
@@ -206,6 +219,15 @@ fn trim_punctuation(word: Str) -> Str {
 // `https://example.com/@ann.lee` has an address's shape after its colon.
 fn is_link(word: Str) -> Bool { word.starts_with("//") or word.contains("/@") }
 
+// `inside` is what's in a pair of angle brackets, and has at most one @.
+fn to_bracketed(inside: Str, previous: Token?) -> List<Token> {
+  if inside.has('@') { return [to_candidate(unwrap(inside))] }
+  var tokens =
+    unicode.split_where(inside, char => is_separator(char)).flat_map(word => to_words(word))
+  if previous is some(:word(_)) { tokens.push(:missing_address) }
+  tokens
+}
+
 // Trimming a link, or the U+FFFD that stands for a lost letter, could leave a stranger's address.
 fn to_candidate(word: Str) -> Token {
   :candidate(if is_link(word) or word.contains("\u{fffd}") { word } else { trim_punctuation(word) })
@@ -234,27 +256,54 @@ fn count_candidates(tokens: [Token]) -> Int { tokens.count(token => token is :ca
 fn split_people(line: [Token]) -> List<List<Token>> {
   split_if_several(line, :semicolon)
     .flat_map(part => split_if_several(part, :comma))
+    .flat_map(part => split_at(part, :end_of_person))
+    .flat_map(part => split_off_missing_addresses(part))
     .flat_map(part => split_at_addresses(part))
 }
 
 fn split_if_several(tokens: [Token], separator: Token) -> List<List<Token>> {
-  if count_candidates(tokens) <= 1 { return [copy tokens] }
+  if count_candidates(tokens) <= 1 { [copy tokens] } else { split_at(tokens, separator) }
+}
+
+fn split_at(tokens: [Token], separator: Token) -> List<List<Token>> {
   tokens.split_where(token => token == separator).map(part => copy part)
+}
+
+// `ann@example.com, Bo <bo.example.com>` is two people, but `Ann <Sales> ann@example.com` is one.
+fn split_off_missing_addresses(tokens: [Token]) -> List<List<Token>> {
+  split_between(
+    tokens,
+    token => token is :candidate(_) | :missing_address,
+    between => between.find(:semicolon) else between.find(:comma),
+  )
 }
 
 // Names follow their addresses if an address comes first, and otherwise precede them.
 fn split_at_addresses(tokens: [Token]) -> List<List<Token>> {
   names_follow = tokens.first() is some(:candidate(_))
-  var parts = List<List<Token>>(), start = 0, previous: Int? = none
+  split_between(
+    tokens,
+    token => token is :candidate(_),
+    between => if names_follow { between.size } else { 0 },
+  )
+}
+
+// `find_end` gets the tokens between two addresses, and says how many of them go with the first. It
+// returns none if the two aren't to be split.
+fn split_between(
+  tokens: [Token],
+  is_address: fn(Token) -> Bool,
+  find_end: fn([Token]) -> Int?,
+) -> List<List<Token>> {
+  var parts = List<List<Token>>(), start = 0, after_previous: Int? = none
   for at, token in tokens {
-    if token is not :candidate(_) { continue }
-    if previous is some(previous_at) {
-      end = if names_follow { at } else { previous_at + 1 }
-      parts.push(copy tokens[start..end])
-      start = end
+    if not is_address(token) { continue }
+    if after_previous is some(from) and find_end(tokens[from..at]) is some(count) {
+      parts.push(copy tokens[start..from + count])
+      start = from + count
     }
 
-    previous = at
+    after_previous = at + 1
   }
 
   parts.push(copy tokens[start..])
@@ -273,7 +322,7 @@ fn read_entry(line: Int, tokens: [Token]) -> Entry {
         words.push(word)
         candidate = word
       }
-      :comma | :semicolon => {}
+      :missing_address | :comma | :semicolon | :end_of_person => {}
     }
   }
 
