@@ -26,3 +26,14 @@ test "a mistyped address gives its role to nobody else" with scenarios {
     expect ann.get("{acme}/members").text_at("items.2.name") == "Roy Lee"
   })
 }
+
+test "a link with a port doesn't take a guest's place" with scenarios {
+  scenarios.run(main.main, () => {
+    Design { acme, ann, .. } = design()
+    list = "Gil <gil@x.com> https://hr.example.com:8443/people?email=gil@x.com\nHal <hal@x.com>"
+    expect column(paste(ann, acme, list, "design", "viewer"), "entries", "result")
+      == "invited bad_address invited"
+    expect column(ann.get("{acme}/invitations"), "items", "email") == "gil@x.com hal@x.com"
+    expect counts(ann, acme) == (2, 2, 0)
+  })
+}

@@ -434,3 +434,17 @@ test "a comma or semicolon after a bracket ends a person, but for one in a quote
   expect results("Roy, Gil <Sales> gil@x.com") == ["Roy Gil Sales=gil@x.com"]
   expect results("Gil, gil@x.com, <none>") == ["Gil none=gil@x.com"]
 }
+
+test "a link with an @ is one bad address, as far as its column goes" {
+  expect results(
+    each(
+      "https://docs.example.com/:x:/g/abc?email=gil@x.com",
+      "https://teams.example.com/l/channel/19:abc123@thread.tacv2",
+      "ftp://deploy:word@files.example.com",
+      "https://x.com/a_(b)?email=gil@x.com",
+      "www.x.com/people?email=gil@x.com",
+    )
+  ) == ["bad_address"]
+
+  expect results("https://x.com/chat?users=gil@x.com,hal@x.com") == ["bad_address", "=hal@x.com"]
+}
