@@ -98,7 +98,10 @@
   ASCII inside it, such as a long dash or a curly apostrophe, is a `bad_address`.
 - A pasted address with a styled form of an ASCII letter or digit, such as `ﬁ` or a full-width `ｘ`,
   is a `bad_address`. An account can be made with one, but can't be invited.
-- A pasted link with an @ is a `bad_address`. That's a word that begins with `//` or has `/@` in it.
+- A pasted link runs from its `//` to the next space, tab, comma, semicolon, `|`, double quote or angle
+  bracket. If it has an @, it's one `bad_address`. So is a word with an @ that begins with `www.` and
+  has a `/`, which runs as far as a link does, and a word with `/@` in it. Inside a word, `//` begins a
+  link only if a dot follows it before any @, so `a//b@x.com` is an address.
 - An address that has `/./` or `/../` in it is a `bad_address`, since no path can name it. To withdraw
   one that's already stored, put a zero-width space (`%E2%80%8B`) before each such run of dots.
 - A paste that's repeated under an `idempotency-key` gets 409 `already_done`, since codes aren't

@@ -2,7 +2,7 @@
 // chat. Whatever isn't understood becomes an entry too, so that the lead hears about it.
 import json { Json }
 import unicode
-import ./address { Address }
+import ./address { Address, visible }
 
 pub const max_name_chars = 200
 
@@ -49,6 +49,7 @@ fn is_line_break(char: Char) -> Bool {
 
 fn tokenize(line: Str) -> List<Token> {
   var tokens = List<Token>(), rest = line, is_in_quotes = false
+  var link_end = 0  // A link is searched for an @ just once, however many words it has.
   while rest.chars.first() is some(first) {
     if not is_in_quotes and display_name(rest) is some((name, after)) {
       if not name.is_blank() { tokens.push(:word(unicode.trim(name))) }
@@ -63,8 +64,16 @@ fn tokenize(line: Str) -> List<Token> {
       rest = rest[first.utf8_size()..]
       if is_closing_angle(first) and starts_with_divider(rest) { tokens.push(:end_of_person) }
     } else {
-      word = first_word(rest)
-      reference = last_reference(line[..line.size - rest.size])
+      at = line.size - rest.size
+      var word = first_word(rest)
+      if at >= link_end and begins_link(word) {
+        tail = unicode.split_prefix_where(rest[word.size..], char => not ends_link(char)).0
+        link = rest[..word.size + tail.size]
+        link_end = at + link.size
+        if link.has('@') and is_link(link) { word = link }
+      }
+
+      reference = last_reference(line[..at])
       tokens.append(if word.has('@') { [to_candidate(reference + word)] } else { to_words(word) })
       rest = rest[word.size..]
     }
@@ -191,13 +200,18 @@ fn starts_with_closing_angle(text: Str) -> Bool {
   text.chars.first() is some(first) and is_closing_angle(first)
 }
 
-fn is_separator(char: Char) -> Bool {
+fn ends_link(char: Char) -> Bool {
   char.is_space()
     or is_quote(char)
     or is_comma(char)
     or is_semicolon(char)
     or is_angle(char)
-    or char is ':' | '|' | '：' | '｜'
+    or char is '|' | '｜'
+}
+
+fn is_separator(char: Char) -> Bool {
+  ends_link(char)
+    or char is ':' | '：'
     or unicode.category(char) is :open_punctuation | :close_punctuation
 }
 
@@ -217,7 +231,18 @@ fn trim_punctuation(word: Str) -> Str {
 }
 
 // `https://example.com/@ann.lee` has an address's shape after its colon.
-fn is_link(word: Str) -> Bool { word.starts_with("//") or word.contains("/@") }
+fn is_link(word: Str) -> Bool {
+  (begins_link(word) and word.has('/')) or visible(word).contains("/@")
+}
+
+// `https//example.com` is a link that has lost its colon, but `a//b@example.com` is an address.
+fn begins_link(word: Str) -> Bool {
+  shown = visible(word)
+  (signs, rest) = unicode.split_prefix_where(shown, char => is_punctuation(char))
+  signs.contains("//")
+    or rest.first_bytes(4).equals_no_case_ascii("www.")
+    or (rest.cut('@').0.cut_text("//").1 is some(host) and host.has('.'))
+}
 
 // `inside` is what's in a pair of angle brackets, and has at most one @.
 fn to_bracketed(inside: Str, previous: Token?) -> List<Token> {

@@ -443,6 +443,7 @@ test "a link with an @ is one bad address, as far as its column goes" {
       "ftp://deploy:word@files.example.com",
       "https://x.com/a_(b)?email=gil@x.com",
       "www.x.com/people?email=gil@x.com",
+      "a/\u{200b}/.b@x.com",
     )
   ) == ["bad_address"]
 
@@ -453,6 +454,7 @@ table LinkStart | typed: Str {
   secure        | "https://x.com"
   no_scheme     | "//x.com"
   no_colon      | "https//x.com"
+  hidden_space  | "https:/\u{200b}/x.com"
   no_dot        | "ftp://files"
   web           | "www.x.com"
   shouted       | "WWW.X.COM"
