@@ -490,3 +490,24 @@ test "an address that only looks like a link, or is beside one, is invited" {
   list = each("https://x.com:8443/gil gil@x.com", "www.x.com/gil|gil@x.com", "www.x.com:gil@x.com")
   expect addresses(list) == ["gil@x.com"]
 }
+
+test "people keep their own names on a line with no commas" {
+  expect results(
+    each(
+      `gil@x.com "Hal Ito" <hal@x.com> "Ida Wu" <ida@x.com>`,
+      "gil@x.com Hal Ito <hal@x.com> Ida Wu <ida@x.com>",
+    )
+  ) == ["=gil@x.com", "Hal Ito=hal@x.com", "Ida Wu=ida@x.com"]
+
+  expect results("New hires: gil@x.com (Gil Roy) hal@x.com (Hal Ito) ida@x.com (Ida Wu)")
+    == ["New hires Gil Roy=gil@x.com", "Hal Ito=hal@x.com", "Ida Wu=ida@x.com"]
+
+  expect results(
+    each(
+      "gil@x.com (Gil Roy) Hal Ito <hal@x.com>",
+      "Gil Roy gil@x.com Hal Ito hal@x.com",
+      "gil@x.com Gil Roy hal@x.com Hal Ito",
+      "Gil Roy (gil@x.com) Hal Ito (hal@x.com)",
+    )
+  ) == ["Gil Roy=gil@x.com", "Hal Ito=hal@x.com"]
+}
