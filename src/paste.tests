@@ -511,3 +511,51 @@ test "people keep their own names on a line with no commas" {
     )
   ) == ["Gil Roy=gil@x.com", "Hal Ito=hal@x.com"]
 }
+
+// The ways to write a person that leave no doubt whose name it is.
+type Naming =
+  | nameless
+  | angled
+  | quoted
+  | quoted_with_signs
+  | quoted_no_at
+  | outlook
+  | commented
+  | wide_commented
+  | nested_comments
+  | angled_and_commented
+  | enclosed_and_commented
+
+test "a name stays with its address, in any mix of styles" (people: List<(Naming, Gap)>) {
+  var list = "", expected = List<Text>()
+  for number, (naming, gap) in people {
+    (kim, address) = ("Kim{number}", "p{number}@x.com")
+    (typed, name) = match naming {
+      :nameless => (address, "")
+      :angled => ("{kim} Lee <{address}>", "{kim} Lee")
+      :quoted => ("\"{kim}\" <mailto:{address}>", kim)
+      :quoted_with_signs => ("\"({kim}), Lee\" <{address}>", "({kim}), Lee")
+      :quoted_no_at => ("\"{kim}\" <p{number}.x.com>", kim)
+      :outlook => ("'{kim}' <{address}<mailto:{address}>>", kim)
+      :commented => ("{address} ({kim} Lee)", "{kim} Lee")
+      :wide_commented => ("{address}（{kim}）", kim)
+      :nested_comments => ("{address} ({kim} (Bo) Lee) (new)", "{kim} Bo Lee new")
+      :angled_and_commented => ("{kim} <{address}> (new)", "{kim} new")
+      :enclosed_and_commented => ("[{address}] ({kim})", kim)
+    }
+
+    list.add("{typed}{gap.typed}")
+    expected.push(if naming == :quoted_no_at { "no_address" } else { "{name}={address}" })
+    if naming == :outlook { expected.push("={address}") }  // a duplicate
+  }
+
+  expect results(list) == expected
+}
+
+test "parentheses that hold the next address, or come later, aren't the first one's" {
+  expect results(each(`gil@x.com ("Hal" <hal@x.com>)`, "gil@x.com (Hal <hal@x.com>)"))
+    == ["=gil@x.com", "Hal=hal@x.com"]
+  expect results("gil@x.com Hal (Sales) <hal@x.com>") == ["=gil@x.com", "Hal Sales=hal@x.com"]
+  expect results("(gil@x.com) (Gil) Roy (hal@x.com) Hal") == ["Gil Roy=gil@x.com", "Hal=hal@x.com"]
+  expect results("<gil@x.com> Gil hal@x.com Hal") == ["Gil=gil@x.com", "Hal=hal@x.com"]
+}
