@@ -38,6 +38,7 @@
 22. A lone address that I paste in angle brackets is invited whole or not at all.
 23. Everyone whom I paste as `Name <…>`, divided by commas or semicolons, gets an entry of their own,
     even if their address has no @.
+24. A name that I write as `"Name" <address>` never goes to anyone else.
 
 ## Other rules
 - A person is an email address. Case, Unicode composition and invisible characters don't count, but
@@ -82,6 +83,10 @@
 - Outside a quoted name, a comma or semicolon that follows `>`, perhaps after spaces, ends a person.
 - `Name <…>` with no @ is a `no_address` wherever a comma or semicolon divides it from the next
   address, as in `gil@x.com, Hal <hal.x.com>`. A comma or semicolon inside its brackets divides nothing.
+  With its name in quotes, it's a person even where nothing divides them.
+- Where no comma or semicolon divides two addresses, words in parentheses straight after the first
+  belong to it. The other words between them belong to the second if it's in angle brackets, even
+  unclosed ones. Otherwise they follow their address if an address comes first, and else precede it.
 - A paste only fills an empty name, which may be one that an admin cleared. Any paste can name a
   guest. Only an admin's can name a member, and anyone else's just makes its offers.
 - An admin's correction of a member's name is stored just as it's sent, and a null `name` counts as

@@ -22,20 +22,24 @@ pub fn Entry.address(self) -> Address? {
 
 type Token =
   | word(Text)
+  | quoted_name(Text)  // comes just before a `<`
   | candidate(Text)  // a word with an @, which is meant to be an address
-  | missing_address  // ends `Name <…>` if the brackets have no @
+  | missing_address(has_quoted_name: Bool)  // ends `Name <…>` if the brackets have no @
+  | in_brackets  // comes just before an address that's in angle brackets, even a missing one
+  | opening_parenthesis
+  | closing_parenthesis
   | comma
   | semicolon
   | end_of_person  // between a `>` and the comma or semicolon that follows it
+
+fn Token.has_text(self) -> Bool { self is :word(_) | :quoted_name(_) | :candidate(_) }
 
 pub fn read_list(list: Str) -> List<Entry> {
   var entries = List<Entry>()
   lines = list.lines().flat_map(part => unicode.split_where(part, char => is_line_break(char)))
   for index, line in lines {
     for tokens in split_people(tokenize(line)) {
-      if tokens.any(token => token is :word(_) | :candidate(_)) {
-        entries.push(read_entry(index + 1, tokens))
-      }
+      if tokens.any(token => token.has_text()) { entries.push(read_entry(index + 1, tokens)) }
     }
   }
 
@@ -51,16 +55,15 @@ fn tokenize(line: Str) -> List<Token> {
   var tokens = List<Token>(), rest = line, is_in_quotes = false
   var link_end = 0  // A link is searched for an @ just once, however many words it has.
   while rest.chars.first() is some(first) {
-    if not is_in_quotes and display_name(rest) is some((name, after)) {
-      if not name.is_blank() { tokens.push(:word(unicode.trim(name))) }
+    if (not is_in_quotes or opens_quotes(rest)) and display_name(rest) is some((name, after)) {
+      if not name.is_blank() { tokens.push(:quoted_name(unicode.trim(name))) }
       rest = after
     } else if in_angle_brackets(rest) is some((inside, after)) and inside.count("@") <= 1 {
       tokens.append(to_bracketed(inside, tokens.last()))
       rest = after
     } else if is_separator(first) {
       if is_quote(first) { is_in_quotes = not is_in_quotes }
-      if is_comma(first) { tokens.push(:comma) }
-      if is_semicolon(first) { tokens.push(:semicolon) }
+      if to_mark(first) is some(mark) { tokens.push(mark) }
       rest = rest[first.utf8_size()..]
       if is_closing_angle(first) and starts_with_divider(rest) { tokens.push(:end_of_person) }
     } else {
@@ -88,6 +91,11 @@ fn display_name(text: Str) -> (Str, Str)? {
   (name, rest) = try (in_double_quotes(text) else in_single_quotes(text))
   after = skip_spaces(rest)
   if after.starts_with("<") and not spans_people(name) { (name, after) } else { none }
+}
+
+// A quote just before a letter opens a pair, even if a stray one came before it.
+fn opens_quotes(text: Str) -> Bool {
+  after_mark(text, char => is_quote(char))?.chars.first() is some(next) and unicode.is_letter(next)
 }
 
 // In `Bo" <bo@example.com>, Cy" <cy@example.com>`, the quotes aren't a pair.
@@ -244,12 +252,26 @@ fn begins_link(word: Str) -> Bool {
     or (rest.cut('@').0.cut_text("//").1 is some(host) and host.has('.'))
 }
 
+fn to_mark(separator: Char) -> Token? {
+  match separator {
+    '(' | '（' => :opening_parenthesis
+    ')' | '）' => :closing_parenthesis
+    _ if is_opening_angle(separator) => :in_brackets
+    _ if is_comma(separator) => :comma
+    _ if is_semicolon(separator) => :semicolon
+    else => none
+  }
+}
+
 // `inside` is what's in a pair of angle brackets, and has at most one @.
 fn to_bracketed(inside: Str, previous: Token?) -> List<Token> {
-  if inside.has('@') { return [to_candidate(unwrap(inside))] }
+  if inside.has('@') { return [:in_brackets, to_candidate(unwrap(inside))] }
   var tokens =
     unicode.split_where(inside, char => is_separator(char)).flat_map(word => to_words(word))
-  if previous is some(:word(_)) { tokens.push(:missing_address) }
+  if previous is some(:word(_) | :quoted_name(_)) {
+    tokens.append([:in_brackets, :missing_address(previous is some(:quoted_name(_)))])
+  }
+
   tokens
 }
 
@@ -298,19 +320,40 @@ fn split_at(tokens: [Token], separator: Token) -> List<List<Token>> {
 fn split_off_missing_addresses(tokens: [Token]) -> List<List<Token>> {
   split_between(
     tokens,
-    token => token is :candidate(_) | :missing_address,
+    token => token is :candidate(_) | :missing_address(_),
     between => between.find(:semicolon) else between.find(:comma),
   )
 }
 
-// Names follow their addresses if an address comes first, and otherwise precede them.
+// An address in angle brackets comes after its name. Other names follow their addresses if an
+// address comes first, and otherwise precede them. Words in parentheses stay with the address
+// before them.
 fn split_at_addresses(tokens: [Token]) -> List<List<Token>> {
-  names_follow = tokens.first() is some(:candidate(_))
+  names_follow = tokens.first_where(token => token.has_text()) is some(:candidate(_))
   split_between(
     tokens,
-    token => token is :candidate(_),
-    between => if names_follow { between.size } else { 0 },
+    token => token is :candidate(_) | :missing_address(true),
+    between => {
+      is_bracketed = between.last() is some(:in_brackets)
+      if names_follow and not is_bracketed { between.size } else { count_in_parentheses(between) }
+    },
   )
+}
+
+// Counts the tokens at the front that are in closed parentheses.
+fn count_in_parentheses(tokens: [Token]) -> Int {
+  var count = 0, depth = 0
+  for at, token in tokens {
+    match token {
+      :opening_parenthesis => depth += 1
+      :closing_parenthesis => if depth > 0 { depth -= 1 }  // It may close `(ann@example.com)`.
+      else => if depth == 0 { break }
+    }
+
+    if depth == 0 { count = at + 1 }
+  }
+
+  count
 }
 
 // `find_end` gets the tokens between two addresses, and says how many of them go with the first. It
@@ -339,7 +382,7 @@ fn read_entry(line: Int, tokens: [Token]) -> Entry {
   var words = List<Text>(), name_words = List<Text>(), candidate: Text? = none
   for token in tokens {
     match token {
-      :word(word) => {
+      :word(word) | :quoted_name(word) => {
         words.push(word)
         name_words.push(word)
       }
@@ -347,7 +390,7 @@ fn read_entry(line: Int, tokens: [Token]) -> Entry {
         words.push(word)
         candidate = word
       }
-      :missing_address | :comma | :semicolon | :end_of_person => {}
+      else => {}
     }
   }
 

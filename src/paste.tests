@@ -559,3 +559,9 @@ test "parentheses that hold the next address, or come later, aren't the first on
   expect results("(gil@x.com) (Gil) Roy (hal@x.com) Hal") == ["Gil Roy=gil@x.com", "Hal=hal@x.com"]
   expect results("<gil@x.com> Gil hal@x.com Hal") == ["Gil=gil@x.com", "Hal=hal@x.com"]
 }
+
+test "a stray quote earlier on the line doesn't give a quoted name away" {
+  gil = each(`Gil" <gil@x.com>`, `"Gil gil@x.com`, `gil@x.com (Gil")`)
+  expect results("{gil}{each(Gap.all).typed}\"Ito, Hal; Jr\" <hal@x.com>")
+    == ["Gil=gil@x.com", "Ito, Hal; Jr=hal@x.com"]
+}
