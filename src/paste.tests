@@ -565,3 +565,13 @@ test "a stray quote earlier on the line doesn't give a quoted name away" {
   expect results("{gil}{each(Gap.all).typed}\"Ito, Hal; Jr\" <hal@x.com>")
     == ["Gil=gil@x.com", "Ito, Hal; Jr=hal@x.com"]
 }
+
+test "junk that has an address's shape isn't invited" {
+  expect results(each("gil..roy@x.com", "gil.@x.com", "Gil Roy.....gil@x.com", "react@18.2.0"))
+    == ["bad_address"]
+  expect results("g.i.l@163.com") == ["=g.i.l@163.com"]
+}
+
+test "a NUL is dropped from a name" {
+  expect results(each("G\u{0}il <gil@x.com>", "\"G\u{0}il\" <gil@x.com>")) == ["Gil=gil@x.com"]
+}
