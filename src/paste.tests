@@ -575,3 +575,45 @@ test "junk that has an address's shape isn't invited" {
 test "a NUL is dropped from a name" {
   expect results(each("G\u{0}il <gil@x.com>", "\"G\u{0}il\" <gil@x.com>")) == ["Gil=gil@x.com"]
 }
+
+// An address is made of these, with a dot between each two.
+table Label | typed: Str       | is_blank: Bool | is_number: Bool {
+  letters   | "gil"            | false          | false
+  mixed     | "1x2"            | false          | false
+  digits    | "163"            | false          | true
+  arabic    | "\u{661}\u{662}" | false          | true
+  hidden    | "1\u{200b}2"     | false          | true
+  nothing   | ""               | true           | false
+  invisible | "\u{200b}"       | true           | false
+}
+
+test "an address is invited just if each dot has something on both sides, and its end isn't a number" {
+  (second, third) = (each(Label.all), each(Label.all))
+  (domain, ending) = (each(Label.all), each(Label.all.filter(label => not label.is_blank)))
+  typed = "a.{second.typed}.{third.typed}@b.{domain.typed}.{ending.typed}"
+  is_junk = [second, third, domain].any(label => label.is_blank) or ending.is_number
+  expected = if is_junk { "bad_address" } else { "={typed.replace("\u{200b}", "")}" }
+  for list in [typed, "<{typed}>", "{typed}."] { expect results(list) == [expected] }
+}
+
+test "every control character is dropped from a name, and a tab divides its words" {
+  (opening, closing) = each(("", ""), ("\"", "\""), ("'", "'"), ("(", ")"))
+  for control in chars_with("Control") {
+    if Ending.all.any(ending => ending.typed == "{control}") { continue }
+    expected = if control == '\t' { "G il Roy" } else { "Gil Roy" }
+    expect results("{opening}{control} G{control}il Roy{control}{closing} <gil@x.com>")
+      == ["{expected}=gil@x.com"]
+    expect results("{opening}{control}{closing} <gil@x.com>") == ["=gil@x.com"]
+    longest = "é".repeat(200)
+    expect results("{opening}{longest}{control}{closing} <gil@x.com>") == ["{longest}=gil@x.com"]
+  }
+}
+
+test "no pasted name has a control character" (before: Text, after: Text) {
+  controls = chars_with("Control")
+  for entry in read_list("{before} \"{after}\" <gil@x.com> {after}") {
+    if entry.reading is :guest(guest) {
+      expect not guest.name.chars.any(char => controls.has(char))
+    }
+  }
+}
