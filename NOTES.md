@@ -107,6 +107,11 @@
   bracket. If it has an @, it's one `bad_address`. So is a word with an @ that begins with `www.` and
   has a `/`, which runs as far as a link does, and a word with `/@` in it. Inside a word, `//` begins a
   link only if a dot follows it before any @, so `a//b@x.com` is an address.
+- A pasted address is a `bad_address` if it has two dots in a row, a dot just before its @, or only
+  digits, of any script, after its domain's last dot. An account can still be made with one. One that's
+  already stored can log in, accept, decline, and be withdrawn or removed, but gets no further offers.
+- Control characters are dropped from a pasted name before its length is counted. A tab divides words,
+  even in quotes. Names that are already stored stay as they are.
 - An address that has `/./` or `/../` in it is a `bad_address`, since no path can name it. To withdraw
   one that's already stored, put a zero-width space (`%E2%80%8B`) before each such run of dots.
 - A paste that's repeated under an `idempotency-key` gets 409 `already_done`, since codes aren't

@@ -394,13 +394,24 @@ fn read_entry(line: Int, tokens: [Token]) -> Entry {
     }
   }
 
-  Entry { line, text: words.join(" "), reading: read_guest(candidate, name_words.join(" ")) }
+  Entry { line, text: words.join(" "), reading: read_guest(candidate, to_name(name_words)) }
+}
+
+// Drops control characters. A quoted name may have a tab, which divides words as it does elsewhere.
+fn to_name(words: [Text]) -> Text {
+  var parts = List<Text>()
+  for part in words.join("\t").split('\t') {
+    printed = unicode.split_where(part, char => unicode.category(char) is :control).join("")
+    if not unicode.trim(printed).is_empty() { parts.push(unicode.trim(printed)) }
+  }
+
+  parts.join(" ")
 }
 
 fn read_guest(candidate: Text?, name: Str) -> Reading {
   text = candidate else return :unreadable(:no_address)
   address = Address.read(text) else return :unreadable(:bad_address)
-  if is_link(text) or has_stray_sign(text) { return :unreadable(:bad_address) }
+  if is_link(text) or has_stray_sign(text) or address.is_junk() { return :unreadable(:bad_address) }
   if address.has_styled_letter() or not address.fits_in_path() { return :unreadable(:bad_address) }
   if name.char_count() > max_name_chars { return :unreadable(:name_too_long) }
   :guest(Guest { address, name })
