@@ -12,8 +12,9 @@ type Name = ann | bo | cy | dee | eve
 type Team = design | sales
 type Role = viewer | editor | lead
 
-// One line of a pasted list. A `mistyped` one invites nobody.
-type Style = bare | shouted | named(Text) | mistyped
+// One line of a pasted list. A `mistyped` one invites nobody, though it may hold a guest's address.
+type Mistake = no_dot | split_in_brackets | in_link | two_dots
+type Style = bare | shouted | named(Text) | mistyped(Mistake)
 data Line { guest: Name, style: Style }
 data Paste { sender: Name, lines: List<Line>, roles: List<(Team, Role)>, new_codes: Bool }
 
@@ -58,7 +59,10 @@ fn Line.text(self) -> Text {
     :bare => @guest.email()
     :shouted => @guest.email().upper_ascii()
     :named(full_name) => "{full_name} {@guest.email()}"
-    :mistyped => "{@guest.name}@example"
+    :mistyped(:no_dot) => "{@guest.name}@example"
+    :mistyped(:split_in_brackets) => "<pat. {@guest.email()}>"
+    :mistyped(:in_link) => "//pat:{@guest.email()}"
+    :mistyped(:two_dots) => "pat..{@guest.email()}"
   }
 }
 
@@ -177,13 +181,19 @@ fn Model.invite(edit self, paste: Paste, reply: Reply) -> Int {
   expect shown.size == paste.lines.size
   for at, line in paste.lines {
     guest = line.guest
-    var entry = replies.Entry { line: at + 1, text: line.text(), result: "bad_address" }
+    var entry = replies.Entry {
+      line: at + 1,
+      text: line.text().trim_chars(ascii_set("<>")),
+      result: "bad_address",
+    }
+
     may_name = @admins.has(paste.sender) or not @members.has(guest)
     if may_name and line.style is :named(full_name) { @full_names.push((guest, full_name)) }
-    if line.style != :mistyped {
+    if line.style is not :mistyped(_) {
       entry.email = guest.email()
-      earlier =
-        paste.lines[..at].find_where(other => other.guest == guest and other.style != :mistyped)
+      earlier = paste.lines[..at].find_where(
+        other => other.guest == guest and other.style is not :mistyped(_)
+      )
       if earlier is some(first_at) {
         entry.result = "duplicate"
         entry.first_line = first_at + 1
@@ -525,7 +535,8 @@ fn Model.choose_paste(self, edit rng: random.Rng) -> Paste {
     [:design, :sales],
     [:sales, :design],
   ])
-  styles: List<Style> = [:bare, :bare, :shouted, :named("Kim"), :named("Zoë Lee"), :mistyped]
+  mistyped = Style.mistyped(pick(edit rng, Mistake.all))
+  styles: List<Style> = [:bare, :bare, :shouted, :named("Kim"), :named("Zoë Lee"), mistyped]
   line_count = pick<Size>(edit rng, [1, 1, 2, 3, 6])
   Paste {
     sender: someone(edit rng, Name.all.filter(name => teams.any(team => @may_invite(name, team)))),
