@@ -67,6 +67,14 @@ fn paste_amid(admin: web.Client, id: Str, opening: Str, closing: Str) {
   if entries.size != 1 or entries[0].status != "member" { panic("signs got into the address") }
 }
 
+// Pastes one person whose line has a megabyte of `filler`, which has to be read in linear time.
+fn paste_filler(admin: web.Client, id: Str, opening: Str, filler: Str, closing: Str, result: Str) {
+  list = "{opening}{filler.repeat(1_000_000 / filler.size)}{closing}"
+  body = json.encode(Paste { list, roles: Map.of_pairs([(team(0), "lead")]) })
+  entries = admin.post_json<Pasted>("/workspaces/{id}/invitations", body).entries
+  if entries.size != 1 or entries[0].result != result { panic("{filler} wasn't read as {result}") }
+}
+
 fn code_body(entry: Entry) -> Text {
   json.object().put("code", entry.code else panic("a new guest gets a code")).finish()
 }
@@ -151,6 +159,15 @@ fn main() {
   paste_amid(admin, id, "_", ".")
   paste_amid(admin, id, "“", "\u{200b}")
   paste_amid(admin, id, "' ", " ’")
+  paste_amid(admin, id, "<", ">")
+  paste_amid(admin, id, "(", ")")
+  paste_filler(admin, id, "<", "a ", "a@x.com>", "bad_address")
+  paste_filler(admin, id, "", "&#39;", "a@x.com", "bad_address")
+  paste_filler(admin, id, "", "&#39;", "a", "no_address")
+  paste_filler(admin, id, "", "//:", "a@x.com", "bad_address")
+  paste_filler(admin, id, "", "//:", "a", "no_address")
+  paste_filler(admin, id, "", "www.:", "a@x.com", "name_too_long")
+  paste_filler(admin, id, "", "a<>", "a@x.com", "name_too_long")
 
   // Fill the queue with people who have 50 offers each, and then give them all places at once.
   invited = paste(admin, id, 1, 0, 20)
