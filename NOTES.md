@@ -1,9 +1,9 @@
 # Notes
 
 ## Open questions
-- Should a guest who declines one sender's offers leave, even if another sender's are still open? The
-  ticket on declining says that the guest leaves, but ends only the offers of the code's sender.
-  Leaving would break rules 7 and 8, so such a guest stays until they've declined each sender's.
+- Can quotes hide a person from rule 23? `'t Hooft <hooft.x.com>, James' <james@x.com>` has the shape
+  of one quoted name and its address, as `"Gil <boss>, Roy" <gil@x.com>` does. The ticket on pastes
+  says that a comma ends a person only outside a quoted name, so both are read as one person.
 
 ## Rules that must always hold
 1. Our members and our pending guests together never outnumber our places.
@@ -72,14 +72,13 @@
 - The queue is in the order of pasting, and further offers don't move a guest.
 - A sender's new offer replaces their own earlier one in that team, even if it's lower.
 - A member can be invited to further teams or higher roles, which takes no place and never waits.
-- A member who leaves or is removed loses their own open invitation too. One who is only demoted
-  keeps it, and can regain a role by accepting an offer that still stands.
+- A member who leaves or is removed loses their own open invitation too.
 - An admin can't lower the places below the number that are held. No offer makes someone an admin,
   and the last admin can't leave or step down.
 - A paste is refused whole if it names a team that's unknown or that the sender can't invite to.
 - Any of Unicode's line breaks ends a pasted line, a bare carriage return too.
 - A pasted line with several addresses is split at semicolons, then at commas, then between addresses.
-  On a line with one, all the other words are the name, apart from the next two rules.
+  On a line with one, all the other words are the name, except as the next two lines say.
 - Outside a quoted name, a comma or semicolon that follows `>`, perhaps after spaces, ends a person.
 - `Name <…>` with no @ is a `no_address` wherever a comma or semicolon divides it from the next
   address, as in `gil@x.com, Hal <hal.x.com>`. A comma or semicolon inside its brackets divides nothing.
@@ -98,9 +97,9 @@
   into it, as in `<gil>roy@x.com>`.
 - A pasted address is a `bad_address` if its word has U+FFFD in it, or if it directly follows a numeric
   character reference such as `&#39;` or `&#x27;`.
-- Other punctuation and symbols around a pasted address are dropped. Any of `#$%&+/=^_~` can begin an
-  address, so it stays at the front unless it also follows the address. An address with a sign beyond
-  ASCII inside it, such as a long dash or a curly apostrophe, is a `bad_address`.
+- Other punctuation and symbols around a pasted address are dropped. Any of `#$%&+/=^_~` can begin
+  an address, so it stays at the front unless it also follows the address. An address with a sign
+  beyond ASCII inside it, such as a long dash or a curly apostrophe, is a `bad_address`.
 - A pasted address with a styled form of an ASCII letter or digit, such as `ﬁ` or a full-width `ｘ`,
   is a `bad_address`. An account can be made with one, but can't be invited.
 - A pasted link runs from its `//` to the next space, tab, comma, semicolon, `|`, double quote or angle

@@ -10,7 +10,8 @@ places on.
 It sends no mail, so it doesn't confirm addresses, and someone else can sign up first with a guest's
 address. They get nothing without a code, but a lead can get one by inviting that address, and can
 then join under it in the teams that they lead. Either way, the real guest needs an invitation to
-another address.
+another address. Whoever signs up with a guest's address, joins and leaves also ends every team's
+offers to it.
 
 A few rare spellings of an address count as different people, and each takes a place: `ß` and `ss`,
 Turkish `ı` and `I` or `İ` and `i`, the two cases of some Greek letters with an iota below, the two
@@ -86,7 +87,8 @@ A refusal is `{"error": CODE, "message": …}`. `GET /healthz` says whether the 
 | `queue_full`, `too_many_offers` | A quota was reached, and this person got no offers |
 
 A sender gets one `code` for each person, and is shown it once. It goes on working as they add
-offers. To replace lost codes, paste those people again with `"new_codes": true`.
+offers. To replace lost codes, paste those people again with `"new_codes": true`. That also ends the
+sender's codes for them that were already handed out.
 
 **A code opens** the offers that its sender could make at that moment, whoever sent them: all of them
 for an admin, and for a lead those in the teams that they lead. It opens none unless one of its
@@ -103,6 +105,32 @@ makes them a member, and the others take no further place and never wait.
 | `sender_left`, `sender_not_lead` | It lapsed, since its sender could no longer make it |
 | `needs_own_code` | This code didn't open it. It's still open, and its sender's code still works |
 
+**A demoted member keeps their open offers,** and can regain a role by accepting one. So an admin
+should withdraw those too.
+
+**Removing a sender frees no place, turn or quota.** Their offers would lapse, but stay open until
+they're withdrawn, answered or expired.
+
+## Pasting
+The surest way to write a list is `"Name" <address>`, with a line, comma or semicolon for each person.
+
+- A lone address in angle brackets is invited whole or not at all, so `<gil. roy@x.com>` is a
+  `bad_address`.
+- Everyone written as `Name <…>`, and divided by commas or semicolons, gets an entry of their own. It's
+  `no_address` if the brackets have no @.
+- A name written as `"Name" <address>` never goes to anyone else.
+- A link with an @ is a `bad_address`. So is an address that touches U+FFFD or directly follows a
+  reference such as `&#39;`, and one like `gil..roy@x.com`, `gil.@x.com` or `react@18.2.0`.
+
+**Some of the reading is guesswork,** so check each entry's `email` before you hand out its code:
+- Without brackets, `gil. roy@x.com` invites `roy@x.com`.
+- Someone with neither an @ nor brackets can become part of a neighbor's name, and loose words between
+  addresses can go to the wrong one.
+- What follows a comma or semicolon in a link is read as another column.
+- Anything else with an address's shape is invited, such as `gil@x.comです`.
+- Two stray quotes can pass for a quoted name, and hide someone whose address has no @. So
+  `'t Hooft <hooft.x.com>, James' <james@x.com>` is one person.
+
 ## Declining
 `POST /decline` ends the code, and the offers that its sender made to that person, whether they stand
 or would lapse. It returns `workspace_id` and `offers`, which has the `sender`, `team` and `role` of
@@ -113,8 +141,8 @@ to the front of the queue, and that guest's period begins. If they were queued, 
 up. They don't go on the expired list, and can be invited again, as a newcomer with a new code.
 
 **Other senders' offers stay,** even if the code is an admin's, and with them the guest's place or
-turn and their deadline. So to leave, a guest declines with each sender's code. A member who declines
-further offers keeps their place and roles.
+turn and their deadline. That holds even for an offer that would lapse. So to leave, a guest declines
+with each sender's code. A member who declines further offers keeps their place and roles.
 
 A code that's wrong, replaced, used, withdrawn, declined or meant for someone else gets 404. An
 expired one gets 410 `expired`, just when accepting would. A refusal changes nothing.
@@ -128,6 +156,9 @@ move it. Queued guests and members have none, and a member's open offers never e
 **A queued guest isn't told when their period starts.** It starts when a place comes free, and can
 run out before they know of it. So senders should watch the list of invitations and tell them, and
 admins should choose a period that leaves time for that.
+
+**A period runs on while the service is full or can't save,** though a guest may then be unable to sign
+up or accept. `GET /healthz` doesn't report failed saves.
 
 | Changing the period | Does this to pending guests |
 |-|-|
@@ -216,7 +247,11 @@ it unless they're invited again or it's full.
 
 **Only tested:**
 - Reading pasted lists, and that one paste's guests are queued in its order. Every punctuation mark
-  and symbol in Unicode is tried around an address.
+  and symbol in Unicode is tried around an address, every punctuation mark inside a bracketed one, and
+  every control character in a name. Lists are drawn from mixes of styles, slips and links, and each
+  person's entry and name are compared with what was meant.
+- That an address which a paste now refuses as junk, but which is already stored, can still log in,
+  accept, decline, and be withdrawn or removed.
 - That an address's spellings become one address, which as a row's key can't hold two places. Every
   pair of cases, letter that has parts, and invisible character is tried. The rare spellings that
   stay apart are listed above.
