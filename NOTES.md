@@ -1,10 +1,5 @@
 # Notes
 
-## Open questions
-- Can quotes hide a person from rule 23? `'t Hooft <hooft.x.com>, James' <james@x.com>` has the shape
-  of one quoted name and its address, as `"Gil <boss>, Roy" <gil@x.com>` does. The ticket on pastes
-  says that a comma ends a person only outside a quoted name, so both are read as one person.
-
 ## Rules that must always hold
 1. Our members and our pending guests together never outnumber our places.
 2. I take only one place, however many leads invite me and however they spell my address, apart
@@ -37,7 +32,7 @@
 21. An offer that I've declined never gives me a role.
 22. A lone address that I paste in angle brackets is invited whole or not at all.
 23. Everyone whom I paste as `Name <…>`, divided by commas or semicolons, gets an entry of their own,
-    even if their address has no @.
+    even if their address has no @, unless two stray quotes make them pass for part of a quoted name.
 24. A name that I write as `"Name" <address>` never goes to anyone else.
 
 ## Other rules
