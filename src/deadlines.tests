@@ -1,9 +1,10 @@
-import server/scenarios { Reply, wait }
+import server/scenarios { wait }
 import ./state { Person }
 import ./requests {
-  Company, invite, just_before, send_renewal, set_roles, with_exact_times, accept, at, column,
-  company, counts, deadline_of, paste, remove, set_deadline, set_places, sign_up, today, withdraw,
+  accept, column, counts, deadline_of, expect_refused, invite, paste, remove, send_renewal,
+  set_deadline, set_places, set_roles, sign_up, withdraw,
 }
+import ./scenes { Company, at, company, just_before, today, with_exact_times }
 
 with scenarios
 
@@ -14,8 +15,7 @@ test "a first period starts everyone's, another moves no deadline, and 0 removes
     at("07:00:00")
     pasted = paste(dee, acme, "gil@example.com hal@example.com", "design", "viewer")
     expect not pasted.contains("expires_at")
-    refused = set_deadline(dee, acme, 3600)
-    expect refused.status() == 403 and refused.text_at("error") == "not_admin"
+    expect_refused(set_deadline(dee, acme, 3600), 403, "not_admin")
     for seconds in ["-1", "31536001", `"7"`, "1.5", "null"] {
       expect ann.put("{acme}/deadline", "\{\"seconds\":{seconds}}").status() == 400
     }
@@ -69,11 +69,6 @@ test "a period starts with the place, rounded up to a second, and only a pending
   })
 }
 
-fn conflict(reply: Reply) -> Text {
-  expect reply.status() == 409
-  reply.text_at("error")
-}
-
 test "a sender renews a guest while nobody waits, and an admin at any time before the deadline" {
   with_exact_times(() => {
     Company { acme, ann, dee, fay, .. } = company(period: 3600)
@@ -84,10 +79,10 @@ test "a sender renews a guest while nobody waits, and an admin at any time befor
       == `{"email":"gil@example.com","expires_at":"2027-03-02T10:30:00Z"}`
     expect send_renewal(fay, acme, "gil").status() == 404
     _ = invite(fay, acme, "hal", "finance", "viewer")
-    expect conflict(send_renewal(fay, acme, "hal")) == "no_deadline"
+    expect_refused(send_renewal(fay, acme, "hal"), 409, "no_deadline")
 
     at("09:39:00")
-    expect conflict(send_renewal(dee, acme, "gil")) == "others_waiting"
+    expect_refused(send_renewal(dee, acme, "gil"), 409, "others_waiting")
     again = paste(dee, acme, "gil@example.com", "design", "viewer", new_codes: true)
     expect again.text_at("entries.0.expires_at") == today("10:30:00")
     just_before("09:40:00")
@@ -110,7 +105,7 @@ test "a renewal keeps a guest's code, and needs an open invitation with a deadli
     code = invite(dee, acme, "gil", "design", "viewer")
     _ = invite(dee, acme, "fay", "design", "viewer")
     for name in ["gil", "fay"] {
-      expect conflict(send_renewal(dee, acme, name)) == "no_deadline"
+      expect_refused(send_renewal(dee, acme, name), 409, "no_deadline")
     }
 
     for name in ["dee", "nobody", "not an "] {
@@ -119,7 +114,7 @@ test "a renewal keeps a guest's code, and needs an open invitation with a deadli
 
     just_before("09:00:00")
     expect set_deadline(ann, acme, 3600).status() == 200
-    expect conflict(send_renewal(ann, acme, "fay")) == "no_deadline"
+    expect_refused(send_renewal(ann, acme, "fay"), 409, "no_deadline")
     expect send_renewal(gil, acme, "gil").status() == 404
     at("09:59:00")
     expect send_renewal(dee, acme, "gil").status() == 200

@@ -3,26 +3,14 @@ import tasks
 import server/scenarios {
   Reply, TestClient, anonymous, checkpoint, count_writes_containing, power_loss, start, wait,
 }
-import ./main
 import ./replies
 import ./requests {
-  Paste, accept, at, column, counts, deadline_of, found, hire, invite, just_before, paste,
-  send_decline, send_paste, set_deadline, set_roles, sign_up, today, with_exact_times,
+  Paste, accept, column, counts, deadline_of, expect_refused, found, invite, paste, send_decline,
+  send_paste, set_deadline, set_roles, sign_up,
 }
+import ./scenes { Company, at, company, just_before, today, with_exact_times, with_server }
 
 with scenarios
-
-data SmallCompany { acme: Text, ann: TestClient, dee: TestClient, gil: TestClient, hal: TestClient }
-
-// A workspace with 3 places and a period of an hour. Ann is its admin, and Dee leads design.
-fn small_company() -> SmallCompany {
-  ann = sign_up("ann")
-  acme = found(ann, 3)
-  expect ann.post("{acme}/teams", `{"name":"finance"}`).status() == 201
-  dee = hire(ann, acme, "dee", "design", "lead")
-  expect set_deadline(ann, acme, 3600).status() == 200
-  SmallCompany { acme, ann, dee, gil: sign_up("gil"), hal: sign_up("hal") }
-}
 
 // Gil gets the last place at 09:00, and Hal and Ida are queued. Returns Gil's code and Hal's.
 fn invite_three(sender: TestClient, acme: Str) -> (Text, Text) {
@@ -47,7 +35,7 @@ fn expect_declined(reply: Reply, acme: Str, sender: Str, offers: [(Text, Text)])
 
 // Nobody else is on the list of invitations.
 fn expect_ida_waits_behind(ann: TestClient, acme: Str, name: Str, deadline: Str) {
-  expect counts(ann, acme) == (2, 1, 1)
+  expect counts(ann, acme) == (3, 1, 1)
   listed = ann.get("{acme}/invitations")
   expect column(listed, "items", "email") == "{name}@example.com ida@example.com"
   expect column(listed, "items", "status") == "pending queued"
@@ -57,7 +45,7 @@ fn expect_ida_waits_behind(ann: TestClient, acme: Str, name: Str, deadline: Str)
 
 test "a guest who declines is gone at once, and the next guest's period begins" {
   with_exact_times(() => {
-    SmallCompany { acme, ann, dee, gil, .. } = small_company()
+    Company { acme, ann, dee, gil, .. } = company(period: 3600)
     (code, _) = invite_three(dee, acme)
     just_before("09:20:00")
     expect_declined(send_decline(gil, code), acme, "dee", [("design", "viewer")])
@@ -75,7 +63,7 @@ test "a guest who declines is gone at once, and the next guest's period begins" 
 
 test "a queued guest can decline, and those behind move up" {
   with_exact_times(() => {
-    SmallCompany { acme, ann, dee, hal, .. } = small_company()
+    Company { acme, ann, dee, hal, .. } = company(period: 3600)
     (_, code) = invite_three(dee, acme)
     at("09:20:00")
     expect_declined(send_decline(hal, code), acme, "dee", [("design", "viewer")])
@@ -85,7 +73,7 @@ test "a queued guest can decline, and those behind move up" {
 
 test "declining takes both the invited account and its current code" {
   with_exact_times(() => {
-    SmallCompany { acme, ann, dee, gil, hal } = small_company()
+    Company { acme, ann, dee, gil, hal, .. } = company(period: 3600)
     (code, hals_code) = invite_three(dee, acme)
     listed = ann.get("{acme}/invitations").body
     for other in [hal, dee, ann] { expect send_decline(other, code).status() == 404 }
@@ -102,7 +90,7 @@ test "declining takes both the invited account and its current code" {
 
     expect accept(gil, new_code).json_at("roles") == `{"design":"viewer"}`
     expect send_decline(gil, new_code).status() == 404
-    expect gil.get("{acme}/members").json_at("items.2.roles") == `{"design":"viewer"}`
+    expect gil.get("{acme}/members").json_at("items.3.roles") == `{"design":"viewer"}`
 
     expect requests.withdraw(dee, acme, "hal").status() == 204
     expect send_decline(hal, hals_code).status() == 404
@@ -111,7 +99,7 @@ test "declining takes both the invited account and its current code" {
 
 test "declined offers are listed by team, and their guest can be invited again as a newcomer" {
   with_exact_times(() => {
-    SmallCompany { acme, ann, gil, .. } = small_company()
+    Company { acme, ann, gil, .. } = company(period: 3600)
     code = send_paste(ann, acme, Paste {
       list: "Gil Roy <gil@example.com>\nhal@example.com",
       roles: Map.of_pairs([("finance", "editor"), ("design", "lead")]),
@@ -137,7 +125,7 @@ test "declined offers are listed by team, and their guest can be invited again a
 
 test "an offer that would lapse can be declined" {
   with_exact_times(() => {
-    SmallCompany { acme, ann, dee, gil, .. } = small_company()
+    Company { acme, ann, dee, gil, .. } = company(period: 3600)
     (code, _) = invite_three(dee, acme)
     expect set_roles(ann, acme, "dee", "\{}").status() == 200
     just_before("09:20:00")
@@ -148,13 +136,12 @@ test "an offer that would lapse can be declined" {
 
 test "from the deadline on, declining gets 410 and the guest expires" {
   with_exact_times(() => {
-    SmallCompany { acme, ann, dee, gil, hal } = small_company()
+    Company { acme, ann, dee, gil, hal, .. } = company(period: 3600)
     (code, _) = invite_three(dee, acme)
     at("10:00:00")
     for pause in [0s, 10s] {
       wait(pause)
-      refused = send_decline(gil, code)
-      expect refused.status() == 410 and refused.text_at("error") == "expired"
+      expect_refused(send_decline(gil, code), 410, "expired")
       expect send_decline(hal, code).status() == 404
     }
 
@@ -166,7 +153,7 @@ test "from the deadline on, declining gets 410 and the guest expires" {
 
 test "a guest who declines in the last second never expires" {
   with_exact_times(() => {
-    SmallCompany { acme, ann, dee, gil, .. } = small_company()
+    Company { acme, ann, dee, gil, .. } = company(period: 3600)
     (code, _) = invite_three(dee, acme)
     at(each("09:59:59", "09:59:59.990"))
     expect send_decline(gil, code).status() == 200
@@ -177,7 +164,7 @@ test "a guest who declines in the last second never expires" {
 
 test "a guest with another sender's offer keeps their place or turn until they decline that too" {
   with_exact_times(() => {
-    SmallCompany { acme, ann, dee, gil, hal } = small_company()
+    Company { acme, ann, dee, gil, hal, .. } = company(period: 3600)
     (gil_from_dee, hal_from_dee) = invite_three(dee, acme)
     from_ann = paste(ann, acme, "gil@example.com hal@example.com", "design", "lead")
     if each(false, true) { expect set_roles(ann, acme, "dee", "\{}").status() == 200 }
@@ -189,7 +176,7 @@ test "a guest with another sender's offer keeps their place or turn until they d
     }
 
     listed = ann.get("{acme}/invitations")
-    expect counts(ann, acme) == (2, 1, 2) and listed.int_at("items.1.queue_position") == 1
+    expect counts(ann, acme) == (3, 1, 2) and listed.int_at("items.1.queue_position") == 1
     expect deadline_of(ann, acme, "gil") == today("10:00:00")
 
     expect_declined(send_decline(hal, hal_from_dee), acme, "dee", [("design", "viewer")])
@@ -200,7 +187,7 @@ test "a guest with another sender's offer keeps their place or turn until they d
 
 test "another sender's code doesn't open an offer that was declined" {
   with_exact_times(() => {
-    SmallCompany { acme, ann, dee, gil, .. } = small_company()
+    Company { acme, ann, dee, gil, .. } = company(period: 3600)
     (declined_sender, other) = each((ann, dee), (dee, ann))
     declined = invite(declined_sender, acme, "gil", "design", "lead")
     kept = invite(other, acme, "gil", "design", "viewer")
@@ -214,7 +201,7 @@ test "another sender's code doesn't open an offer that was declined" {
 
 test "a member who declines further offers keeps their place and roles" {
   with_exact_times(() => {
-    SmallCompany { acme, ann, dee, .. } = small_company()
+    Company { acme, ann, dee, .. } = company(period: 3600)
     _ = invite_three(dee, acme)
     paths = [acme, "{acme}/members", "{acme}/invitations"]
     shown = paths.map(path => ann.get(path).body)
@@ -228,7 +215,7 @@ test "a member who declines further offers keeps their place and roles" {
 
 test "when the rest of an invitation expires, what was declined isn't part of it" {
   with_exact_times(() => {
-    SmallCompany { acme, ann, dee, gil, .. } = small_company()
+    Company { acme, ann, dee, gil, .. } = company(period: 3600)
     (from_dee, _) = invite_three(dee, acme)
     from_ann = invite(ann, acme, "gil", "finance", "editor")
     expect send_decline(gil, from_dee).status() == 200
@@ -241,7 +228,7 @@ test "when the rest of an invitation expires, what was declined isn't part of it
 
 test "a declined code isn't stored, logged or shown, even with a repeat or a mistake" {
   with_exact_times(() => {
-    SmallCompany { acme, dee, gil, hal, .. } = small_company()
+    Company { acme, dee, gil, hal, .. } = company(period: 3600)
     (code, _) = invite_three(dee, acme)
     secret = code.cut('.').1 else panic("a code has a dot")
     since = checkpoint()
@@ -261,8 +248,8 @@ test "a declined code isn't stored, logged or shown, even with a repeat or a mis
 }
 
 test "a decline that races an acceptance falls before or after it, while the queue declines too" {
-  scenarios.run(main.main, () => {
-    SmallCompany { acme, ann, dee, gil, hal } = small_company()
+  with_server(() => {
+    Company { acme, ann, dee, gil, hal, .. } = company(period: 3600)
     (code, hals_code) = invite_three(dee, acme)
     late_turn = each(0..3)
     statuses = simulate(only: [], () => tasks.map_index(3, turn => {
@@ -275,9 +262,9 @@ test "a decline that races an acceptance falls before or after it, while the que
     })).map(answer => Int(answer.status()))
 
     if statuses[0] == 200 {
-      expect statuses == [200, 404, 200] and counts(ann, acme) == (3, 0, 1)
+      expect statuses == [200, 404, 200] and counts(ann, acme) == (4, 0, 1)
     } else {
-      expect statuses == [404, 200, 200] and counts(ann, acme) == (2, 1, 0)
+      expect statuses == [404, 200, 200] and counts(ann, acme) == (3, 1, 0)
     }
 
     expect column(ann.get("{acme}/invitations"), "items", "email") == "ida@example.com"
@@ -286,7 +273,7 @@ test "a decline that races an acceptance falls before or after it, while the que
 
 // This runs many times, with a crash, a power loss, a full disk or a failed sync at each write.
 test "whatever fails, a decline and the handing on of its place are saved together" {
-  scenarios.run(main.main, () => {
+  with_server(() => {
     ann = sign_up("ann")
     acme = found(ann, 2)
     (code, _) = invite_three(ann, acme)

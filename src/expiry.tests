@@ -1,12 +1,11 @@
 import json
 import tasks
-import server/scenarios { Reply, TestClient, becomes_true, kill, send_sigterm, start, wait }
-import ./main
+import server/scenarios { TestClient, becomes_true, kill, send_sigterm, start, wait }
 import ./replies
 import ./requests {
-  Company, just_before, set_deadline, with_exact_times, accept, at, column, company, counts,
-  deadline_of, invite, paste, sign_up, today, withdraw,
+  accept, column, counts, deadline_of, expect_refused, invite, paste, set_deadline, withdraw,
 }
+import ./scenes { Company, at, company, just_before, today, with_exact_times, with_server }
 
 with scenarios
 
@@ -27,17 +26,13 @@ fn invite_gil_and_hal(acme: Str, dee: TestClient, fay: TestClient) -> GilAndHal 
   }
 }
 
-fn expect_expired(reply: Reply) {
-  expect reply.status() == 410 and reply.text_at("error") == "expired"
-}
-
 fn is_between(deadline: Text?, earliest: Str, latest: Str) -> Bool {
   deadline is some(shown) and today(earliest) <= shown <= today(latest)
 }
 
 test "a silent guest's place goes to the front of the queue, with no request" {
   with_exact_times(() => {
-    Company { acme, ann, dee, fay, gil } = company(period: 3600)
+    Company { acme, ann, dee, fay, gil, hal } = company(period: 3600)
     given = invite_gil_and_hal(acme, dee, fay)
     wait(30m)
     wait(30m)
@@ -56,22 +51,20 @@ test "a silent guest's place goes to the front of the queue, with no request" {
       },
     ]
 
-    hal = sign_up("hal")
     for code in [given.gil_from_dee, given.gil_from_fay] {
-      expect_expired(accept(gil, code))
+      expect_refused(accept(gil, code), 410, "expired")
       expect accept(hal, code).status() == 404 and accept(gil, "{code}0").status() == 404
     }
 
     expect accept(hal, given.hal_from_dee).json_at("roles") == `{"design":"viewer"}`
-    refused = hal.get("{acme}/expired")
-    expect refused.status() == 403 and refused.text_at("error") == "not_lead"
+    expect_refused(hal.get("{acme}/expired"), 403, "not_lead")
     expect gil.get("{acme}/expired").status() == 404
   })
 }
 
 test "a guest who accepts in the last second is a member, whose other offers never expire" {
   with_exact_times(() => {
-    Company { acme, ann, dee, fay, gil } = company(period: 3600)
+    Company { acme, ann, dee, fay, gil, .. } = company(period: 3600)
     given = invite_gil_and_hal(acme, dee, fay)
     at(each("09:59:59", "09:59:59.990"))
     expect accept(gil, given.gil_from_dee).json_at("is_member") == "true"
@@ -87,27 +80,27 @@ test "a guest who accepts in the last second is a member, whose other offers nev
 
 test "from its deadline an invitation is over, even before the guest has left the counts" {
   with_exact_times(() => {
-    Company { acme, ann, dee, fay, gil } = company(period: 3600)
+    Company { acme, ann, dee, fay, gil, .. } = company(period: 3600)
     given = invite_gil_and_hal(acme, dee, fay)
     at("10:00:00")
 
     // The background work takes about as long as one request, so each of these goes first.
     match each(0..5) {
-      0 => expect_expired(accept(gil, given.gil_from_dee))
+      0 => expect_refused(accept(gil, given.gil_from_dee), 410, "expired")
       1 => expect accept(ann, given.gil_from_dee).status() == 404
       2 => expect accept(gil, given.hal_from_dee).status() == 404
       3 => expect withdraw(each(ann, dee), acme, "gil").status() == 404
       else => expect set_deadline(ann, acme, 0).status() == 200
     }
 
-    expect_expired(accept(gil, given.gil_from_dee))
+    expect_refused(accept(gil, given.gil_from_dee), 410, "expired")
     wait(10s)
     expect counts(ann, acme) == (3, 1, 0)
     expect ann.get("{acme}/expired").int_at("items.0.offers.size") == 2
 
     // Nor does a clock that's set back revive it.
     at("09:45:00")
-    expect_expired(accept(gil, given.gil_from_fay))
+    expect_refused(accept(gil, given.gil_from_fay), 410, "expired")
   })
 }
 
@@ -119,7 +112,7 @@ test "a code that had ended before the deadline still gets 404" {
     replaced = paste(dee, acme, "gil@example.com", "design", "viewer", new_codes: true)
     at("10:00:00")
     wait(each(0s, 10s))
-    expect_expired(accept(gil, replaced.text_at("entries.0.code")))
+    expect_refused(accept(gil, replaced.text_at("entries.0.code")), 410, "expired")
     for code in [given.gil_from_dee, given.gil_from_fay] {
       expect accept(gil, code).status() == 404
     }
@@ -149,7 +142,7 @@ test "after a long stop, the next guest still gets a whole period" {
 
 test "from the deadline on, a paste makes the guest a newcomer at the back of the queue" {
   with_exact_times(() => {
-    Company { acme, ann, dee, fay, gil } = company(period: 3600)
+    Company { acme, ann, dee, fay, gil, .. } = company(period: 3600)
     given = invite_gil_and_hal(acme, dee, fay)
     at("10:00:00")
     wait(each(0s, 10s))
@@ -189,8 +182,8 @@ test "with nobody queued, a guest who is invited again has a place and a whole n
 }
 
 test "an acceptance and two pastes that race the deadline each fall on one side of it" {
-  scenarios.run(main.main, () => {
-    Company { acme, ann, dee, fay, gil } = company(period: 3600)
+  with_server(() => {
+    Company { acme, ann, dee, fay, gil, .. } = company(period: 3600)
     at("08:59:59.500")
     code = paste(dee, acme, "gil@example.com hal@example.com", "design", "lead")
       .text_at("entries.0.code")
@@ -214,7 +207,7 @@ test "an acceptance and two pastes that race the deadline each fall on one side 
       expect answers[0].status() is 404 | 410
       expect counts(ann, acme) == (3, 1, 1) and not is_listed
     } else {
-      expect_expired(answers[0])
+      expect_refused(answers[0], 410, "expired")
       expect counts(ann, acme) == (3, 1, 0) and is_listed
     }
   })
@@ -222,7 +215,7 @@ test "an acceptance and two pastes that race the deadline each fall on one side 
 
 // This runs many times, with a crash, a power loss, a full disk or a failed sync at each write.
 test "whatever fails, an expiry is saved whole, and only once" {
-  scenarios.run(main.main, () => {
+  with_server(() => {
     Company { acme, ann, dee, gil, .. } = company(period: 3600)
     at("08:59:59.500")
     list = "gil@example.com hal@example.com ida@example.com"

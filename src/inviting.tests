@@ -1,42 +1,34 @@
 // What untidy pastes do to a workspace. paste.tests has the finer points of reading them.
 import server/members
 import server/saved_state
-import server/scenarios { TestClient, anonymous, as_user, start }
+import server/scenarios { anonymous, as_user, start }
 import ./main
-import ./requests { accept, column, counts, credentials, found, hire, send_decline, sign_up }
-
-data Design { acme: Text, ann: TestClient, dee: TestClient }
-
-// A workspace with 4 places. Ann is its admin, and Dee leads design.
-fn design() -> Design {
-  ann = sign_up("ann")
-  acme = found(ann, 4)
-  Design { acme, ann, dee: hire(ann, acme, "dee", "design", "lead") }
-}
+import ./requests { accept, column, counts, credentials, send_decline, sign_up }
+import ./scenes { Company, company, with_server }
 
 test "a mistyped address gives its role to nobody else" with scenarios {
-  scenarios.run(main.main, () => {
-    Design { acme, ann, dee } = design()
+  with_server(() => {
+    Company { acme, ann, dee, .. } = company(places: 5)
     mistyped = requests.paste(ann, acme, "Gil Roy <gil. roy@example.com>", "design", "lead")
     expect column(mistyped, "entries", "result") == "bad_address"
-    expect counts(ann, acme) == (2, 0, 0)
+    expect counts(ann, acme) == (3, 0, 0)
 
     pasted = requests.paste(dee, acme, "Roy Lee <roy@example.com>", "design", "viewer")
     expect column(pasted, "entries", "result") == "invited"
     report = accept(sign_up("roy"), pasted.text_at("entries.0.code"))
     expect report.json_at("roles") == `{"design":"viewer"}` and report.int_at("offers.size") == 1
-    expect ann.get("{acme}/members").text_at("items.2.name") == "Roy Lee"
+    expect ann.get("{acme}/members").text_at("items.3.name") == "Roy Lee"
   })
 }
 
 test "a link with a port doesn't take a guest's place" with scenarios {
-  scenarios.run(main.main, () => {
-    Design { acme, ann, .. } = design()
+  with_server(() => {
+    Company { acme, ann, .. } = company(places: 5)
     list = "Gil <gil@x.com> https://hr.example.com:8443/people?email=gil@x.com\nHal <hal@x.com>"
     expect column(requests.paste(ann, acme, list, "design", "viewer"), "entries", "result")
       == "invited bad_address invited"
     expect column(ann.get("{acme}/invitations"), "items", "email") == "gil@x.com hal@x.com"
-    expect counts(ann, acme) == (2, 2, 0)
+    expect counts(ann, acme) == (3, 2, 0)
   })
 }
 
@@ -75,12 +67,12 @@ test "a junk address that's already stored can log in, answer, and be withdrawn 
   scenarios.run(
     () => either_build() catch e { panic("the server failed: {e}") },
     () => {
-      Design { acme, ann, .. } = design()
+      Company { acme, ann, .. } = company(places: 5)
       list = "gil..roy@x.com\nreact@18.2.0\nhal.@x.com"
       start(["BUILD=old"])
       stored = requests.paste(ann, acme, list, "design", "viewer")
       start(["BUILD=new"])
-      expect counts(ann, acme) == (2, 2, 1)
+      expect counts(ann, acme) == (3, 2, 1)
       expect column(requests.paste(ann, acme, list, "design", "lead"), "entries", "result")
         == "bad_address bad_address bad_address"
 
@@ -91,7 +83,7 @@ test "a junk address that's already stored can log in, answer, and be withdrawn 
       expect send_decline(hal, stored.text_at("entries.2.code")).status() == 200
       expect ann.delete("{acme}/invitations/react@18.2.0").status() == 204
       expect ann.delete("{acme}/members/gil..roy@x.com").status() == 204
-      expect counts(ann, acme) == (2, 0, 0)
+      expect counts(ann, acme) == (3, 0, 0)
     },
   )
 }

@@ -11,11 +11,10 @@ import server/two_worlds
 import ./model
 import ./replies
 import ./requests {
-  Company, accept, column, company, counts, credentials, found, found_with_key, hire, invite, paste,
+  accept, column, counts, credentials, expect_refused, found, found_with_key, hire, invite, paste,
   remove, send_decline, send_renewal, set_deadline, set_places, set_roles, sign_up, withdraw,
 }
-
-fn with_server(scene: fn()) { scenarios.run(main, scene) }
+import ./scenes { Company, company, with_server }
 
 test "an address has one account, however it's spelled" with scenarios {
   with_server(() => {
@@ -34,7 +33,7 @@ test "only an account's own password logs in to it" with scenarios {
     expect anonymous().post("/join", credentials("ann@example.com", "a second try")).status() == 409
 
     unknown = anonymous().post("/login", credentials("cy@example.com"))
-    expect unknown.status() == 401 and unknown.text_at("error") == "bad_password"
+    expect_refused(unknown, 401, "bad_password")
     for wrong in ["Bo's password", "a second try", "A LONG PASSWORD", "a long passwor", ""] {
       refused = anonymous().post("/login", credentials("ann@example.com", wrong))
       expect refused.status() == 401 and refused.body == unknown.body
@@ -85,16 +84,12 @@ test "an account creates at most 20 workspaces" with scenarios {
   })
 }
 
-fn expect_needs_key(reply: Reply) {
-  expect reply.status() == 403 and reply.text_at("error") == "needs_founder_key"
-}
-
 test "with FOUNDER_KEY set, a new workspace needs the key, and an old one doesn't" with scenarios {
   with_server(() => {
     Company { acme, dee, gil, .. } = company()
     start(["FOUNDER_KEY=open sesame 42"])
-    expect_needs_key(gil.post("/workspaces", `{"name":"Acme","places":3}`))
-    expect_needs_key(found_with_key(gil, `"Open sesame 42"`))
+    expect_refused(gil.post("/workspaces", `{"name":"Acme","places":3}`), 403, "needs_founder_key")
+    expect_refused(found_with_key(gil, `"Open sesame 42"`), 403, "needs_founder_key")
     expect gil.get("/workspaces").int_at("items.size") == 0
     expect found_with_key(gil, `"open sesame 42"`).status() == 201
     expect paste(dee, acme, "hal@example.com", "design", "viewer").status() == 200
@@ -119,11 +114,13 @@ test "whatever FOUNDER_KEY is, just that text creates a workspace" (drawn: Text,
       key.replace("ë", "e\u{308}"),
     ]
     for text in texts {
-      if text != key { expect_needs_key(found_with_key(ann, json.quote(text))) }
+      if text != key {
+        expect_refused(found_with_key(ann, json.quote(text)), 403, "needs_founder_key")
+      }
     }
 
     for other in ["null", "42", "true", "[{json.quote(key)}]"] {
-      expect_needs_key(found_with_key(ann, other))
+      expect_refused(found_with_key(ann, other), 403, "needs_founder_key")
     }
 
     expect ann.get("/workspaces").int_at("items.size") == 0
@@ -456,7 +453,7 @@ test "a lead withdraws their own offers, and an admin everyone's" with scenarios
 
 test "a withdrawn offer ends with its code, and the other lead's stay" with scenarios {
   with_server(() => {
-    Company { acme, ann, dee, fay, gil } = company()
+    Company { acme, ann, dee, fay, gil, .. } = company()
     from_dee = invite(dee, acme, "gil", "design", "viewer")
     from_fay = invite(fay, acme, "gil", "finance", "editor")
     expect withdraw(dee, acme, "gil").status() == 204
@@ -503,7 +500,7 @@ test "a lead's code opens an admin's offer in the lead's own team" with scenario
 
 test "an admin's code opens every team's offers, and uses up every code" with scenarios {
   with_server(() => {
-    Company { acme, ann, dee, fay, gil } = company()
+    Company { acme, ann, dee, fay, gil, .. } = company()
     from_dee = invite(dee, acme, "gil", "design", "editor")
     from_fay = invite(fay, acme, "gil", "finance", "editor")
     from_ann = invite(ann, acme, "gil", "design", "viewer")
@@ -514,7 +511,7 @@ test "an admin's code opens every team's offers, and uses up every code" with sc
 
 test "a guest's second code takes no further place, and doesn't wait" with scenarios {
   with_server(() => {
-    Company { acme, ann, dee, fay, gil } = company()
+    Company { acme, ann, dee, fay, gil, .. } = company()
     from_dee = invite(dee, acme, "gil", "design", "viewer")
     from_fay = invite(fay, acme, "gil", "finance", "editor")
     expect paste(ann, acme, "hal@example.com", "design", "viewer")
@@ -532,7 +529,7 @@ test "a guest's second code takes no further place, and doesn't wait" with scena
 
 test "a code stops opening a team's offers when its sender stops leading it" with scenarios {
   with_server(() => {
-    Company { acme, ann, dee, fay, gil } = company()
+    Company { acme, ann, dee, fay, gil, .. } = company()
     expect set_roles(ann, acme, "dee", `{"design":"lead","finance":"lead"}`).status() == 200
     from_dee = invite(dee, acme, "gil", "design", "viewer")
     _ = paste(dee, acme, "gil@example.com", "finance", "viewer")
@@ -581,8 +578,7 @@ test "an admin corrects or clears a member's name, and leaving it out keeps it" 
     expect set_roles(ann, acme, "dee", `{"design":"lead"}`).text_at("name") == "Dee Parker"
 
     expect rename_dee(ann, acme, "é".repeat(201), roles: "\{}").status() == 400
-    refused = rename_dee(dee, acme, "The Boss")
-    expect refused.status() == 403 and refused.text_at("error") == "not_admin"
+    expect_refused(rename_dee(dee, acme, "The Boss"), 403, "not_admin")
     _ = paste(ann, acme, "Dee Other <dee@example.com>", "design", "viewer")
     expect ann.get(members).text_at("items.1.name") == "Dee Parker"
     expect ann.get(members).json_at("items.1.roles") == `{"design":"lead"}`
@@ -682,7 +678,7 @@ test "leads who paste at the same time share the last places, and combine their 
 test "a guest who uses two teams' codes at the same time gets both roles, and one place"
     with scenarios {
   with_server(() => {
-    Company { acme, ann, dee, fay, gil } = company()
+    Company { acme, ann, dee, fay, gil, .. } = company()
     given = [
       invite(dee, acme, "gil", "design", "viewer"),
       invite(fay, acme, "gil", "finance", "editor"),

@@ -1,9 +1,6 @@
 // The requests that the scenes and the model send.
 import json { Json }
-import sim
-import time
-import server/scenarios { Reply, TestClient, anonymous, as_user, checkpoint, move_clock }
-import ./main
+import server/scenarios { Reply, TestClient, anonymous, as_user }
 import ./replies
 
 pub fn credentials(email: Str, password: Str = "a long password") -> Text {
@@ -49,6 +46,10 @@ pub data Paste is Json { list: Text, roles: Map<Text, Text>, new_codes: Bool }
 
 pub fn send_paste(sender: TestClient, workspace: Str, body: Paste) -> Reply {
   sender.post("{workspace}/invitations", json.encode(body))
+}
+
+pub fn expect_refused(reply: Reply, status: Int, code: Str) {
+  expect Int(reply.status()) == status and reply.text_at("error") == code
 }
 
 // One field of each item in a list, such as "invited duplicate".
@@ -121,39 +122,4 @@ pub fn deadline_of(lead: TestClient, workspace: Str, name: Str) -> Text? {
   listed = replies.read_all<replies.Invitation>(lead, "{workspace}/invitations")
   own = listed.first_where(item => item.email == "{name}@example.com") else panic("isn't listed")
   own.expires_at
-}
-
-// Runs a scene in which a request reaches the store within about a millisecond.
-pub fn with_exact_times(scene: fn()) {
-  sim.set_max_delay(0ms)
-  scenarios.run(main.main, scene)
-}
-
-// A time such as "09:00:00", on the day after the one on which a scene starts.
-pub fn today(time_of_day: Str) -> Text { "2027-03-02T{time_of_day}Z" }
-
-// Sets the clock, and gives the server no time to notice.
-pub fn at(time_of_day: Str) {
-  moment = time.parse(today(time_of_day)) else panic("not a time")
-  move_clock(moment - Moment.from_ms(checkpoint().at))
-}
-
-// For a request that starts a period, and has to be rounded up to this second and not the next.
-pub fn just_before(time_of_day: Str) {
-  at(time_of_day)
-  move_clock(-10ms)
-}
-
-pub data Company { acme: Text, ann: TestClient, dee: TestClient, fay: TestClient, gil: TestClient }
-
-// A workspace with 4 places. Ann is its admin, Dee leads design and Fay leads finance. Gil has an
-// account, but isn't a member.
-pub fn company(period: Int = 0) -> Company {
-  ann = sign_up("ann")
-  acme = found(ann, 4)
-  expect ann.post("{acme}/teams", `{"name":"finance"}`).status() == 201
-  dee = hire(ann, acme, "dee", "design", "lead")
-  fay = hire(ann, acme, "fay", "finance", "lead")
-  if period > 0 { expect set_deadline(ann, acme, period).status() == 200 }
-  Company { acme, ann, dee, fay, gil: sign_up("gil") }
 }
