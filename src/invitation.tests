@@ -1,8 +1,4 @@
-import ./roles { Role, Team }
-
-fn offer(sender: Str, team: Team, role: Role) -> Offer {
-  Offer { sender: Address(sender), team, role }
-}
+import ./samples { offer }
 
 test "a new offer replaces only its sender's offer in that team" {
   var invitation = Invitation {}

@@ -1,6 +1,4 @@
-fn offer(team: Team, role: Role) -> Offer { Offer { sender: Address("ann@x.com"), team, role } }
-
-fn holding(roles: [(Team, Role)]) -> Membership { Membership { roles: Map.of_pairs(roles) } }
+import ./samples { holding, offer }
 
 test "an admin may make offers in any team, and a lead only in their own" {
   expect lapse(Membership { is_admin: true }, "design") is none
@@ -12,12 +10,12 @@ test "an admin may make offers in any team, and a lead only in their own" {
 test "the highest role in each team wins, in any order, and each offer is explained" {
   before = holding([("sales", :editor), ("legal", :viewer)])
   cases: List<(Offer, Outcome)> = [
-    (offer("design", :viewer), :outranked),
-    (offer("design", :lead), :granted),
-    (offer("design", :lead), :granted),
-    (offer("design", :editor), :outranked),
-    (offer("sales", :viewer), :already_held),
-    (offer("sales", :editor), :already_held),
+    (offer("ann", "design", :viewer), :outranked),
+    (offer("ann", "design", :lead), :granted),
+    (offer("ann", "design", :lead), :granted),
+    (offer("ann", "design", :editor), :outranked),
+    (offer("ann", "sales", :viewer), :already_held),
+    (offer("ann", "sales", :editor), :already_held),
   ]
 
   offers = cases.map(case => case.0)
@@ -30,6 +28,11 @@ test "the highest role in each team wins, in any order, and each offer is explai
 
 test "a lapsed offer is reported as lapsed, even if another gave the same role" {
   after = holding([("design", :editor)])
-  expect outcome(offer("design", :editor), :sender_left, is_opened: false, Membership {}, after)
-    == :sender_left
+  expect outcome(
+    offer("ann", "design", :editor),
+    :sender_left,
+    is_opened: false,
+    Membership {},
+    after,
+  ) == :sender_left
 }

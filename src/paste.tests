@@ -1,27 +1,19 @@
 import ./address { chars_with }
 
-fn summary(list: Str) -> List<Text> {
-  read_list(list).map(entry => match entry.reading {
-    :guest(guest) => "{guest.name}={guest.address}"
-    :unreadable(problem) => "{problem.name}: {entry.text}"
-  })
-}
-
-// Like `summary`, without the words of what can't be read.
-fn results(list: Str) -> List<Text> {
+// Each entry as "name=address", or as its problem, which `with_text` follows with its words.
+fn results(list: Str, with_text: Bool = false) -> List<Text> {
   read_list(list).map<Text>(entry => match entry.reading {
     :guest(guest) => "{guest.name}={guest.address}"
-    :unreadable(problem) => problem.name
+    :unreadable(problem) => if with_text { "{problem.name}: {entry.text}" } else { problem.name }
   })
 }
 
 fn addresses(list: Str) -> List<Text> {
-  read_list(list)
-    .filter_map(entry => if entry.reading is :guest(guest) { Text(guest.address) } else { none })
+  read_list(list).filter_map(entry => entry.address().map(address => Text(address)))
 }
 
 test "one person can be written in many ways" {
-  expect summary(
+  expect results(
     each(
       "Ann Lee <ann@x.com>",
       `"Ann Lee"<ANN@X.COM>,`,
@@ -39,7 +31,7 @@ test "one person can be written in many ways" {
 }
 
 test "other languages' punctuation stays out of an address" {
-  expect summary(
+  expect results(
     each(
       "«ann@x.com»",
       "„ann@x.com“",
@@ -52,17 +44,17 @@ test "other languages' punctuation stays out of an address" {
     )
   ) == ["=ann@x.com"]
 
-  expect summary("李：li@x.com，王＜wang@x.com＞、a@x.com")
+  expect results("李：li@x.com，王＜wang@x.com＞、a@x.com")
     == ["李=li@x.com", "王=wang@x.com", "=a@x.com"]
 }
 
 test "no sign around an address gets into it, but for those that can begin one" {
   for sign in chars_with("Punctuation") + chars_with("Symbol") {
     if sign is '@' | '\u{fffd}' { continue }  // U+FFFD stands for a letter that was lost.
-    expect summary("{sign}zoë@x.com{sign}") == ["=zoë@x.com"]
-    expect summary("zoë@x.com{sign}") == ["=zoë@x.com"]
+    expect results("{sign}zoë@x.com{sign}") == ["=zoë@x.com"]
+    expect results("zoë@x.com{sign}") == ["=zoë@x.com"]
     kept = if "#$%&+/=^_~".contains("{sign}") { "{sign}" } else { "" }
-    expect summary("{sign}zoë@x.com") == ["={kept}zoë@x.com"]
+    expect results("{sign}zoë@x.com") == ["={kept}zoë@x.com"]
   }
 }
 
@@ -73,12 +65,12 @@ test "a name that's joined to an address by a sign beyond ASCII never makes a se
   }
 
   text = each("Ann—ann@x.com", "ann@x.com’s", "o’neil@x.com", "mary\u{2011}jane@x.com")
-  expect summary(text) == ["bad_address: {text}"]
+  expect results(text, with_text: true) == ["bad_address: {text}"]
 }
 
 test "an address with a ligature or with full-width letters isn't a second person" {
   text = each("\u{fb01}ona@x.com", "fiona@ｘ.com")
-  expect summary("fiona@x.com\n{text}") == ["=fiona@x.com", "bad_address: {text}"]
+  expect results("fiona@x.com\n{text}", with_text: true) == ["=fiona@x.com", "bad_address: {text}"]
 }
 
 test "no other form of a plain letter or digit makes a second person, wherever it is" {
@@ -106,7 +98,7 @@ test "an address keeps its own signs, accents and digits" {
 }
 
 test "a link to someone's profile isn't a second person" {
-  expect summary("Ann Lee, ann@x.com, https://medium.com/@ann.lee")
+  expect results("Ann Lee, ann@x.com, https://medium.com/@ann.lee", with_text: true)
     == ["no_address: Ann Lee", "=ann@x.com", "bad_address: https //medium.com/@ann.lee"]
 }
 
@@ -124,7 +116,7 @@ test "no part of a link takes a place, however it's set off" {
 }
 
 test "a line can have several people" {
-  expect summary(
+  expect results(
     each(
       "Ann Lee <ann@x.com>, Bo <bo@x.com>",
       "Ann, Lee <ann@x.com>; Bo <bo@x.com>;",
@@ -133,19 +125,19 @@ test "a line can have several people" {
     )
   ) == ["Ann Lee=ann@x.com", "Bo=bo@x.com"]
 
-  expect summary("a@x.com,b@x.com c@x.com") == ["=a@x.com", "=b@x.com", "=c@x.com"]
+  expect results("a@x.com,b@x.com c@x.com") == ["=a@x.com", "=b@x.com", "=c@x.com"]
 }
 
 test "a quoted name is neither split nor invited" {
-  expect summary(`"Lee, Ann" <ann@x.com>, "bo@old.com" <bo@x.com>`)
+  expect results(`"Lee, Ann" <ann@x.com>, "bo@old.com" <bo@x.com>`)
     == ["Lee, Ann=ann@x.com", "bo@old.com=bo@x.com"]
-  expect summary(`"a@x.com", b@x.com, "<c@x.com>"`) == ["=a@x.com", "=b@x.com", "=c@x.com"]
-  expect summary(each("“bo@old.com” <bo@x.com>", "\"bo@old.com\"\u{a0}\u{200e}<bo@x.com>"))
+  expect results(`"a@x.com", b@x.com, "<c@x.com>"`) == ["=a@x.com", "=b@x.com", "=c@x.com"]
+  expect results(each("“bo@old.com” <bo@x.com>", "\"bo@old.com\"\u{a0}\u{200e}<bo@x.com>"))
     == ["bo@old.com=bo@x.com"]
 }
 
 test "a name in single quotes, as Outlook writes it, isn't invited" {
-  expect summary("'bo@old.com' <bo@x.com>; 'Ann Lee' <ann@x.com>")
+  expect results("'bo@old.com' <bo@x.com>; 'Ann Lee' <ann@x.com>")
     == ["bo@old.com=bo@x.com", "Ann Lee=ann@x.com"]
 }
 
@@ -155,7 +147,7 @@ test "any name in any quotes stays a name, and takes in no neighbor" {
   name = each("Bo", "Kim, Bo; Sales", "bo@old.com", "o'neil@old.com", "Bo O’Neil (bo@old.com)")
   gap = each("", " ", "\u{a0}\u{200e}")
   bo = "{opening}{name}{closing}{gap}<bo@x.com>"
-  expect summary(bo) == ["{name}=bo@x.com"]
+  expect results(bo) == ["{name}=bo@x.com"]
 
   for neighbor in ["'a@x.com'", "'t Hooft <a@x.com>", "James' <a@x.com>", "'Ann' <a@x.com>"] {
     expect addresses("{neighbor}, {bo}") == ["a@x.com", "bo@x.com"]
@@ -173,12 +165,12 @@ test "stray quotes don't hide a person inside a name" {
 }
 
 test "an apostrophe inside an address stays" {
-  expect summary("Pat O'Neil <o'neil@x.com>") == ["Pat O'Neil=o'neil@x.com"]
+  expect results("Pat O'Neil <o'neil@x.com>") == ["Pat O'Neil=o'neil@x.com"]
 }
 
 test "what can't be read is reported, with its line" {
   list = "Name, Email\n\nann@x.com, Cy Young, bo@x\ndee@@x.com"
-  expect summary(list) == [
+  expect results(list, with_text: true) == [
     "no_address: Name Email",
     "=ann@x.com",
     "no_address: Cy Young",
@@ -190,7 +182,7 @@ test "what can't be read is reported, with its line" {
 }
 
 test "a spreadsheet's rows may end with a bare carriage return" {
-  expect summary("Ann,ann@x.com\rBo,bo@x.com\rCy")
+  expect results("Ann,ann@x.com\rBo,bo@x.com\rCy", with_text: true)
     == ["Ann=ann@x.com", "Bo=bo@x.com", "no_address: Cy"]
 }
 
@@ -223,7 +215,7 @@ test "each line keeps its own name and number, however lines end" (rows: List<(R
     expected.push(shown)
   }
 
-  expect summary(list) == expected
+  expect results(list, with_text: true) == expected
   for at, entry in read_list(list) { expect entry.line == at + 1 }
 }
 

@@ -2,6 +2,7 @@
 // notice if a rule were weakened.
 
 import ./codes
+import ./samples { holding, offer }
 
 fn State.set(edit self, name: Str, standing: Standing, offers: List<Offer> = []) {
   invitation = Invitation {
@@ -29,12 +30,6 @@ fn State.resize(edit self, places: Places) {
   @workspaces.put("w", Workspace { name: "Acme", places, founder_id: "ann" })
 }
 
-fn offer(sender: Str, team: Team, role: Role) -> Offer {
-  Offer { sender: Address(sender), team, role }
-}
-
-fn holding(roles: [(Team, Role)]) -> Standing { :member(Membership { roles: Map.of_pairs(roles) }) }
-
 // Returns the rule that the edit breaks, or "". The workspace is full: Ann is its admin, Bo leads
 // design, Cy is pending, and Dee and then Eve are queued.
 fn broken_rule(user_id: Str, make_edit: fn(edit State)) -> Text {
@@ -49,7 +44,7 @@ fn acme() -> State {
 
   before.resize(3)
   before.set("ann", :member(Membership { is_admin: true }))
-  before.set("bo", holding([("design", :lead)]), [offer("ann", "design", :viewer)])
+  before.set("bo", :member(holding([("design", :lead)])), [offer("ann", "design", :viewer)])
   before.set("cy", :pending, [offer("bo", "design", :editor), offer("bo", "sales", :editor)])
   before.move("dee", :queued(2))
   before.move("eve", :queued(4))
@@ -167,7 +162,8 @@ test "a guest loses an offer that stands only by getting its role, declining or 
   expect broken_by_invitation("cy", "cy", open => open.retain(kept => kept.team == "design")) == ""
   expect broken_by_invitation("cy", "cy", open => open.retain(kept => kept.team == "sales"))
     .contains("an offer stays")
-  expect broken_rule("cy", state => state.set("cy", holding([]))).contains("an offer stays")
+  expect broken_rule("cy", state => state.set("cy", :member(holding([]))))
+    .contains("an offer stays")
   expect broken_rule("dee", state => state.drop_person("dee")) == ""
   expect broken_rule("bo", state => {
     state.drop_person("bo")
@@ -196,22 +192,23 @@ test "only its guest declines an offer, along with just the same sender's others
 }
 
 test "a guest gets only what a standing offer gives, and loses nothing" {
-  editor = holding([("design", :editor)])
+  editor = Standing.member(holding([("design", :editor)]))
   expect broken_rule("cy", state => state.set("cy", editor)) == ""
   expect broken_rule("bo", state => state.set("cy", editor)).contains("roles change")
-  expect broken_rule("bo", state => state.set("bo", holding([("design", :viewer)])))
+  expect broken_rule("bo", state => state.set("bo", :member(holding([("design", :viewer)]))))
     .contains("roles change")
 
   unearned = each(
-    holding([("design", :lead)]),
-    holding([("sales", :editor)]),
+    Standing.member(holding([("design", :lead)])),
+    :member(holding([("sales", :editor)])),
     :member(Membership { is_admin: true }),
   )
   expect broken_rule("cy", state => state.move("cy", unearned)).contains("roles change")
 }
 
 test "a workspace keeps an admin, who alone can change it, and an account keeps its address" {
-  expect broken_rule("ann", state => state.set("ann", holding([]))).contains("needs an admin")
+  expect broken_rule("ann", state => state.set("ann", :member(holding([]))))
+    .contains("needs an admin")
   expect broken_rule("bo", state => make_room_for(edit state, "dee")).contains("only an admin")
   expect broken_rule("bo", state => state.addresses.put("bo", Address("ann")))
     .contains("its address")
@@ -274,7 +271,7 @@ test "from its deadline an invitation gives no role, and not even an admin reviv
   (second, revival) = (each(99, 100), each(0..4))
   broken = broken_at(second, if revival == 0 { "cy" } else { "ann" }, state => match revival {
     0 => {
-      state.set("cy", holding([("design", :editor)]))
+      state.set("cy", :member(holding([("design", :editor)])))
       state.drop_deadline("cy")
     }
     1 => state.drop_deadline("cy")
@@ -312,7 +309,7 @@ test "a deadline is a whole period away, never comes forward, and is only a pend
   expect broken_rule("ann", state => state.set_deadline("cy", 99)).contains("whole period")
   expect broken_at(0, "ann", state => state.set_deadline(each("bo", "dee", "outsider"), 100))
     .contains("only a pending guest")
-  expect broken_at(0, "cy", state => state.set("cy", holding([("design", :editor)])))
+  expect broken_at(0, "cy", state => state.set("cy", :member(holding([("design", :editor)]))))
     .contains("only a pending guest")
 }
 

@@ -58,21 +58,38 @@ fn paste(
   })).entries
 }
 
-// Pastes the admin's own address amid a megabyte of signs, which has to be read in linear time.
-fn paste_amid(admin: web.Client, id: Str, opening: Str, closing: Str) {
-  count = 1_000_000 / (opening.size + closing.size)
-  list = "{opening.repeat(count)}{address(0)}{closing.repeat(count)}{opening}"
+// Pastes a line that holds just one person.
+fn paste_line(admin: web.Client, id: Str, list: Str) -> Entry {
   body = json.encode(Paste { list, roles: Map.of_pairs([(team(0), "lead")]) })
   entries = admin.post_json<Pasted>("/workspaces/{id}/invitations", body).entries
-  if entries.size != 1 or entries[0].status != "member" { panic("signs got into the address") }
+  if entries.size != 1 { panic("one person was read as {entries.size}") }
+  entries[0]
 }
 
-// Pastes one person whose line has a megabyte of `filler`, which has to be read in linear time.
-fn paste_filler(admin: web.Client, id: Str, opening: Str, filler: Str, closing: Str, result: Str) {
-  list = "{opening}{filler.repeat(1_000_000 / filler.size)}{closing}"
-  body = json.encode(Paste { list, roles: Map.of_pairs([(team(0), "lead")]) })
-  entries = admin.post_json<Pasted>("/workspaces/{id}/invitations", body).entries
-  if entries.size != 1 or entries[0].result != result { panic("{filler} wasn't read as {result}") }
+// Each is the start of a line, a filler to repeat, the line's end, and its entry's result.
+const filled_lines: List<(Text, Text, Text, Text)> = [
+  ("<", "a ", "a@x.com>", "bad_address"),
+  ("", "&#39;", "a@x.com", "bad_address"),
+  ("", "&#39;", "a", "no_address"),
+  ("", "//:", "a@x.com", "bad_address"),
+  ("", "//:", "a", "no_address"),
+  ("", "www.:", "a@x.com", "name_too_long"),
+  ("", "a<>", "a@x.com", "name_too_long"),
+]
+
+// Pastes lines of a megabyte, which have to be read in linear time. The first few have the admin's
+// own address amid signs.
+fn check_long_lines(admin: web.Client, id: Str) {
+  for (opening, closing) in [("_", "."), ("“", "\u{200b}"), ("' ", " ’"), ("<", ">"), ("(", ")")] {
+    count = 1_000_000 / (opening.size + closing.size)
+    line = "{opening.repeat(count)}{address(0)}{closing.repeat(count)}{opening}"
+    if paste_line(admin, id, line).status != "member" { panic("signs got into the address") }
+  }
+
+  for (opening, filler, closing, result) in filled_lines {
+    line = "{opening}{filler.repeat(1_000_000 / filler.size)}{closing}"
+    if paste_line(admin, id, line).result != result { panic("{filler} wasn't read as {result}") }
+  }
 }
 
 fn code_body(entry: Entry) -> Text {
@@ -156,18 +173,7 @@ fn main() {
   var server = start()
   admin = sign_up(url, 0)
   id = found(admin, 1, 200)
-  paste_amid(admin, id, "_", ".")
-  paste_amid(admin, id, "“", "\u{200b}")
-  paste_amid(admin, id, "' ", " ’")
-  paste_amid(admin, id, "<", ">")
-  paste_amid(admin, id, "(", ")")
-  paste_filler(admin, id, "<", "a ", "a@x.com>", "bad_address")
-  paste_filler(admin, id, "", "&#39;", "a@x.com", "bad_address")
-  paste_filler(admin, id, "", "&#39;", "a", "no_address")
-  paste_filler(admin, id, "", "//:", "a@x.com", "bad_address")
-  paste_filler(admin, id, "", "//:", "a", "no_address")
-  paste_filler(admin, id, "", "www.:", "a@x.com", "name_too_long")
-  paste_filler(admin, id, "", "a<>", "a@x.com", "name_too_long")
+  check_long_lines(admin, id)
 
   // Fill the queue with people who have 50 offers each, and then give them all places at once.
   invited = paste(admin, id, 1, 0, 20)
