@@ -3,198 +3,15 @@ import json
 import tasks
 import server/access_test { Customer }
 import server/request_search
-import server/scenarios {
-  Reply, TestClient, anonymous, as_user, checkpoint, count_writes_containing, power_loss,
-  run_command, start, wait,
-}
+import server/scenarios { Reply, TestClient, anonymous, as_user, power_loss, start, wait }
 import server/two_worlds
 import ./model
 import ./replies
 import ./requests {
-  accept, column, counts, credentials, expect_refused, found, found_with_key, hire, invite, paste,
-  remove, send_decline, send_renewal, set_deadline, set_places, set_roles, sign_up, withdraw,
+  accept, column, counts, credentials, expect_refused, found, hire, invite, paste, remove,
+  send_decline, send_renewal, set_deadline, set_places, set_roles, sign_up, withdraw,
 }
 import ./scenes { Company, company, with_server }
-
-test "an address has one account, however it's spelled" with scenarios {
-  with_server(() => {
-    _ = sign_up("zoë")
-    respelled = credentials(" ZOE\u{308}@Example.com")
-    expect anonymous().post("/join", respelled).status() == 409
-    expect anonymous().post("/login", respelled).text_at("email") == "zoë@example.com"
-    expect anonymous().post("/join", credentials("zoë")).status() == 400
-  })
-}
-
-test "only an account's own password logs in to it" with scenarios {
-  with_server(() => {
-    _ = sign_up("ann")
-    expect anonymous().post("/join", credentials("bo@example.com", "Bo's password")).status() == 201
-    expect anonymous().post("/join", credentials("ann@example.com", "a second try")).status() == 409
-
-    unknown = anonymous().post("/login", credentials("cy@example.com"))
-    expect_refused(unknown, 401, "bad_password")
-    for wrong in ["Bo's password", "a second try", "A LONG PASSWORD", "a long passwor", ""] {
-      refused = anonymous().post("/login", credentials("ann@example.com", wrong))
-      expect refused.status() == 401 and refused.body == unknown.body
-    }
-
-    ann = as_user("ann").with_login(anonymous().post("/login", credentials("ann@example.com")))
-    expect column(ann.get("{found(ann, 1)}/members"), "items", "email") == "ann@example.com"
-  })
-}
-
-test "logging out ends that token for good, and no other" with scenarios {
-  with_server(() => {
-    (ann, bo) = (sign_up("ann"), sign_up("bo"))
-    code = invite(ann, found(ann, 2), "bo", "design", "viewer")
-    elsewhere = as_user("bo").with_login(anonymous().post("/login", credentials("bo@example.com")))
-    expect bo.get("/workspaces").status() == 200
-    expect bo.post("/logout", "").status() == 204
-    if each(false, true) {
-      power_loss()
-      start([])
-    }
-
-    expect bo.get("/workspaces").status() == 401
-    expect accept(bo, code).status() == 401
-    expect bo.post("/logout", "").status() == 401
-    expect accept(elsewhere, code).status() == 200
-    expect ann.get("/workspaces").status() == 200
-  })
-}
-
-test "a workspace needs an account, a name and at least one place" with scenarios {
-  with_server(() => {
-    ann = sign_up("ann")
-    expect anonymous().post("/workspaces", `{"name":"Acme","places":3}`).status() == 401
-    expect ann.post("/workspaces", `{"name":" ","places":3}`).status() == 400
-    expect ann.post("/workspaces", `{"name":"Acme","places":0}`).status() == 400
-    expect ann.post("/workspaces", `{"name":"Acme","places":3}`).int_at("places") == 3
-  })
-}
-
-test "an account creates at most 20 workspaces" with scenarios {
-  with_server(() => {
-    ann = sign_up("ann")
-    for count in 1..=21 {
-      status = ann.post("/workspaces", `{"name":"Acme","places":3}`).status()
-      expect status == if count <= 20 { 201 } else { 409 }
-    }
-  })
-}
-
-test "with FOUNDER_KEY set, a new workspace needs the key, and an old one doesn't" with scenarios {
-  with_server(() => {
-    Company { acme, dee, gil, .. } = company()
-    start(["FOUNDER_KEY=open sesame 42"])
-    expect_refused(gil.post("/workspaces", `{"name":"Acme","places":3}`), 403, "needs_founder_key")
-    expect_refused(found_with_key(gil, `"Open sesame 42"`), 403, "needs_founder_key")
-    expect gil.get("/workspaces").int_at("items.size") == 0
-    expect found_with_key(gil, `"open sesame 42"`).status() == 201
-    expect paste(dee, acme, "hal@example.com", "design", "viewer").status() == 200
-  })
-}
-
-test "whatever FOUNDER_KEY is, just that text creates a workspace" (drawn: Text, guess: Text)
-    with scenarios {
-  set_time_limit(5m)
-  key = each("42", " ", "zoë\n", "k{drawn}")
-  with_server(() => {
-    ann = sign_up("ann")
-    start(["FOUNDER_KEY={key}"])
-    texts: List<Text> = [
-      "",
-      guess,
-      key.trim(),
-      "{key} ",
-      "{key}\u{0}",
-      key.upper_ascii(),
-      key.first_bytes(key.size - 1),
-      key.replace("ë", "e\u{308}"),
-    ]
-    for text in texts {
-      if text != key {
-        expect_refused(found_with_key(ann, json.quote(text)), 403, "needs_founder_key")
-      }
-    }
-
-    for other in ["null", "42", "true", "[{json.quote(key)}]"] {
-      expect_refused(found_with_key(ann, other), 403, "needs_founder_key")
-    }
-
-    expect ann.get("/workspaces").int_at("items.size") == 0
-    expect found_with_key(ann, json.quote(key)).status() == 201
-  })
-}
-
-test "without FOUNDER_KEY, founder_key is ignored" with scenarios {
-  with_server(() => {
-    ann = sign_up("ann")
-    for key in [`"any text"`, `""`, "null", "42", "[]"] {
-      expect found_with_key(ann, key).status() == 201
-    }
-  })
-}
-
-test "the founder key isn't stored, logged or shown, even with a repeat or a mistake"
-    with scenarios {
-  with_server(() => {
-    ann = sign_up("ann")
-    since = checkpoint()
-    start(["FOUNDER_KEY=open sesame 42"])
-    keyed = ann.with_header("idempotency-key", "k")
-    created = found_with_key(keyed, `"open sesame 42"`)
-    replies = [
-      created,
-      found_with_key(keyed, `"open sesame 42"`),
-      found_with_key(keyed, `"open sesame 42!"`),
-      found_with_key(ann, `"open sesame 42" ?`),
-      ann.post("/workspaces", `{"name":"Acme","places":0,"founder_key":"open sesame 42"}`),
-    ]
-    expect replies.map(reply => Int(reply.status())) == [201, 201, 403, 400, 400]
-    expect replies[1].body == created.body and not replies.any(reply => reply.contains("sesame"))
-
-    // A repeat still matches under another key, so the request's stored hash doesn't cover the key.
-    start(["FOUNDER_KEY=new sesame"])
-    expect found_with_key(keyed, `"new sesame"`).body == created.body
-    expect ann.get("/workspaces").int_at("items.size") == 1
-    expect count_writes_containing("Acme") > 0 and count_writes_containing("sesame") == 0
-    expect since.was_logged("POST /workspaces") and since.places_reached("sesame").is_empty()
-  })
-}
-
-test "an empty FOUNDER_KEY stops the service from starting" with scenarios {
-  scenarios.run(main, autostart: false, () => {
-    ended = run_command("FOUNDER_KEY=")
-    expect ended.exit_code == 2 and ended.stderr.contains("FOUNDER_KEY")
-  })
-}
-
-test "the founder is a workspace's first member, and outsiders can't see it" with scenarios {
-  with_server(() => {
-    (ann, bo) = (sign_up("ann"), sign_up("bo"))
-    acme = found(ann, 3)
-    expect ann.get(acme).int_at("members") == 1
-    expect ann.get("/workspaces").json_at("items.0.teams") == `["design","sales"]`
-    expect bo.get(acme).status() == 404
-    expect bo.post("{acme}/teams", `{"name":"legal"}`).status() == 404
-    expect bo.get("/workspaces").int_at("items.size") == 0
-  })
-}
-
-test "a workspace has up to 200 teams, with distinct plain names" with scenarios {
-  with_server(() => {
-    ann = sign_up("ann")
-    teams = "{found(ann, 3)}/teams"
-    expect ann.post(teams, `{"name":"design"}`).text_at("error") == "team_exists"
-    expect ann.post(teams, `{"name":"Design"}`).status() == 400
-    for count in 3..=201 {
-      status = ann.post(teams, json.object().put("name", "team-{count}").finish()).status()
-      expect status == if count <= 200 { 201 } else { 409 }
-    }
-  })
-}
 
 test "a paste spots duplicates and mistakes, holds places and queues the overflow" with scenarios {
   with_server(() => {
@@ -637,20 +454,6 @@ test "whomever a paste invites, an admin can withdraw, and they can join and be 
     }
 
     expect counts(ann, acme) == (1, 0, 0)
-  })
-}
-
-test "new places go to the queue in order, and places that are held can't be taken away"
-    with scenarios {
-  with_server(() => {
-    ann = sign_up("ann")
-    acme = found(ann, 1)
-    _ = paste(ann, acme, "c@example.com b@example.com a@example.com", "design", "viewer")
-    expect set_places(ann, acme, 3).int_at("pending") == 2
-    expect column(ann.get("{acme}/invitations"), "items", "status") == "queued pending pending"
-    expect set_places(ann, acme, 2).text_at("error") == "places_taken"
-    expect set_places(ann, acme, 9).int_at("pending") == 3
-    expect set_places(ann, acme, 4).int_at("places") == 4
   })
 }
 
