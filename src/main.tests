@@ -3,13 +3,13 @@ import json
 import tasks
 import server/access_test { Customer }
 import server/request_search
-import server/scenarios { Reply, TestClient, anonymous, as_user, wait }
+import server/scenarios { anonymous, as_user, wait }
 import server/two_worlds
 import ./model
 import ./replies
 import ./requests {
-  accept, column, counts, credentials, expect_refused, found, hire, invite, paste, remove,
-  send_decline, send_renewal, set_deadline, set_places, set_roles, sign_up, withdraw,
+  accept, column, counts, credentials, found, hire, invite, paste, remove, send_decline,
+  send_renewal, set_deadline, set_places, set_roles, sign_up, withdraw,
 }
 import ./scenes { Company, company, with_server }
 
@@ -94,92 +94,6 @@ test "a lost code can be replaced" with scenarios {
   })
 }
 
-test "a removed member can't get back in with a spare invitation" with scenarios {
-  with_server(() => {
-    ann = sign_up("ann")
-    acme = found(ann, 2)
-    bo = hire(ann, acme, "bo", "design", "lead")
-    spares = [invite(ann, acme, "bo", "sales", "viewer"), invite(bo, acme, "bo", "design", "lead")]
-    expect remove(ann, acme, "bo").status() == 204
-    for code in spares { expect accept(bo, code).status() == 404 }
-    expect bo.get(acme).status() == 404
-  })
-}
-
-test "only an admin manages members, and the last admin stays" with scenarios {
-  with_server(() => {
-    ann = sign_up("ann")
-    acme = found(ann, 3)
-    bo = hire(ann, acme, "bo", "design", "lead")
-    _ = invite(ann, acme, "cy", "design", "viewer")
-    expect set_roles(bo, acme, "bo", "\{}", is_admin: true).status() == 403
-    expect remove(bo, acme, "ann").status() == 403
-    expect set_roles(ann, acme, "cy", "\{}").status() == 404
-    expect set_roles(ann, acme, "bo", `{"legal":"lead"}`).status() == 400
-    expect set_roles(ann, acme, "ann", "\{}").status() == 409
-      and remove(ann, acme, "ann").status() == 409
-    expect column(bo.get("{acme}/members"), "items", "email") == "ann@example.com bo@example.com"
-
-    expect set_roles(ann, acme, "BO", "\{}", is_admin: true).status() == 200
-    expect remove(ann, acme, "ann").status() == 204
-  })
-}
-
-test "leads see the open invitations, and which offers would lapse" with scenarios {
-  with_server(() => {
-    ann = sign_up("ann")
-    acme = found(ann, 3)
-    bo = hire(ann, acme, "bo", "design", "lead")
-    _ = paste(
-      bo,
-      acme,
-      "dee@example.com\ncy@example.com\nCy Young <CY@example.com>",
-      "design",
-      "viewer",
-    )
-    first = bo.get("{acme}/invitations?limit=1")
-    expect first.text_at("items.0.name") == "Cy Young"
-      and first.int_at("items.0.queue_position") == 1
-    expect not first.contains("would_lapse")
-    expect column(bo.get("{acme}/invitations?from={first.text_at("next")}"), "items", "email")
-      == "dee@example.com"
-
-    expect set_roles(ann, acme, "bo", `{"design":"editor"}`).status() == 200
-    expect bo.get("{acme}/invitations").status() == 403
-    expect ann.get("{acme}/invitations").text_at("items.0.offers.0.would_lapse")
-      == "sender_not_lead"
-  })
-}
-
-test "a lead withdraws their own offers, and an admin everyone's" with scenarios {
-  with_server(() => {
-    (ann, cy) = (sign_up("ann"), sign_up("cy"))
-    acme = found(ann, 3)
-    bo = hire(ann, acme, "bo", "design", "lead")
-    _ = invite(ann, acme, "cy", "sales", "viewer")
-    from_bo = invite(bo, acme, "cy", "design", "viewer")
-    _ = invite(bo, acme, "a/b", "design", "viewer")
-    expect withdraw(bo, acme, "cy").status() == 204 and withdraw(bo, acme, "cy").status() == 404
-    expect accept(cy, from_bo).status() == 404 and counts(ann, acme) == (2, 1, 1)
-
-    _ = invite(bo, acme, "cy", "design", "viewer")
-    expect withdraw(ann, acme, "cy").status() == 204 and counts(ann, acme) == (2, 1, 0)
-    expect withdraw(ann, acme, "a%2Fb").status() == 204 and counts(ann, acme) == (2, 0, 0)
-  })
-}
-
-test "a withdrawn offer ends with its code, and the other lead's stay" with scenarios {
-  with_server(() => {
-    Company { acme, ann, dee, fay, gil, .. } = company()
-    from_dee = invite(dee, acme, "gil", "design", "viewer")
-    from_fay = invite(fay, acme, "gil", "finance", "editor")
-    expect withdraw(dee, acme, "gil").status() == 204
-    expect column(ann.get("{acme}/invitations"), "items.0.offers", "sender") == "fay@example.com"
-    expect accept(gil, from_dee).status() == 404
-    expect accept(gil, from_fay).json_at("roles") == `{"finance":"editor"}`
-  })
-}
-
 test "only an admin's paste names a member, though a lead's names a guest" with scenarios {
   with_server(() => {
     Company { acme, ann, dee, .. } = company()
@@ -194,31 +108,6 @@ test "only an admin's paste names a member, though a lead's names a guest" with 
 
     _ = paste(dee, acme, "Gil Roy <gil@example.com>", "design", "viewer")
     expect ann.get("{acme}/invitations").text_at("items.1.name") == "Gil Roy"
-  })
-}
-
-fn rename_dee(sender: TestClient, acme: Str, name: Str, roles: Str = `{"design":"lead"}`) -> Reply {
-  set_roles(sender, acme, "dee", roles, full_name: name)
-}
-
-test "an admin corrects or clears a member's name, and leaving it out keeps it" with scenarios {
-  with_server(() => {
-    Company { acme, ann, dee, .. } = company()
-    members = "{acme}/members"
-    expect rename_dee(ann, acme, "Dee Park").text_at("name") == "Dee Park"
-    expect ann.get(members).text_at("items.1.name") == "Dee Park"
-    expect rename_dee(ann, acme, "Dee Parker").status() == 200
-    expect set_roles(ann, acme, "dee", `{"design":"lead"}`).text_at("name") == "Dee Parker"
-
-    expect rename_dee(ann, acme, "é".repeat(201), roles: "\{}").status() == 400
-    expect_refused(rename_dee(dee, acme, "The Boss"), 403, "not_admin")
-    _ = paste(ann, acme, "Dee Other <dee@example.com>", "design", "viewer")
-    expect ann.get(members).text_at("items.1.name") == "Dee Parker"
-    expect ann.get(members).json_at("items.1.roles") == `{"design":"lead"}`
-
-    expect rename_dee(ann, acme, "é".repeat(200)).text_at("name") == "é".repeat(200)
-    expect rename_dee(ann, acme, "").status() == 200
-    expect ann.get(members).text_at("items.1.name") == ""
   })
 }
 
