@@ -1,9 +1,9 @@
-import json
 import tasks
 import server/scenarios { TestClient, becomes_true, kill, send_sigterm, start, wait }
 import ./replies
 import ./requests {
-  accept, column, counts, deadline_of, expect_refused, invite, paste, set_deadline, withdraw,
+  accept, column, counts, deadline_of, expect_refused, found, invite, numbered_guests, paste,
+  set_deadline, sign_up, withdraw,
 }
 import ./scenes { Company, at, company, just_before, today, with_exact_times, with_server }
 
@@ -178,6 +178,29 @@ test "with nobody queued, a guest who is invited again has a place and a whole n
     expect again.text_at("entries.0.expires_at") == today("11:00:01")
     expect accept(gil, first_code).status() == 404
     expect accept(gil, again.text_at("entries.0.code")).json_at("roles") == `{"design":"viewer"}`
+  })
+}
+
+test "an expired guest's offers are listed as they were made, and stay if the queue is full" {
+  with_exact_times(() => {
+    ann = sign_up("ann")
+    acme = found(ann, 2, ["design", "finance"])
+    expect set_deadline(ann, acme, 1).status() == 200
+    code = invite(ann, acme, "gil", "finance", "editor")
+    _ = paste(ann, acme, "gil@example.com", "design", "viewer")
+    wait(12s)
+    expired = ann.get("{acme}/expired")
+    expect column(expired, "items.0.offers", "team") == "finance design"
+
+    expect set_deadline(ann, acme, 0).status() == 200
+    for list in ["hal@example.com", numbered_guests(1, 1_000), numbered_guests(1_001, 2_000)] {
+      expect paste(ann, acme, list, "design", "viewer").status() == 200
+    }
+
+    twice = paste(ann, acme, "gil@example.com\ngil@example.com", "design", "viewer")
+    expect column(twice, "entries", "result") == "queue_full duplicate"
+    expect counts(ann, acme) == (1, 1, 2_000) and ann.get("{acme}/expired").body == expired.body
+    expect_refused(accept(sign_up("gil"), code), 410, "expired")
   })
 }
 

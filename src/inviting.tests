@@ -5,7 +5,9 @@ import server/saved_state
 import server/scenarios { anonymous, as_user, start }
 import ./main
 import ./replies
-import ./requests { accept, column, counts, credentials, found, hire, send_decline, sign_up }
+import ./requests {
+  accept, column, counts, credentials, found, hire, send_decline, send_paste, sign_up,
+}
 import ./scenes { Company, company, with_server }
 
 with scenarios
@@ -106,6 +108,56 @@ test "a person has at most 50 open offers" {
         .text_at("entries.0.result")
       expect (result == "too_many_offers") == (count == 51)
     }
+  })
+}
+
+// The teams from t{first} to t{last}.
+fn teams(first: Int, last: Int) -> List<Text> {
+  List.filled_by<Text>(last - first + 1, at => "t{first + at}")
+}
+
+fn as_viewer_in(chosen: [Text]) -> Map<Text, Text> { Map.of(chosen, team => (team, "viewer")) }
+
+test "someone who would have too many offers gets no offer, code or name from that paste" {
+  with_server(() => {
+    ann = sign_up("ann")
+    acme = found(ann, 3, teams(1, 51))
+    pasted = [
+      ("gil@example.com", teams(1, 21), false),
+      ("gil@example.com", teams(1, 20), false),
+      ("gil@example.com", teams(21, 40), false),
+      ("Gil Roy <gil@example.com>\nhal@example.com", teams(41, 51), true),
+    ].map(((list, chosen, new_codes)) => {
+      send_paste(ann, acme, requests.Paste { list, roles: as_viewer_in(chosen), new_codes })
+    })
+
+    expect pasted.map(reply => Int(reply.status())) == [400, 200, 200, 200]
+    entries = json.decode_strict<replies.Pasted>(pasted[3].body).entries
+    expect entries[0] == replies.Entry {
+      line: 1,
+      text: "Gil Roy gil@example.com",
+      result: "too_many_offers",
+      email: "gil@example.com",
+    }
+
+    expect entries[1].result == "invited"
+    expect ann.get("{acme}/invitations").text_at("items.0.name") == ""
+    report = accept(sign_up("gil"), pasted[1].text_at("entries.0.code"))
+    expect json.decode_strict<replies.Report>(report.body).roles == as_viewer_in(teams(1, 40))
+  })
+}
+
+test "an entry whose name is too long isn't the first of its address" {
+  with_server(() => {
+    ann = sign_up("ann")
+    acme = found(ann, 3)
+    list = "{"a".repeat(201)} <gil@x.com>\nGil Roy <gil@x.com>"
+    pasted = requests.paste(ann, acme, list, "design", "viewer")
+    entries = json.decode_strict<replies.Pasted>(pasted.body).entries
+    expect entries[0].result == "name_too_long" and entries[0].email is none
+    expect entries[0].code is none
+    expect entries[1].result == "invited" and entries[1].code is not none
+    expect ann.get("{acme}/invitations").text_at("items.0.name") == "Gil Roy"
   })
 }
 

@@ -59,3 +59,19 @@ test "an admin corrects or clears a member's name, and leaving it out keeps it" 
     expect ann.get(members).text_at("items.1.name") == ""
   })
 }
+
+test "a null name is left out, a correction is stored as it's sent, and a paste fills a cleared one" {
+  with_server(() => {
+    ann = sign_up("ann")
+    acme = found(ann, 3)
+    pasted = requests.paste(ann, acme, "Dee Park <dee@example.com>", "design", "viewer")
+    expect accept(sign_up("dee"), pasted.text_at("entries.0.code")).status() == 200
+    unnamed = `{"is_admin":false,"roles":{"design":"viewer"},"name":null}`
+    expect ann.put("{acme}/members/dee@example.com", unnamed).text_at("name") == "Dee Park"
+    expect rename_dee(ann, acme, "  Dee  P. ").text_at("name") == "  Dee  P. "
+
+    expect rename_dee(ann, acme, "").status() == 200
+    _ = requests.paste(ann, acme, "Dee Parker <dee@example.com>", "design", "viewer")
+    expect ann.get("{acme}/members").text_at("items.1.name") == "Dee Parker"
+  })
+}

@@ -1,5 +1,7 @@
 import server/scenarios
-import ./requests { accept, column, counts, found, hire, invite, paste, set_roles, sign_up }
+import ./requests {
+  accept, column, counts, found, hire, invite, numbered_guests, paste, set_roles, sign_up,
+}
 import ./scenes { Company, company, with_server }
 
 with scenarios
@@ -27,6 +29,20 @@ test "leads see the open invitations, and which offers would lapse" {
     expect bo.get("{acme}/invitations").status() == 403
     expect ann.get("{acme}/invitations").text_at("items.0.offers.0.would_lapse")
       == "sender_not_lead"
+  })
+}
+
+test "a page has 50 items, unless its limit says 1 to 200" {
+  with_server(() => {
+    ann = sign_up("ann")
+    acme = found(ann, 3)
+    _ = paste(ann, acme, numbered_guests(10, 60), "design", "viewer")
+    first = ann.get("{acme}/invitations")
+    expect first.int_at("items.size") == 50
+    last = ann.get("{acme}/invitations?from={first.text_at("next")}")
+    expect column(last, "items", "email") == "g60@x.com" and last.json_at("next") == "null"
+    expect [200, 0, 201].map(limit => Int(ann.get("{acme}/invitations?limit={limit}").status()))
+      == [200, 400, 400]
   })
 }
 

@@ -164,6 +164,11 @@ test "stray quotes don't hide a person inside a name" {
   expect addresses(list) == ["b@x.com", "c@x.com"]
 }
 
+test "two stray quotes can pass for a quoted name, and hide someone whose address has no @" {
+  expect results("'t Hooft <hooft.x.com>, James' <james@x.com>")
+    == ["t Hooft <hooft.x.com>, James=james@x.com"]
+}
+
 test "an apostrophe inside an address stays" {
   expect results("Pat O'Neil <o'neil@x.com>") == ["Pat O'Neil=o'neil@x.com"]
 }
@@ -286,6 +291,20 @@ test "a mistyped address isn't cut down to someone else's" {
   ) == ["bad_address"]
 
   expect results("Gil Roy <gil,roy@x.com>, Hal <hal@x.com>") == ["bad_address", "Hal=hal@x.com"]
+}
+
+test "a refused entry shows its words, with the mistake in them" {
+  list = "Gil Roy <gil. roy@x.com>\npat.o&#39;neil@x.com\nIda Wu <ida.x.com>"
+  expect results(list, with_text: true) == [
+    "bad_address: Gil Roy gil. roy@x.com",
+    "bad_address: pat.o&#39;neil@x.com",
+    "no_address: Ida Wu ida.x.com",
+  ]
+}
+
+test "a sign that divides words, but that an address can have, doesn't split a bracketed one" {
+  typed = each("gil|roy@x.com", "gil\{r}oy@x.com")
+  expect results("Gil <{typed}>") == ["Gil={typed}"]
 }
 
 test "untidy brackets and columns don't spoil a whole address" {

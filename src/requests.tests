@@ -11,18 +11,23 @@ pub fn sign_up(name: Str) -> TestClient {
   as_user(name).with_login(anonymous().post("/join", credentials("{name}@example.com")))
 }
 
-// Creates a workspace with the teams "design" and "sales", and returns its path.
-pub fn found(admin: TestClient, places: Int) -> Text {
+// Creates a workspace with these teams, and returns its path.
+pub fn found(admin: TestClient, places: Int, teams: [Text] = ["design", "sales"]) -> Text {
   created = admin.post(
     "/workspaces",
     json.object().put("name", "{admin.name}'s").put("places", places).finish(),
   )
   path = "/workspaces/{created.text_at("id")}"
-  for team in ["design", "sales"] {
+  for team in teams {
     expect admin.post("{path}/teams", json.object().put("name", team).finish()).status() == 201
   }
 
   path
+}
+
+// The addresses from g{first}@x.com to g{last}@x.com, a line each.
+pub fn numbered_guests(first: Int, last: Int) -> Text {
+  List.filled_by<Text>(last - first + 1, at => "g{first + at}@x.com").join("\n")
 }
 
 // `key` is JSON, so that it needn't be text.

@@ -41,8 +41,7 @@ pub data Company {
 // Hal have accounts, but aren't members.
 pub fn company(places: Int = 4, period: Int = 0) -> Company {
   ann = sign_up("ann")
-  acme = found(ann, places)
-  expect ann.post("{acme}/teams", `{"name":"finance"}`).status() == 201
+  acme = found(ann, places, ["design", "sales", "finance"])
   dee = hire(ann, acme, "dee", "design", "lead")
   fay = hire(ann, acme, "fay", "finance", "lead")
   if period > 0 { expect set_deadline(ann, acme, period).status() == 200 }

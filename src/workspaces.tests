@@ -14,6 +14,22 @@ test "a workspace needs an account, a name and at least one place" {
   })
 }
 
+test "a workspace has up to 10,000 places and 100 characters, and a team's name has 1 to 40" {
+  with_server(() => {
+    ann = sign_up("ann")
+    for (length, places, status) in [(100, 10_000, 201), (101, 10_000, 400), (100, 10_001, 400)] {
+      body = json.object().put("name", "é".repeat(length)).put("places", places).finish()
+      expect Int(ann.post("/workspaces", body).status()) == status
+    }
+
+    teams = "{found(ann, 3)}/teams"
+    for (length, status) in [(40, 201), (0, 400), (41, 400)] {
+      body = json.object().put("name", "a".repeat(length)).finish()
+      expect Int(ann.post(teams, body).status()) == status
+    }
+  })
+}
+
 test "an account creates at most 20 workspaces" {
   with_server(() => {
     ann = sign_up("ann")
