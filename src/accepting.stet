@@ -26,7 +26,7 @@ data Report is Json {
 
 fn accept_code(caller: SignedIn<Text>, request: Request, sent: Acceptance) -> Response {
   database.write(request, caller, (state, tx) => {
-    guest = access.guest(state, tx.user_id, sent.code, tx.now)
+    guest = access.code_holder(state, tx.user_id, sent.code, tx.now)
     (id, address) = (guest.workspace_id, guest.address)
     if places.queue_position(state, id, state.person(id, address).standing) is some(position) {
       fail error.conflict("You're number {position} in the queue. Keep your code.", code: "queued")
@@ -132,14 +132,18 @@ fn accept(edit state: State, id: Str, guest: Address, code_sender: Address) -> L
   // A guest who is still pending keeps their deadline, and one who has joined has none.
   claim state.deadlines.differs_only_at(old state.deadlines, (id, guest))
   claim state.deadlines.row((id, guest))
-    == if state.has_pending((id, guest)) { (old state).deadlines.row((id, guest)) } else { none }
+    == if state.spec_is_pending((id, guest)) {
+      (old state).deadlines.row((id, guest))
+    } else {
+      none
+    }
 
   var person = state.person(id, guest)
   held = person.membership() else Membership {}
-  standing = person.invitation.offers.filter(offer => state.lapse(id, offer) is none)
-  has_own_offer = standing.any(offer => offer.sender == code_sender)
+  unlapsed = person.invitation.offers.filter(offer => state.lapse(id, offer) is none)
+  has_own_offer = unlapsed.any(offer => offer.sender == code_sender)
   authority = state.membership(id, code_sender)
-  opened = standing.filter(offer => has_own_offer and offers.lapse(authority, offer.team) is none)
+  opened = unlapsed.filter(offer => has_own_offer and offers.lapse(authority, offer.team) is none)
   raised = offers.honor(held, opened)
   verdicts = person.invitation.offers.map(offer => {
     outcome = offers.outcome(offer, state.lapse(id, offer), opened.has(offer), held, raised)
@@ -147,7 +151,7 @@ fn accept(edit state: State, id: Str, guest: Address, code_sender: Address) -> L
   })
 
   if has_own_offer { person.standing = :member(raised) }
-  person.invitation.retain(offer => standing.has(offer) and not opened.has(offer))
+  person.invitation.retain(offer => unlapsed.has(offer) and not opened.has(offer))
   state.save_person(id, guest, person)
   verdicts
 }

@@ -1,6 +1,6 @@
 import tasks
 import server/scenarios { power_loss, start }
-import ./requests { column, counts, found, hire, invite, paste, remove, set_roles, sign_up }
+import ./requests { column, counts, found, hire, invite, paste, remove, update_member, sign_up }
 import ./scenes { Company, company, with_server }
 
 with scenarios
@@ -62,7 +62,7 @@ test "offers lapse if their senders were demoted or have left" {
     from_bo = invite(bo, acme, "dee", "design", "lead")
     _ = invite(cy, acme, "dee", "sales", "editor")
     from_ann = invite(ann, acme, "dee", "design", "viewer")
-    expect set_roles(ann, acme, "bo", `{"design":"editor"}`).status() == 200
+    expect update_member(ann, acme, "bo", `{"design":"editor"}`).status() == 200
     expect remove(cy, acme, "cy").status() == 204
 
     dee = sign_up("dee")
@@ -81,7 +81,7 @@ test "if every offer lapses, the place goes to the front of the queue" {
     from_bo = invite(bo, acme, "cy", "design", "editor")
     (first, second) =
       (invite(ann, acme, "zed", "sales", "viewer"), invite(ann, acme, "dee", "sales", "viewer"))
-    expect set_roles(ann, acme, "bo", "\{}").status() == 200
+    expect update_member(ann, acme, "bo", "\{}").status() == 200
 
     expect requests.accept(sign_up("cy"), from_bo).json_at("is_member") == "false"
     expect requests.accept(sign_up("dee"), second).contains("number 1")
@@ -174,11 +174,11 @@ test "a guest's second code takes no further place, and doesn't wait" {
 test "a code stops opening a team's offers when its sender stops leading it" {
   with_server(() => {
     Company { acme, ann, dee, fay, gil, .. } = company()
-    expect set_roles(ann, acme, "dee", `{"design":"lead","finance":"lead"}`).status() == 200
+    expect update_member(ann, acme, "dee", `{"design":"lead","finance":"lead"}`).status() == 200
     from_dee = invite(dee, acme, "gil", "design", "viewer")
     _ = paste(dee, acme, "gil@example.com", "finance", "viewer")
     from_fay = invite(fay, acme, "gil", "finance", "editor")
-    expect set_roles(ann, acme, "dee", `{"design":"lead"}`).status() == 200
+    expect update_member(ann, acme, "dee", `{"design":"lead"}`).status() == 200
     expect column(requests.accept(gil, from_dee), "offers", "outcome")
       == "granted sender_not_lead needs_own_code"
     expect column(ann.get("{acme}/invitations"), "items.0.offers", "sender") == "fay@example.com"
@@ -215,7 +215,7 @@ test "a demotion that races two acceptances falls before or after the one that c
     code = invite(hire(ann, acme, "bo", "design", "lead"), acme, "cy", "design", "editor")
     _ = invite(ann, acme, "dee", "sales", "viewer")
     replies = simulate(only: [], () => tasks.map_index(3, at => {
-      if at < 2 { requests.accept(cy, code) } else { set_roles(ann, acme, "bo", "\{}") }
+      if at < 2 { requests.accept(cy, code) } else { update_member(ann, acme, "bo", "\{}") }
     }))
 
     expect replies.map(reply => Int(reply.status())).sorted() == [200, 200, 404]

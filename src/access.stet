@@ -1,4 +1,4 @@
-// Who may do what. Every route about a workspace starts from a Viewer or a Guest.
+// Who may do what. Every route about a workspace starts from a Member or a CodeHolder.
 import error
 import ./address { Address }
 import ./codes
@@ -7,45 +7,45 @@ import ./roles { Membership, Role, Team }
 import ./state { State }
 
 // A current member of one workspace. It can't be saved, so each read or change makes its own.
-pub check Viewer {
+pub check Member {
   pub readonly workspace_id: Text,
   pub readonly address: Address,
   membership: Membership,
 }
 
 // Anyone else gets 404, as if the workspace didn't exist.
-pub fn member(state: State, user_id: Str, workspace_id: Str) -> Viewer {
+pub fn member(state: State, user_id: Str, workspace_id: Str) -> Member {
   address = state.address_of(user_id)
   membership = error.found(state.membership(workspace_id, address))
-  Viewer { workspace_id, address, membership }
+  Member { workspace_id, address, membership }
 }
 
-pub fn admin(state: State, user_id: Str, workspace_id: Str) -> Viewer {
-  viewer = member(state, user_id, workspace_id)
-  if not viewer.membership.is_admin {
+pub fn admin(state: State, user_id: Str, workspace_id: Str) -> Member {
+  caller = member(state, user_id, workspace_id)
+  if not caller.membership.is_admin {
     fail error.forbidden("Only an admin can do that.", code: "not_admin")
   }
 
-  viewer
+  caller
 }
 
-pub fn lead_or_admin(state: State, user_id: Str, workspace_id: Str) -> Viewer {
-  viewer = member(state, user_id, workspace_id)
-  if not (viewer.membership.is_admin or viewer.membership.roles.any((_, role) => role == :lead)) {
+pub fn lead_or_admin(state: State, user_id: Str, workspace_id: Str) -> Member {
+  caller = member(state, user_id, workspace_id)
+  if not (caller.membership.is_admin or caller.membership.roles.any((_, role) => role == :lead)) {
     fail error.forbidden("Only a lead or an admin can do that.", code: "not_lead")
   }
 
-  viewer
+  caller
 }
 
-pub fn Viewer.is_admin(self) -> Bool { @membership.is_admin }
+pub fn Member.is_admin(self) -> Bool { @membership.is_admin }
 
-pub fn Viewer.may_withdraw(self, offer: Offer) -> Bool {
+pub fn Member.may_withdraw(self, offer: Offer) -> Bool {
   @membership.is_admin or offer.sender == @address
 }
 
 // Fails unless the sender may make every one of these offers.
-pub fn make_offers(state: State, sender: Viewer, choice: Map<Team, Role>) -> List<Offer> {
+pub fn make_offers(state: State, sender: Member, choice: Map<Team, Role>) -> List<Offer> {
   state.workspace(sender.workspace_id).check_teams(choice)
   if choice.any((team, _) => offers.lapse(sender.membership, team) is not none) {
     fail error.forbidden("Only a team's leads and the admins can invite to it.", code: "not_lead")
@@ -55,7 +55,7 @@ pub fn make_offers(state: State, sender: Viewer, choice: Map<Team, Role>) -> Lis
 }
 
 // Someone who has shown both the invited account and a code of its invitation.
-pub check Guest {
+pub check CodeHolder {
   pub readonly workspace_id: Text,
   pub readonly address: Address,
   pub readonly code_sender: Address,
@@ -63,13 +63,13 @@ pub check Guest {
 
 // A code that's wrong, used up or meant for someone else gets the same 404. One that has expired
 // gets 410.
-pub fn guest(state: State, user_id: Str, code: Str, now: Moment) -> Guest {
+pub fn code_holder(state: State, user_id: Str, code: Str, now: Moment) -> CodeHolder {
   claim if succeeds {
     state.addresses.row(user_id) == result.address
       and state.people.row((result.workspace_id, result.address))?.invitation.codes
           .get(result.code_sender)
         == codes.hash(code)
-      and not state.has_overdue((result.workspace_id, result.address), now)
+      and not state.spec_is_overdue((result.workspace_id, result.address), now)
   }
 
   (workspace_id, address) = (codes.workspace_id(code), state.address_of(user_id))
@@ -81,5 +81,5 @@ pub fn guest(state: State, user_id: Str, code: Str, now: Moment) -> Guest {
     fail error.new(410, "This invitation has expired. Ask for a new one.", code: "expired")
   }
 
-  Guest { workspace_id, address, code_sender }
+  CodeHolder { workspace_id, address, code_sender }
 }

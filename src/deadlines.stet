@@ -4,7 +4,7 @@ import json { Json }
 import time { Timestamp }
 import server/http { Request, Response, SignedIn }
 import server/verbs { Verbs }
-import ./access { Viewer }
+import ./access { Member }
 import ./address { Address }
 import ./places
 import ./state { database, Period, State, Workspace }
@@ -24,8 +24,8 @@ spec fn only_follows_period(before: State, after: State, id: Str, now: Moment) -
   every key: (Text, Address) {
     after.deadlines.row(key) == before.deadlines.row(key)
       or (key.0 == id
-        and before.has_pending(key)
-        and not before.has_overdue(key, now)
+        and before.spec_is_pending(key)
+        and not before.spec_is_overdue(key, now)
         and (before.deadlines.row(key) is none or after.deadlines.row(key) is none)
         and after.workspaces.row(id) is some(workspace)
         and workspace.is_whole_period(after.deadlines.row(key), now))
@@ -64,17 +64,17 @@ fn renew_guest(caller: SignedIn<Text>, request: Request, id: Str, sent: Renewal)
 }
 
 // Gives a pending guest a whole period from now, unless they have longer. Returns their deadline.
-fn renew(edit state: State, viewer: Viewer, address: Address, now: Moment) -> Moment {
-  id = viewer.workspace_id
+fn renew(edit state: State, member: Member, address: Address, now: Moment) -> Moment {
+  id = member.workspace_id
   offers = error.found(state.people.get((id, address))).invitation.offers
   may_renew = offers.any(offer => {
-    viewer.is_admin() or (offer.sender == viewer.address and state.lapse(id, offer) is none)
+    member.is_admin() or (offer.sender == member.address and state.lapse(id, offer) is none)
   })
 
   if not may_renew or state.is_overdue((id, address), now) { fail error.not_found() }
   current = state.deadlines.get((id, address))
     else fail error.conflict("That person has no deadline.", code: "no_deadline")
-  if not viewer.is_admin() and places.queue_length(state, id) > 0 {
+  if not member.is_admin() and places.queue_length(state, id) > 0 {
     fail error.conflict("Only an admin can renew while others are queued.", code: "others_waiting")
   }
 

@@ -2,7 +2,7 @@ import server/scenarios { wait }
 import ./state { Person }
 import ./requests {
   accept, column, counts, deadline_of, expect_refused, invite, paste, remove, send_renewal,
-  set_deadline, set_places, set_roles, sign_up, withdraw,
+  set_deadline, set_places, update_member, sign_up, withdraw,
 }
 import ./scenes { Company, at, company, just_before, today, with_exact_times }
 
@@ -92,7 +92,7 @@ test "a sender renews a guest while nobody waits, and an admin at any time befor
     expect set_deadline(ann, acme, 60).status() == 200
     expect send_renewal(ann, acme, "gil").text_at("expires_at") == today("10:40:00")
 
-    expect set_roles(ann, acme, "dee", "\{}").status() == 200
+    expect update_member(ann, acme, "dee", "\{}").status() == 200
     expect send_renewal(dee, acme, "gil").status() == 404
     at("10:40:00")
     expect send_renewal(ann, acme, "gil").status() == 404

@@ -2,7 +2,7 @@
 import json { Json }
 import server/http { Request, Response, SignedIn }
 import server/verbs { Verbs }
-import ./access { Guest }
+import ./access { CodeHolder }
 import ./address { Address }
 import ./places
 import ./roles { Role, Team }
@@ -18,7 +18,7 @@ data Report is Json { workspace_id: Text, offers: List<OfferView> }
 
 fn decline_code(caller: SignedIn<Text>, request: Request, sent: Decline) -> Response {
   database.write(request, caller, (state, tx) => {
-    guest = access.guest(state, tx.user_id, sent.code, tx.now)
+    guest = access.code_holder(state, tx.user_id, sent.code, tx.now)
     ended = decline(edit state, guest)
     places.fill(edit state, guest.workspace_id, tx.now)
     http.json_of(200, Report { workspace_id: guest.workspace_id, offers: ended })
@@ -29,7 +29,7 @@ fn decline_code(caller: SignedIn<Text>, request: Request, sent: Decline) -> Resp
 //
 // Nothing confirms an address, so the guest may really be the code's sender. That's why the other
 // senders' offers stay, and with them the guest's place or turn.
-fn decline(edit state: State, guest: Guest) -> List<OfferView> {
+fn decline(edit state: State, guest: CodeHolder) -> List<OfferView> {
   spec key = (guest.workspace_id, guest.address)
   spec earlier = (old state).invitation(key.0, key.1)
 
@@ -49,7 +49,7 @@ fn decline(edit state: State, guest: Guest) -> List<OfferView> {
       state.invitation(key.0, key.1).codes.get(offer.sender) == earlier.codes.get(offer.sender)
         and identical(state.people.row(key)?.standing, (old state).people.row(key)?.standing)
         and (state.deadlines.row(key) == (old state).deadlines.row(key)
-          or not state.has_pending(key))
+          or not state.spec_is_pending(key))
     }
   }
 

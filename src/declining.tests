@@ -6,7 +6,7 @@ import server/scenarios {
 import ./replies
 import ./requests {
   Paste, accept, column, counts, deadline_of, expect_refused, found, invite, paste, send_decline,
-  send_paste, set_deadline, set_roles, sign_up,
+  send_paste, set_deadline, update_member, sign_up,
 }
 import ./scenes { Company, at, company, just_before, today, with_exact_times, with_server }
 
@@ -127,7 +127,7 @@ test "an offer that would lapse can be declined" {
   with_exact_times(() => {
     Company { acme, ann, dee, gil, .. } = company(period: 3600)
     (code, _) = invite_three(dee, acme)
-    expect set_roles(ann, acme, "dee", "\{}").status() == 200
+    expect update_member(ann, acme, "dee", "\{}").status() == 200
     just_before("09:20:00")
     expect_declined(send_decline(gil, code), acme, "dee", [("design", "viewer")])
     expect_ida_waits_behind(ann, acme, "hal", "10:20:00")
@@ -167,7 +167,9 @@ test "a guest with another sender's offer keeps their place or turn until they d
     Company { acme, ann, dee, gil, hal, .. } = company(period: 3600)
     (gil_from_dee, hal_from_dee) = invite_three(dee, acme)
     from_ann = paste(ann, acme, "gil@example.com hal@example.com", "design", "lead")
-    if each(false, true) { expect set_roles(ann, acme, "dee", "\{}").status() == 200 }
+    if each(false, true) {
+      expect update_member(ann, acme, "dee", "\{}").status() == 200
+    }
 
     at("09:20:00")
     for index, guest in [gil, hal] {

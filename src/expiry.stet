@@ -56,7 +56,7 @@ spec fn only_removes_overdue(before: State, after: State, id: Str, now: Moment) 
     (identical(after.people.row(key), before.people.row(key))
         and after.deadlines.row(key) == before.deadlines.row(key))
       or (key.0 == id
-        and before.has_overdue(key, now)
+        and before.spec_is_overdue(key, now)
         and after.people.row(key) is none
         and after.deadlines.row(key) is none)
   }
@@ -64,8 +64,8 @@ spec fn only_removes_overdue(before: State, after: State, id: Str, now: Moment) 
 
 fn remove_overdue(edit state: State, id: Str, addresses: [Address], now: Moment) {
   claim only_removes_overdue(old state, state, id, now)
-  claim every address in addresses { not state.has_overdue((id, address), now) }
-  claim places.holder_count(state, id) <= places.holder_count(old state, id)
+  claim every address in addresses { not state.spec_is_overdue((id, address), now) }
+  claim places.spec_places_taken(state, id) <= places.spec_places_taken(old state, id)
 
   for address in addresses { expire_if_overdue(edit state, id, address, now) }
 }
@@ -111,7 +111,7 @@ fn list(caller: SignedIn<Text>, request: Request, id: Str, wanted: Wanted) -> Li
 }
 
 pub fn list_for(state: State, user_id: Str, id: Str, wanted: Wanted) -> Listing<ExpiredView> {
-  viewer = access.lead_or_admin(state, user_id, id)
-  rows = state.expired.all().under(viewer.workspace_id)
+  member = access.lead_or_admin(state, user_id, id)
+  rows = state.expired.all().under(member.workspace_id)
   paging.listing(rows.page(wanted.from, wanted.limit, ((_, email), guest) => view(email, guest)))
 }

@@ -4,14 +4,14 @@ import json { Json }
 import time { Timestamp }
 import server/http { Request, Response, SignedIn }
 import server/verbs { Verbs }
-import ./access { Viewer }
+import ./access { Member }
 import ./address { Address }
 import ./codes
 import ./deadlines
 import ./expiry
 import ./invitation { Invitation, max_offers }
 import ./offers { Offer }
-import ./paste { Entry, Guest }
+import ./paste { Entry, Contact }
 import ./places
 import ./roles { Role, Team }
 import ./state { database, keeps_member_name, nobody_overtakes, only_starts_periods, Person, State }
@@ -97,7 +97,7 @@ fn save_paste(
 }
 
 // No row differs, except that some people in the sender's workspace have been made these offers.
-spec fn only_invites(before: State, after: State, sender: Viewer, offers: [Offer]) -> Bool {
+spec fn only_invites(before: State, after: State, sender: Member, offers: [Offer]) -> Bool {
   every key: (Text, Address) {
     identical(after.people.row(key), before.people.row(key))
       or (key.0 == sender.workspace_id
@@ -137,7 +137,7 @@ spec fn only_touches(before: State, after: State, id: Str, entries: [Entry]) -> 
 
 fn invite_all(
   edit state: State,
-  sender: Viewer,
+  sender: Member,
   entries: [Entry],
   offers: [Offer],
   wants_new_codes: Bool,
@@ -156,24 +156,24 @@ fn invite_all(
   names = first_names(entries)
   spec id = sender.workspace_id
   var views = List<EntryView>(), first_lines = Map<Address, Int>()
-  spec limit = max(places.holder_count(state, id), state.workspaces.row(id)?.places else 0)
+  spec limit = max(places.spec_places_taken(state, id), state.workspaces.row(id)?.places else 0)
   for entry in entries {
     invariant only_invites(old state, state, sender, offers)
     invariant only_starts_periods(old state, state, now)
     invariant nobody_overtakes(old state, state)  // Each newcomer joins behind all who wait.
-    invariant places.holder_count(state, id) <= limit
+    invariant places.spec_places_taken(state, id) <= limit
 
     var view = EntryView { line: entry.line, text: entry.text, result: :duplicate }
     match entry.reading {
       :unreadable(:no_address) => view.result = :no_address
       :unreadable(:bad_address) => view.result = :bad_address
       :unreadable(:name_too_long) => view.result = :name_too_long
-      :guest(Guest { address, .. }) => {
+      :contact(Contact { address, .. }) => {
         view.email = address
         view.first_line = first_lines.get(address)
         if view.first_line is none {
           first_lines[address] = entry.line
-          guest = Guest { address, name: names.get(address) else "" }
+          guest = Contact { address, name: names.get(address) else "" }
           invite(edit state, sender, guest, offers, wants_new_codes, now, edit view)
         }
       }
@@ -189,8 +189,10 @@ fn invite_all(
 fn first_names(entries: [Entry]) -> Map<Address, Text> {
   var names = Map<Address, Text>()
   for entry in entries {
-    if entry.reading is :guest(guest) and guest.name != "" and not names.has(guest.address) {
-      names[guest.address] = guest.name
+    if entry.reading is :contact(contact)
+        and contact.name != ""
+        and not names.has(contact.address) {
+      names[contact.address] = contact.name
     }
   }
 
@@ -200,8 +202,8 @@ fn first_names(entries: [Entry]) -> Map<Address, Text> {
 // Adds the offers to the guest's invitation, and says in `view` what happened.
 fn invite(
   edit state: State,
-  sender: Viewer,
-  guest: Guest,
+  sender: Member,
+  guest: Contact,
   offers: [Offer],
   wants_new_code: Bool,
   now: Moment,
@@ -214,8 +216,8 @@ fn invite(
   claim state.people.differs_only_at(old state.people, (sender.workspace_id, guest.address))
   claim state.expired.differs_only_at(old state.expired, (sender.workspace_id, guest.address))
   claim nobody_overtakes(old state, state)
-  claim places.holder_count(state, sender.workspace_id) <= max(
-    places.holder_count(old state, sender.workspace_id),
+  claim places.spec_places_taken(state, sender.workspace_id) <= max(
+    places.spec_places_taken(old state, sender.workspace_id),
     state.workspaces.row(sender.workspace_id)?.places else 0,
   )
 

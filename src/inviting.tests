@@ -285,7 +285,7 @@ fn invite_anything(caller: SignedIn<Text>, request: Request, id: Str, sent: Past
   entries = sent.list.lines().map(text => Entry {
     line: 1,
     text,
-    reading: :guest(Guest { address: Address(text), name: "" }),
+    reading: :contact(Contact { address: Address(text), name: "" }),
   })
 
   save_paste(caller, request, id, sent, entries)

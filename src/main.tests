@@ -6,7 +6,7 @@ import server/two_worlds
 import ./model
 import ./requests {
   accept, counts, credentials, found, hire, invite, paste, remove, send_decline, send_renewal,
-  set_deadline, set_places, set_roles, sign_up, withdraw,
+  set_deadline, set_places, update_member, sign_up, withdraw,
 }
 import ./scenes { with_server }
 
@@ -48,8 +48,8 @@ fn set_up_customer(name: Str) -> Customer {
   lead = hire(admin, path, "{name}-lead", "design", "lead")
   spare = hire(admin, path, "{name}-spare", "sales", "lead")
   viewer = hire(lead, path, "{name}-viewer", "design", "viewer")
-  _ = set_roles(admin, path, "{name}-spare", `{"sales":"lead"}`, is_admin: true)
-  _ = set_roles(admin, path, "{name}-viewer", `{"design":"viewer"}`, full_name: "{name} Park")
+  _ = update_member(admin, path, "{name}-spare", `{"sales":"lead"}`, is_admin: true)
+  _ = update_member(admin, path, "{name}-viewer", `{"design":"viewer"}`, full_name: "{name} Park")
   _ = send_decline(viewer, invite(lead, path, "{name}-viewer", "design", "editor"))
   _ = set_deadline(admin, path, 1)
   _ = invite(lead, path, "{name}-expired", "design", "editor")

@@ -13,7 +13,7 @@ import ./state { database, Person, State }
 
 pub fn add_routes(edit router: http.Router<Text>) {
   router.read("GET /workspaces/:id/members", list)
-  router.write("PUT /workspaces/:id/members/:email*", set_roles)
+  router.write("PUT /workspaces/:id/members/:email*", update)
   router.write("DELETE /workspaces/:id/members/:email*", remove)
 }
 
@@ -29,8 +29,8 @@ fn list(caller: SignedIn<Text>, request: Request, id: Str, wanted: Wanted) -> Li
 }
 
 pub fn list_for(state: State, user_id: Str, id: Str, wanted: Wanted) -> Listing<MemberView> {
-  viewer = access.member(state, user_id, id)
-  rows = state.people.all_with_key(it => it.members, viewer.workspace_id)
+  member = access.member(state, user_id, id)
+  rows = state.people.all_with_key(it => it.members, member.workspace_id)
   paging.listing(rows.page(wanted.from, wanted.limit, ((_, email), person) => view(email, person)))
 }
 
@@ -43,14 +43,14 @@ fn find_member(state: State, id: Str, email: WithSlashes) -> Address {
 type Name = Text where it.char_count() <= max_name_chars, "can have at most 200 characters"
 
 // Leaving a field out can't take anything away: the first two are required, and a name is kept.
-data NewRoles is Json { is_admin: Bool, roles: Map<Team, Role>, name: Name? = none }
+data MemberUpdate is Json { is_admin: Bool, roles: Map<Team, Role>, name: Name? = none }
 
-fn set_roles(
+fn update(
   caller: SignedIn<Text>,
   request: Request,
   id: Str,
   email: WithSlashes,
-  new: NewRoles,
+  new: MemberUpdate,
 ) -> Response {
   database.write(request, caller, (state, tx) => {
     _ = access.admin(state, tx.user_id, id)
@@ -68,9 +68,9 @@ fn set_roles(
 // sent stay, and lapse when they're accepted.
 fn remove(caller: SignedIn<Text>, request: Request, id: Str, email: WithSlashes) -> Response {
   database.write(request, caller, (state, tx) => {
-    viewer = access.member(state, tx.user_id, id)
+    member = access.member(state, tx.user_id, id)
     address = find_member(state, id, email)
-    if address != viewer.address { _ = access.admin(state, tx.user_id, id) }
+    if address != member.address { _ = access.admin(state, tx.user_id, id) }
     state.people.remove((id, address))
     places.fill(edit state, id, tx.now)
     http.empty(204)

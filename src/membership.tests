@@ -10,15 +10,15 @@ test "only an admin manages members, and the last admin stays" {
     acme = found(ann, 3)
     bo = hire(ann, acme, "bo", "design", "lead")
     _ = invite(ann, acme, "cy", "design", "viewer")
-    expect requests.set_roles(bo, acme, "bo", "\{}", is_admin: true).status() == 403
+    expect requests.update_member(bo, acme, "bo", "\{}", is_admin: true).status() == 403
     expect requests.remove(bo, acme, "ann").status() == 403
-    expect requests.set_roles(ann, acme, "cy", "\{}").status() == 404
-    expect requests.set_roles(ann, acme, "bo", `{"legal":"lead"}`).status() == 400
-    expect requests.set_roles(ann, acme, "ann", "\{}").status() == 409
+    expect requests.update_member(ann, acme, "cy", "\{}").status() == 404
+    expect requests.update_member(ann, acme, "bo", `{"legal":"lead"}`).status() == 400
+    expect requests.update_member(ann, acme, "ann", "\{}").status() == 409
       and requests.remove(ann, acme, "ann").status() == 409
     expect column(bo.get("{acme}/members"), "items", "email") == "ann@example.com bo@example.com"
 
-    expect requests.set_roles(ann, acme, "BO", "\{}", is_admin: true).status() == 200
+    expect requests.update_member(ann, acme, "BO", "\{}", is_admin: true).status() == 200
     expect requests.remove(ann, acme, "ann").status() == 204
   })
 }
@@ -36,7 +36,7 @@ test "a removed member can't get back in with a spare invitation" {
 }
 
 fn rename_dee(sender: TestClient, acme: Str, name: Str, roles: Str = `{"design":"lead"}`) -> Reply {
-  requests.set_roles(sender, acme, "dee", roles, full_name: name)
+  requests.update_member(sender, acme, "dee", roles, full_name: name)
 }
 
 test "an admin corrects or clears a member's name, and leaving it out keeps it" {
@@ -46,7 +46,8 @@ test "an admin corrects or clears a member's name, and leaving it out keeps it" 
     expect rename_dee(ann, acme, "Dee Park").text_at("name") == "Dee Park"
     expect ann.get(members).text_at("items.1.name") == "Dee Park"
     expect rename_dee(ann, acme, "Dee Parker").status() == 200
-    expect requests.set_roles(ann, acme, "dee", `{"design":"lead"}`).text_at("name") == "Dee Parker"
+    expect requests.update_member(ann, acme, "dee", `{"design":"lead"}`).text_at("name")
+      == "Dee Parker"
 
     expect rename_dee(ann, acme, "é".repeat(201), roles: "\{}").status() == 400
     expect_refused(rename_dee(dee, acme, "The Boss"), 403, "not_admin")

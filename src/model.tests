@@ -25,7 +25,7 @@ type Action =
   | accept(guest: Name, nth: Int)
   | decline(guest: Name, nth: Int)
   | withdraw(sender: Name, guest: Name)
-  | set_roles(sender: Name, member: Name, team: Team, role: Role, is_admin: Bool, name: Text?)
+  | update_member(sender: Name, member: Name, team: Team, role: Role, is_admin: Bool, name: Text?)
   | remove(sender: Name, member: Name)
   | set_places(sender: Name, places: Int)
   | set_period(sender: Name, seconds: Int)
@@ -313,7 +313,7 @@ fn Model.withdraw(edit self, sender: Name, guest: Name) -> Int {
   if @offers.size < count { 204 } else { 404 }
 }
 
-fn Model.set_roles(
+fn Model.update_member(
   edit self,
   sender: Name,
   grant: (Name, Team, Role),
@@ -415,10 +415,11 @@ fn Model.step(edit self, clients: [TestClient], action: Action) {
       reply = requests.withdraw(clients[Int(sender)], @path, guest.name)
       expect reply.status() == @withdraw(sender, guest)
     }
-    :set_roles(sender, member, team, role, is_admin, name) => {
+    :update_member(sender, member, team, role, is_admin, name) => {
       roles = json.object().put(team.name, role.name).finish()
-      reply = requests.set_roles(clients[Int(sender)], @path, member.name, roles, is_admin, name)
-      expect reply.status() == @set_roles(sender, (member, team, role), is_admin, name)
+      reply =
+        requests.update_member(clients[Int(sender)], @path, member.name, roles, is_admin, name)
+      expect reply.status() == @update_member(sender, (member, team, role), is_admin, name)
     }
     :remove(sender, member) => {
       reply = requests.remove(clients[Int(sender)], @path, member.name)
@@ -483,11 +484,11 @@ fn Model.invitation(self, guest: Name) -> replies.Invitation? {
   }
 }
 
-// Compares all that the viewer may see, and expects the rest to be refused.
-fn Model.compare(self, clients: [TestClient], viewer: Name) {
-  client = clients[Int(viewer)]
+// Compares all that the reader may see, and expects the rest to be refused.
+fn Model.compare(self, clients: [TestClient], reader: Name) {
+  client = clients[Int(reader)]
   (members, invitations, expired) = ("{@path}/members", "{@path}/invitations", "{@path}/expired")
-  if not @members.has(viewer) {
+  if not @members.has(reader) {
     for path in [@path, members, invitations, expired] { expect client.get(path).status() == 404 }
     expect client.get("/workspaces").int_at("items.size") == 0
     return
@@ -501,7 +502,7 @@ fn Model.compare(self, clients: [TestClient], viewer: Name) {
   // The lists are in the order of the addresses, which is Name's.
   expect replies.read_all<replies.Member>(client, members)
     == Name.all.filter(name => @members.has(name)).map(name => @member(name))
-  if Team.all.any(team => @may_invite(viewer, team)) {
+  if Team.all.any(team => @may_invite(reader, team)) {
     expect replies.read_all<replies.Invitation>(client, invitations)
       == Name.all.filter_map(name => @invitation(name))
     expect replies.read_all<replies.Expired>(client, expired)
@@ -558,7 +559,7 @@ fn Model.choose(self, edit rng: random.Rng) -> Action {
     0..=39 => :invite(@choose_paste(edit rng))
     40..=64 => :accept(guest, pick(edit rng, [0, 0, 1, 2]))
     65..=69 => :withdraw(member, guest)
-    70..=81 => :set_roles(admin, member, team, role, rng.chance(0.2), name)
+    70..=81 => :update_member(admin, member, team, role, rng.chance(0.2), name)
     82..=93 => :remove(pick(edit rng, [admin, member]), member)
     94..=98 => :set_places(admin, rng.between(1, 5))
     99..=104 => :set_period(admin, pick(edit rng, [0, 0, 90, 330, 930]))

@@ -4,7 +4,7 @@ import json { Json }
 import time { Timestamp }
 import server/http { Request, Response, SignedIn, WithSlashes }
 import server/verbs { Verbs }
-import ./access { Viewer }
+import ./access { Member }
 import ./address { Address }
 import ./deadlines
 import ./offers { Lapse }
@@ -57,8 +57,8 @@ fn list(
 }
 
 pub fn list_for(state: State, user_id: Str, id: Str, wanted: Wanted) -> Listing<InvitationView> {
-  viewer = access.lead_or_admin(state, user_id, id)
-  rows = state.people.all_with_key(it => it.invited, viewer.workspace_id)
+  member = access.lead_or_admin(state, user_id, id)
+  rows = state.people.all_with_key(it => it.invited, member.workspace_id)
   paging.listing(
     rows.page(wanted.from, wanted.limit, ((_, email), person) => view(state, id, email, person))
   )
@@ -67,32 +67,32 @@ pub fn list_for(state: State, user_id: Str, id: Str, wanted: Wanted) -> Listing<
 fn withdraw(caller: SignedIn<Text>, request: Request, id: Str, email: WithSlashes) -> Response {
   address = error.found(Address.read(email.text))
   database.write(request, caller, (state, tx) => {
-    viewer = access.member(state, tx.user_id, id)
+    member = access.member(state, tx.user_id, id)
     if state.is_overdue((id, address), tx.now) { fail error.not_found() }
-    withdraw_offers(edit state, viewer, address)
+    withdraw_offers(edit state, member, address)
     places.fill(edit state, id, tx.now)
     http.empty(204)
   })
 }
 
-// Withdraws all the offers to this person that the viewer may.
-fn withdraw_offers(edit state: State, viewer: Viewer, address: Address) {
-  // The viewer's own offers end, and an admin ends everyone's.
+// Withdraws all the offers to this person that the member may.
+fn withdraw_offers(edit state: State, member: Member, address: Address) {
+  // The member's own offers end, and an admin ends everyone's.
   claim if succeeds {
-    every offer in state.invitation(viewer.workspace_id, address).offers {
-      offer.sender != viewer.address and not viewer.is_admin()
+    every offer in state.invitation(member.workspace_id, address).offers {
+      offer.sender != member.address and not member.is_admin()
     }
   }
 
-  claim places.places_taken(state, viewer.workspace_id)
-    <= places.places_taken(old state, viewer.workspace_id)
+  claim places.places_taken(state, member.workspace_id)
+    <= places.places_taken(old state, member.workspace_id)
 
-  id = viewer.workspace_id
+  id = member.workspace_id
   var person = error.found(state.people.get((id, address)))
-  if not person.invitation.offers.any(offer => viewer.may_withdraw(offer)) {
+  if not person.invitation.offers.any(offer => member.may_withdraw(offer)) {
     fail error.not_found()
   }
 
-  person.invitation.retain(offer => not viewer.may_withdraw(offer))
+  person.invitation.retain(offer => not member.may_withdraw(offer))
   state.save_person(id, address, person)
 }

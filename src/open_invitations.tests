@@ -1,6 +1,6 @@
 import server/scenarios
 import ./requests {
-  accept, column, counts, found, hire, invite, numbered_guests, paste, set_roles, sign_up,
+  accept, column, counts, found, hire, invite, numbered_guests, paste, update_member, sign_up,
 }
 import ./scenes { Company, company, with_server }
 
@@ -25,7 +25,7 @@ test "leads see the open invitations, and which offers would lapse" {
     expect column(bo.get("{acme}/invitations?from={first.text_at("next")}"), "items", "email")
       == "dee@example.com"
 
-    expect set_roles(ann, acme, "bo", `{"design":"editor"}`).status() == 200
+    expect update_member(ann, acme, "bo", `{"design":"editor"}`).status() == 200
     expect bo.get("{acme}/invitations").status() == 403
     expect ann.get("{acme}/invitations").text_at("items.0.offers.0.would_lapse")
       == "sender_not_lead"

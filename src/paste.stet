@@ -6,18 +6,18 @@ import ./address { Address, visible }
 
 pub const max_name_chars = 200
 
-pub data Guest { address: Address, name: Text }  // The name is "" if the list has none.
+pub data Contact { address: Address, name: Text }  // The name is "" if the list has none.
 
 pub type Problem = no_address | bad_address | name_too_long
 pub Problem is Json
 
-pub type Reading = guest(Guest) | unreadable(Problem)
+pub type Reading = contact(Contact) | unreadable(Problem)
 
 // `line` counts from 1, and `text` is the entry's words, without their brackets and quotes.
 pub data Entry { line: Int, text: Text, reading: Reading }
 
 pub fn Entry.address(self) -> Address? {
-  if @reading is :guest(guest) { guest.address } else { none }
+  if @reading is :contact(contact) { contact.address } else { none }
 }
 
 type Token =
@@ -394,7 +394,7 @@ fn read_entry(line: Int, tokens: [Token]) -> Entry {
     }
   }
 
-  Entry { line, text: words.join(" "), reading: read_guest(candidate, to_name(name_words)) }
+  Entry { line, text: words.join(" "), reading: read_contact(candidate, to_name(name_words)) }
 }
 
 // Drops control characters. A quoted name may have a tab, which divides words as it does elsewhere.
@@ -408,13 +408,13 @@ fn to_name(words: [Text]) -> Text {
   parts.join(" ")
 }
 
-fn read_guest(candidate: Text?, name: Str) -> Reading {
+fn read_contact(candidate: Text?, name: Str) -> Reading {
   text = candidate else return :unreadable(:no_address)
   address = Address.read(text) else return :unreadable(:bad_address)
   if is_link(text) or has_stray_sign(text) or address.is_junk() { return :unreadable(:bad_address) }
   if address.has_styled_letter() or not address.fits_in_path() { return :unreadable(:bad_address) }
   if name.char_count() > max_name_chars { return :unreadable(:name_too_long) }
-  :guest(Guest { address, name })
+  :contact(Contact { address, name })
 }
 
 // `Ann—ann@example.com` has an address's shape, and would hold a second place for Ann. Cutting it

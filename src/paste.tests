@@ -3,7 +3,7 @@ import ./address { chars_with }
 // Each entry as "name=address", or as its problem, which `with_text` follows with its words.
 fn results(list: Str, with_text: Bool = false) -> List<Text> {
   read_list(list).map<Text>(entry => match entry.reading {
-    :guest(guest) => "{guest.name}={guest.address}"
+    :contact(contact) => "{contact.name}={contact.address}"
     :unreadable(problem) => if with_text { "{problem.name}: {entry.text}" } else { problem.name }
   })
 }
@@ -225,7 +225,7 @@ test "each line keeps its own name and number, however lines end" (rows: List<(R
 }
 
 test "a name has at most 200 characters" {
-  expect read_list("{"é".repeat(200)} a@x.com")[0].reading is :guest(_)
+  expect read_list("{"é".repeat(200)} a@x.com")[0].reading is :contact(_)
   expect read_list("{"é".repeat(201)} a@x.com")[0].reading == :unreadable(:name_too_long)
 }
 
@@ -623,8 +623,8 @@ test "every control character is dropped from a name, and a tab divides its word
 test "no pasted name has a control character" (before: Text, after: Text) {
   controls = chars_with("Control")
   for entry in read_list("{before} \"{after}\" <gil@x.com> {after}") {
-    if entry.reading is :guest(guest) {
-      expect not guest.name.chars.any(char => controls.has(char))
+    if entry.reading is :contact(contact) {
+      expect not contact.name.chars.any(char => controls.has(char))
     }
   }
 }

@@ -10,8 +10,8 @@ pub fn places_taken(state: State, workspace_id: Str) -> Int {
   state.people.count_by(it => it.holders, workspace_id)
 }
 
-// The same, for an invariant, where a proof can't tell that `count_by` returns.
-pub spec fn holder_count(state: State, workspace_id: Str) -> Int {
+// The same, for proofs only. In an invariant, a proof can't tell that `count_by` returns.
+pub spec fn spec_places_taken(state: State, workspace_id: Str) -> Int {
   state.people.rows_with(it => it.holders, workspace_id).size()
 }
 
@@ -85,8 +85,10 @@ spec fn only_promotes(before: State, after: State, workspace_id: Str) -> Bool {
 pub fn fill(edit state: State, workspace_id: Str, now: Moment) {
   claim only_promotes(old state, state, workspace_id)
   claim only_starts_periods(old state, state, now)
-  claim holder_count(state, workspace_id)
-    <= max(holder_count(old state, workspace_id), state.workspaces.row(workspace_id)?.places else 0)
+  claim spec_places_taken(state, workspace_id) <= max(
+    spec_places_taken(old state, workspace_id),
+    state.workspaces.row(workspace_id)?.places else 0,
+  )
 
   // Nobody gets a place before someone whose ticket is earlier.
   claim every first: Address, second: Address {
@@ -111,7 +113,7 @@ pub fn fill(edit state: State, workspace_id: Str, now: Moment) {
   for done, (_, address) in front {
     invariant only_promotes(old state, state, workspace_id)
     invariant only_starts_periods(old state, state, now)
-    invariant holder_count(state, workspace_id) == taken + done
+    invariant spec_places_taken(state, workspace_id) == taken + done
     invariant every guest: Address {
       state.ticket(workspace_id, guest)
         == if front[..done].has((workspace_id, guest)) {

@@ -87,7 +87,7 @@ pub fn hire(sender: TestClient, workspace: Str, name: Str, team: Str, role: Str)
   guest
 }
 
-pub fn set_roles(
+pub fn update_member(
   admin: TestClient,
   workspace: Str,
   name: Str,

@@ -160,16 +160,17 @@ pub spec fn State.invitation(self, workspace_id: Str, address: Address) -> Invit
   @people.row((workspace_id, address))?.invitation else Invitation {}
 }
 
-pub spec fn State.has_pending(self, key: (Text, Address)) -> Bool {
+// A `spec_` function is for proofs only. The one without that prefix is what runs.
+pub spec fn State.spec_is_pending(self, key: (Text, Address)) -> Bool {
   @people.row(key)?.standing is some(:pending)
 }
 
-pub spec fn State.has_overdue(self, key: (Text, Address), now: Moment) -> Bool {
-  @has_pending(key) and @deadlines.row(key) is some(deadline) and now >= deadline
+pub spec fn State.spec_is_overdue(self, key: (Text, Address), now: Moment) -> Bool {
+  @spec_is_pending(key) and @deadlines.row(key) is some(deadline) and now >= deadline
 }
 
 pub fn State.is_pending(self, key: (Text, Address)) -> Bool {
-  claim result == @has_pending(key)
+  claim result == @spec_is_pending(key)
 
   @people.read(key, person => person.standing is :pending) else false
 }
@@ -177,7 +178,7 @@ pub fn State.is_pending(self, key: (Text, Address)) -> Bool {
 // Such a guest's invitation is over, though expiry.stet may not have removed it yet.
 pub fn State.is_overdue(self, key: (Text, Address), now: Moment) -> Bool {
   // The rules and the routes both call this, so only this claim would notice a mistake in it.
-  claim result == @has_overdue(key, now)
+  claim result == @spec_is_overdue(key, now)
 
   @deadlines.get(key) is some(deadline) and deadline <= now and @is_pending(key)
 }
@@ -202,7 +203,7 @@ pub fn State.start_period(edit self, workspace_id: Str, address: Address, now: M
 // No deadline differs, except that each guest who has just got a place has a whole period.
 pub spec fn only_starts_periods(before: State, after: State, now: Moment) -> Bool {
   every key: (Text, Address) {
-    if after.has_pending(key) and not before.has_pending(key) {
+    if after.spec_is_pending(key) and not before.spec_is_pending(key) {
       before.workspaces.row(key.0) is some(workspace)
         and workspace.is_whole_period(after.deadlines.row(key), now)
     } else {
