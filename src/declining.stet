@@ -3,9 +3,8 @@ import json { Json }
 import server/http { Request, Response, SignedIn }
 import server/verbs { Verbs }
 import ./access { CodeHolder }
-import ./address { Address }
+import ./offers { OfferView }
 import ./places
-import ./roles { Role, Team }
 import ./state { database, State }
 
 pub fn add_routes(edit router: http.Router<Text>) {
@@ -13,7 +12,6 @@ pub fn add_routes(edit router: http.Router<Text>) {
 }
 
 data Decline is Json { code: Text }
-data OfferView is Json { sender: Address, team: Team, role: Role }
 data Report is Json { workspace_id: Text, offers: List<OfferView> }
 
 fn decline_code(caller: SignedIn<Text>, request: Request, sent: Decline) -> Response {
@@ -71,7 +69,5 @@ fn decline(edit state: State, guest: CodeHolder) -> List<OfferView> {
   ended = person.invitation.offers.filter(offer => offer.sender == guest.code_sender)
   person.invitation.retain(offer => offer.sender != guest.code_sender)
   state.save_person(guest.workspace_id, guest.address, person)
-
-  views = ended.map(offer => OfferView { sender: offer.sender, team: offer.team, role: offer.role })
-  views.sorted_by(view => view.team)
+  ended.map(offer => offer.view()).sorted_by(view => view.team)
 }

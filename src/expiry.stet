@@ -8,9 +8,9 @@ import server/saved_state { Tx }
 import server/verbs { Verbs }
 import ./access
 import ./address { Address }
+import ./offers { OfferView }
 import ./paging { Listing, Wanted }
 import ./places
-import ./roles { Role, Team }
 import ./state { database, Expired, max_expired, State }
 
 // Other writers wait for a change, but a change for each guest would take too long in all.
@@ -84,8 +84,6 @@ fn expire_if_overdue(edit state: State, id: Str, address: Address, now: Moment) 
   state.deadlines.remove((id, address))
 }
 
-pub data OfferView is Json { sender: Address, team: Team, role: Role }
-
 pub data ExpiredView is Json {
   email: Address,
   name: Text,
@@ -98,11 +96,7 @@ fn view(email: Address, guest: Expired) -> ExpiredView {
     email,
     name: guest.name,
     expired_at: Timestamp.of(guest.expired_at),
-    offers: guest.invitation.offers.map(offer => OfferView {
-      sender: offer.sender,
-      team: offer.team,
-      role: offer.role,
-    }),
+    offers: guest.invitation.offers.map(offer => offer.view()),
   }
 }
 

@@ -5,6 +5,11 @@ import ./roles { Membership, Role, Team }
 
 pub data Offer { sender: Address, team: Team, role: Role }
 
+// An offer that has ended, as a reply shows it.
+pub data OfferView is Json { sender: Address, team: Team, role: Role }
+
+pub fn Offer.view(self) -> OfferView { OfferView { sender: @sender, team: @team, role: @role } }
+
 // Why someone can't make an offer. It's also why an offer that they once made lapses.
 pub type Lapse = sender_left | sender_not_lead
 pub Lapse is Json

@@ -18,7 +18,7 @@ pub fn add_routes(edit router: http.Router<Text>) {
   router.write("DELETE /workspaces/:id/invitations/:email*", withdraw)
 }
 
-pub data OfferView is Json { sender: Address, team: Team, role: Role, would_lapse: Lapse? }
+pub data OpenOfferView is Json { sender: Address, team: Team, role: Role, would_lapse: Lapse? }
 
 pub data InvitationView is Json {
   email: Address,
@@ -26,7 +26,7 @@ pub data InvitationView is Json {
   status: Text,
   queue_position: Int?,
   expires_at: Timestamp?,
-  offers: List<OfferView>,
+  offers: List<OpenOfferView>,
 }
 
 fn view(state: State, id: Str, email: Address, person: Person) -> InvitationView {
@@ -37,7 +37,7 @@ fn view(state: State, id: Str, email: Address, person: Person) -> InvitationView
     queue_position: places.queue_position(state, id, person.standing),
     expires_at: deadlines.expires_at(state, id, email),
     offers: person.invitation.offers.map(offer => {
-      OfferView {
+      OpenOfferView {
         sender: offer.sender,
         team: offer.team,
         role: offer.role,
