@@ -8,14 +8,30 @@ import ./access { Member }
 import ./address { Address }
 import ./places
 import ./state { database, Period, State, Workspace }
+import ./workspaces
 
 pub fn add_routes(edit router: http.Router<Text>) {
   router.write("POST /workspaces/:id/renewals", renew_guest)
+
+  // This may give a deadline to every pending guest.
+  router.with(http.Options { cpu: 3s }, group => {
+    group.write("PUT /workspaces/:id/deadline", change_period)
+  })
 }
 
 // A person's deadline, as a reply shows it.
 pub fn expires_at(state: State, id: Str, address: Address) -> Timestamp? {
   Timestamp.of(try state.deadlines.get((id, address)))
+}
+
+data NewPeriod is Json { seconds: Period }
+
+fn change_period(caller: SignedIn<Text>, request: Request, id: Str, new: NewPeriod) -> Response {
+  database.write(request, caller, (state, tx) => {
+    _ = access.admin(state, tx.user_id, id)
+    set_period(edit state, id, new.seconds, tx.now)
+    http.json_of(200, workspaces.view(state, id))
+  })
 }
 
 // No deadline differs, except that pending guests who had none may have a whole period, and those
@@ -33,7 +49,7 @@ spec fn only_follows_period(before: State, after: State, id: Str, now: Moment) -
 }
 
 // A deadline that has been given doesn't move, and one that has passed isn't removed.
-pub fn set_period(edit state: State, id: Str, period: Period, now: Moment) {
+fn set_period(edit state: State, id: Str, period: Period, now: Moment) {
   claim state.workspaces.differs_only_at(old state.workspaces, id)
   claim (old state).workspaces.row(id) is some(was)
     and identical(state.workspaces.row(id), some(Workspace { ..was, deadline_seconds: period }))

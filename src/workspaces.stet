@@ -5,12 +5,11 @@ import settings
 import server/http { Created, Reply, Request, Response, SignedIn }
 import server/verbs { Verbs }
 import ./access
-import ./deadlines
 import ./founders { Founders }
 import ./paging { Listing, Wanted }
 import ./places { fill, places_taken, queue_length }
 import ./roles { max_teams, Membership, Team }
-import ./state { database, Period, Person, Places, State, Workspace, WorkspaceName }
+import ./state { database, Person, Places, State, Workspace, WorkspaceName }
 
 pub fn add_routes(edit router: http.Router<Text>) {
   router.write("POST /workspaces", create)
@@ -18,10 +17,9 @@ pub fn add_routes(edit router: http.Router<Text>) {
   router.read("GET /workspaces/:id", show)
   router.write("POST /workspaces/:id/teams", add_team)
 
-  // These may give places to the whole queue, or deadlines to every pending guest.
+  // This may give places to the whole queue.
   router.with(http.Options { cpu: 3s }, group => {
     group.write("PUT /workspaces/:id/places", set_places)
-    group.write("PUT /workspaces/:id/deadline", set_period)
   })
 }
 
@@ -36,7 +34,7 @@ pub data WorkspaceView is Json {
   queued: Int,
 }
 
-fn view(state: State, id: Str) -> WorkspaceView {
+pub fn view(state: State, id: Str) -> WorkspaceView {
   Workspace { name, teams, places, deadline_seconds, .. } = state.workspace(id)
   members = state.people.count_by(it => it.members, id)
   pending = places_taken(state, id) - members
@@ -94,16 +92,6 @@ fn set_places(caller: SignedIn<Text>, request: Request, id: Str, new: NewPlaces)
 
     state.workspaces.put(id, Workspace { ..state.workspace(id), places: new.places })
     fill(edit state, id, tx.now)
-    http.json_of(200, view(state, id))
-  })
-}
-
-data NewPeriod is Json { seconds: Period }
-
-fn set_period(caller: SignedIn<Text>, request: Request, id: Str, new: NewPeriod) -> Response {
-  database.write(request, caller, (state, tx) => {
-    _ = access.admin(state, tx.user_id, id)
-    deadlines.set_period(edit state, id, new.seconds, tx.now)
     http.json_of(200, view(state, id))
   })
 }
