@@ -5,8 +5,8 @@ import server/http { Request, Response, SignedIn, WithSlashes }
 import server/verbs { Verbs }
 import ./access
 import ./address { Address }
+import ./names { Name }
 import ./paging { Listing, Wanted }
-import ./paste { max_name_chars }
 import ./places
 import ./roles { Membership, Role, Team }
 import ./state { database, Person, State }
@@ -39,8 +39,6 @@ fn find_member(state: State, id: Str, email: WithSlashes) -> Address {
   _ = error.found(state.membership(id, address))
   address
 }
-
-type Name = Text where it.char_count() <= max_name_chars, "can have at most 200 characters"
 
 // Leaving a field out can't take anything away: the first two are required, and a name is kept.
 data MemberUpdate is Json { is_admin: Bool, roles: Map<Team, Role>, name: Name? = none }

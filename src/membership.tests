@@ -49,7 +49,8 @@ test "an admin corrects or clears a member's name, and leaving it out keeps it" 
     expect requests.update_member(ann, acme, "dee", `{"design":"lead"}`).text_at("name")
       == "Dee Parker"
 
-    expect rename_dee(ann, acme, "é".repeat(201), roles: "\{}").status() == 400
+    too_long = rename_dee(ann, acme, "é".repeat(201), roles: "\{}")
+    expect too_long.status() == 400 and too_long.contains("can have at most 200 characters")
     expect_refused(rename_dee(dee, acme, "The Boss"), 403, "not_admin")
     _ = requests.paste(ann, acme, "Dee Other <dee@example.com>", "design", "viewer")
     expect ann.get(members).text_at("items.1.name") == "Dee Parker"

@@ -3,8 +3,7 @@
 import json { Json }
 import unicode
 import ./address { Address, visible }
-
-pub const max_name_chars = 200
+import ./names { Name }
 
 pub data Contact { address: Address, name: Text }  // The name is "" if the list has none.
 
@@ -408,13 +407,12 @@ fn to_name(words: [Text]) -> Text {
   parts.join(" ")
 }
 
-fn read_contact(candidate: Text?, name: Str) -> Reading {
+fn read_contact(candidate: Text?, take name: Text) -> Reading {
   text = candidate else return :unreadable(:no_address)
   address = Address.read(text) else return :unreadable(:bad_address)
   if is_link(text) or has_stray_sign(text) or address.is_junk() { return :unreadable(:bad_address) }
   if address.has_styled_letter() or not address.fits_in_path() { return :unreadable(:bad_address) }
-  if name.char_count() > max_name_chars { return :unreadable(:name_too_long) }
-  :contact(Contact { address, name })
+  :contact(Contact { address, name: Name.of(name) else return :unreadable(:name_too_long) })
 }
 
 // `Ann—ann@example.com` has an address's shape, and would hold a second place for Ann. Cutting it
