@@ -64,36 +64,45 @@ fn invite_list(caller: SignedIn<Text>, request: Request, id: Str, sent: Paste) -
   // An overdue guest is invited as a newcomer, so their old invitation has to be expired first.
   // That takes changes of its own, since it may move as many rows as the paste does.
   loop {
-    return save_paste(caller, request, id, sent, entries) catch failure {
-      if failure.client_code() != "overdue" { fail failure }
-      expiry.catch_up(id, entries.filter_map(entry => entry.address()))
-      continue
+    match save_paste(caller, request, id, sent, entries) {
+      :saved(response) => return response
+      :has_overdue_guest => expiry.catch_up(id, entries.filter_map(entry => entry.address()))
     }
   }
 }
 
-// Fails with `overdue`, and saves nothing, if the list has a guest whose deadline has passed.
+type Attempt = saved(Response) | has_overdue_guest
+
+// Saves nothing if the list has a guest whose deadline has passed.
 fn save_paste(
   caller: SignedIn<Text>,
   request: Request,
   id: Str,
   sent: Paste,
   entries: [Entry],
-) -> Response {
-  database.write(request, caller, (state, tx) => {
+) -> Attempt {
+  response = database.write(request, caller, (state, tx) => {
     sender = access.member(state, tx.user_id, id)
     offers = access.make_offers(state, sender, sent.roles)
-    if entries.any(
-      entry => entry.address() is some(address) and state.is_overdue((id, address), tx.now)
-    ) {
-      tx.rollback()  // so that the request may write again
-      fail error.conflict(code: "overdue")
+    if has_overdue_guest(state, id, entries, tx.now) {
+      // The store lets a request write again only if it rolled back and then refused with an Error.
+      // This one is caught below, so no client gets it.
+      tx.rollback()
+      fail error.new_with_cause(409, "The list has an overdue guest.", :not_started)
     }
 
     views = invite_all(edit state, sender, entries, offers, sent.new_codes, tx.now)
     tx.mark_response_secret()
     http.json_of(200, PasteView { entries: views })
-  })
+  }) catch error.Error { status: 409, cause: :not_started, .. } {
+    return :has_overdue_guest
+  }
+
+  :saved(response)
+}
+
+fn has_overdue_guest(state: State, id: Str, entries: [Entry], now: Moment) -> Bool {
+  entries.any(entry => entry.address() is some(address) and state.is_overdue((id, address), now))
 }
 
 // No row differs, except that some people in the sender's workspace have been made these offers.

@@ -288,7 +288,8 @@ fn invite_anything(caller: SignedIn<Text>, request: Request, id: Str, sent: Past
     reading: :contact(Contact { address: Address(text), name: "" }),
   })
 
-  save_paste(caller, request, id, sent, entries)
+  :saved(response) = save_paste(caller, request, id, sent, entries) else panic("nobody is overdue")
+  response
 }
 
 // With BUILD=old, this is a server that has just that route.
