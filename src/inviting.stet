@@ -1,17 +1,16 @@
 // The route that invites a pasted list of people.
 import error
 import json { Json }
-import time { Timestamp }
 import server/http { Request, Response, SignedIn }
 import server/verbs { Verbs }
 import ./access { Member }
 import ./address { Address }
 import ./codes
-import ./deadlines
 import ./expiry
 import ./invitation { Invitation, max_offers }
 import ./offers { Offer }
 import ./paste { Entry, Contact }
+import ./paste_report { Offered, Outcome }
 import ./places
 import ./roles { Role, Team }
 import ./state { database, keeps_member_name, nobody_overtakes, only_starts_periods, Person, State }
@@ -30,30 +29,6 @@ type Choice = Map<Team, Role> where 1 <= it.size <= 20, "must have 1 to 20 teams
 // lost.
 data Paste is Json { list: Text, roles: Choice, new_codes: Bool = false }
 
-type Result =
-  | invited
-  | combined
-  | duplicate
-  | no_address
-  | bad_address
-  | name_too_long
-  | queue_full
-  | too_many_offers
-
-data EntryView is Json {
-  line: Int,
-  text: Text,
-  result: Result,
-  email: Address? = none,
-  first_line: Int? = none,  // where a duplicate was first seen
-  status: Text? = none,
-  queue_position: Int? = none,
-  expires_at: Timestamp? = none,
-  code: Text? = none,
-}
-
-data PasteView is Json { entries: List<EntryView> }
-
 fn invite_list(caller: SignedIn<Text>, request: Request, id: Str, sent: Paste) -> Response {
   // Other writers wait for a change, so the list is read before it.
   entries = request.compute(() => paste.read_list(sent.list))
@@ -70,6 +45,9 @@ fn invite_list(caller: SignedIn<Text>, request: Request, id: Str, sent: Paste) -
     }
   }
 }
+
+// What a paste asks for each person in its list.
+data Terms { sender: Member, offers: List<Offer>, wants_new_codes: Bool }
 
 type Attempt = saved(Response) | has_overdue_guest
 
@@ -91,9 +69,10 @@ fn save_paste(
       fail error.new_with_cause(409, "The list has an overdue guest.", :not_started)
     }
 
-    views = invite_all(edit state, sender, entries, offers, sent.new_codes, tx.now)
+    terms = Terms { sender, offers, wants_new_codes: sent.new_codes }
+    outcomes = invite_all(edit state, terms, entries, tx.now)
     tx.mark_response_secret()
-    http.json_of(200, PasteView { entries: views })
+    http.json_of(200, paste_report.report(state, id, entries, outcomes))
   }) catch error.Error { status: 409, cause: :not_started, .. } {
     return :has_overdue_guest
   }
@@ -106,32 +85,32 @@ fn has_overdue_guest(state: State, id: Str, entries: [Entry], now: Moment) -> Bo
 }
 
 // No row differs, except that some people in the sender's workspace have been made these offers.
-spec fn only_invites(before: State, after: State, sender: Member, offers: [Offer]) -> Bool {
+spec fn only_invites(before: State, after: State, terms: Terms) -> Bool {
   every key: (Text, Address) {
     identical(after.people.row(key), before.people.row(key))
-      or (key.0 == sender.workspace_id
+      or (key.0 == terms.sender.workspace_id
         and after.people.row(key) is some(person)
-        and is_invited(before.people.row(key), person, sender.address, offers)
-        and (sender.is_admin() or keeps_member_name(before.people.row(key), person)))
+        and is_invited(before.people.row(key), person, terms.sender.address, terms.offers)
+        and (terms.sender.is_admin() or keeps_member_name(before.people.row(key), person)))
   }
 }
 
-spec fn is_invited(was: Person?, now: Person, sender: Address, offers: [Offer]) -> Bool {
+spec fn is_invited(was: Person?, person: Person, sender: Address, offers: [Offer]) -> Bool {
   earlier = was?.invitation else Invitation {}
   (if was is some(known) {
-    identical(now.standing, known.standing)
+    identical(person.standing, known.standing)
   } else {
-    now.standing is not :member(_)
+    person.standing is not :member(_)
   })
-    and (any offer in now.invitation.offers { offer.sender == sender })
-    and now.invitation.codes.has(sender)
-    and (now.invitation.codes_match_offers() or not earlier.codes_match_offers())
+    and (any offer in person.invitation.offers { offer.sender == sender })
+    and person.invitation.codes.has(sender)
+    and (person.invitation.codes_match_offers() or not earlier.codes_match_offers())
     and (every other: Address {
-      other == sender or now.invitation.codes.get(other) == earlier.codes.get(other)
+      other == sender or person.invitation.codes.get(other) == earlier.codes.get(other)
     })
-    and (every offer in now.invitation.offers { earlier.offers.has(offer) or offers.has(offer) })
+    and (every offer in person.invitation.offers { earlier.offers.has(offer) or offers.has(offer) })
     and (every offer in earlier.offers {
-      offer.sender == sender or now.invitation.offers.has(offer)
+      offer.sender == sender or person.invitation.offers.has(offer)
     })
 }
 
@@ -144,54 +123,40 @@ spec fn only_touches(before: State, after: State, id: Str, entries: [Entry]) -> 
   }
 }
 
-fn invite_all(
-  edit state: State,
-  sender: Member,
-  entries: [Entry],
-  offers: [Offer],
-  wants_new_codes: Bool,
-  now: Moment,
-) -> List<EntryView> {
-  require offers.size > 0
-  proved require every offer in offers { offer.sender == sender.address }
-  claim only_invites(old state, state, sender, offers)
+// Returns an outcome for each entry.
+fn invite_all(edit state: State, terms: Terms, entries: [Entry], now: Moment) -> List<Outcome> {
+  require terms.offers.size > 0
+  proved require every offer in terms.offers { offer.sender == terms.sender.address }
+  spec id = terms.sender.workspace_id
+  claim only_invites(old state, state, terms)
   claim only_starts_periods(old state, state, now)
-  claim only_touches(old state, state, sender.workspace_id, entries)
+  claim only_touches(old state, state, id, entries)
   claim nobody_overtakes(old state, state)
-  claim if (old state).is_within_places(sender.workspace_id) {
-    state.is_within_places(sender.workspace_id)
-  }
+  claim if (old state).is_within_places(id) { state.is_within_places(id) }
 
   names = first_names(entries)
-  spec id = sender.workspace_id
-  var views = List<EntryView>(), first_lines = Map<Address, Int>()
+  var outcomes = List<Outcome>(), first_lines = Map<Address, Int>()
   spec limit = max(places.spec_places_taken(state, id), state.workspaces.row(id)?.places else 0)
   for entry in entries {
-    invariant only_invites(old state, state, sender, offers)
+    invariant only_invites(old state, state, terms)
     invariant only_starts_periods(old state, state, now)
     invariant nobody_overtakes(old state, state)  // Each newcomer joins behind all who wait.
     invariant places.spec_places_taken(state, id) <= limit
 
-    var view = EntryView { line: entry.line, text: entry.text, result: :duplicate }
-    match entry.reading {
-      :unreadable(:no_address) => view.result = :no_address
-      :unreadable(:bad_address) => view.result = :bad_address
-      :unreadable(:name_too_long) => view.result = :name_too_long
-      :contact(Contact { address, .. }) => {
-        view.email = address
-        view.first_line = first_lines.get(address)
-        if view.first_line is none {
-          first_lines[address] = entry.line
-          guest = Contact { address, name: names.get(address) else "" }
-          invite(edit state, sender, guest, offers, wants_new_codes, now, edit view)
-        }
+    outcome: Outcome = match entry.reading {
+      :unreadable(problem) => :unreadable(problem)
+      :contact(Contact { address, .. }) => if first_lines.get(address) is some(first_line) {
+        :duplicate(first_line)
+      } else {
+        first_lines[address] = entry.line
+        invite(edit state, terms, Contact { address, name: names.get(address) else "" }, now)
       }
     }
 
-    views.push(view)
+    outcomes.push(outcome)
   }
 
-  views
+  outcomes
 }
 
 // A duplicate may have the name that the first entry lacks.
@@ -208,58 +173,43 @@ fn first_names(entries: [Entry]) -> Map<Address, Text> {
   names
 }
 
-// Adds the offers to the guest's invitation, and says in `view` what happened.
-fn invite(
-  edit state: State,
-  sender: Member,
-  guest: Contact,
-  offers: [Offer],
-  wants_new_code: Bool,
-  now: Moment,
-  edit view: EntryView,
-) {
-  require offers.size > 0
-  proved require every offer in offers { offer.sender == sender.address }
-  claim only_invites(old state, state, sender, offers)
+// Adds the offers to this person's invitation. If a quota stops that, nothing changes.
+fn invite(edit state: State, terms: Terms, contact: Contact, now: Moment) -> Outcome {
+  require terms.offers.size > 0
+  proved require every offer in terms.offers { offer.sender == terms.sender.address }
+  spec key = (terms.sender.workspace_id, contact.address)
+  claim only_invites(old state, state, terms)
   claim only_starts_periods(old state, state, now)
-  claim state.people.differs_only_at(old state.people, (sender.workspace_id, guest.address))
-  claim state.expired.differs_only_at(old state.expired, (sender.workspace_id, guest.address))
+  claim state.people.differs_only_at(old state.people, key)
+  claim state.expired.differs_only_at(old state.expired, key)
   claim nobody_overtakes(old state, state)
-  claim places.spec_places_taken(state, sender.workspace_id) <= max(
-    places.spec_places_taken(old state, sender.workspace_id),
-    state.workspaces.row(sender.workspace_id)?.places else 0,
-  )
+  claim places.spec_places_taken(state, key.0)
+    <= max(places.spec_places_taken(old state, key.0), state.workspaces.row(key.0)?.places else 0)
 
-  id = sender.workspace_id
-  var person = state.people.get((id, guest.address)) else newcomer(state, id) else {
-    view.result = :queue_full
-    return
-  }
+  sender = terms.sender
+  (id, address) = (sender.workspace_id, contact.address)
+  var person = state.people.get((id, address)) else newcomer(state, id) else return :queue_full
+  is_combined = not person.invitation.is_empty()
+  person.invitation.add_all(terms.offers)
+  if person.invitation.offers.size > max_offers { return :too_many_offers }
 
-  view.result = if person.invitation.is_empty() { :invited } else { :combined }
-  person.invitation.add_all(offers)
-  if person.invitation.offers.size > max_offers {
-    view.result = :too_many_offers
-    return
-  }
-
-  if wants_new_code or not person.invitation.codes.has(sender.address) {
-    code = codes.new_code(id)
-    person.invitation.codes[sender.address] = codes.hash(code)
-    view.code = code
+  var code: Text? = none
+  if terms.wants_new_codes or not person.invitation.codes.has(sender.address) {
+    issued = codes.new_code(id)
+    person.invitation.codes[sender.address] = codes.hash(issued)
+    code = issued
   }
 
   may_name = sender.is_admin() or person.standing is not :member(_)
-  if may_name and person.name == "" { person.name = guest.name }
-  if person.standing is :pending and not state.people.has((id, guest.address)) {
-    state.start_period(id, guest.address, now)
+  if may_name and person.name == "" { person.name = contact.name }
+  if person.standing is :pending and not state.people.has((id, address)) {
+    state.start_period(id, address, now)
   }
 
-  state.people.put((id, guest.address), person)
-  state.expired.remove((id, guest.address))
-  view.status = person.standing.label()
-  view.queue_position = places.queue_position(state, id, person.standing)
-  view.expires_at = deadlines.expires_at(state, id, guest.address)
+  offered = Offered { address, standing: person.standing, is_combined, code }
+  state.people.put((id, address), person)
+  state.expired.remove((id, address))
+  :offered(offered)
 }
 
 fn newcomer(state: State, workspace_id: Str) -> Person? {
