@@ -9,7 +9,7 @@ pub State is saved_state.Stored {
     // A new table won't compile until it's listed here.
     State { addresses, workspaces, people, deadlines, expired } = after
     actor = before.addresses.get(tx.user_id)
-    clock: Moment = tx.now
+    now: Moment = tx.now
 
     kept_addresses = tx.keeps_rule(
       "an account keeps its address",
@@ -24,13 +24,13 @@ pub State is saved_state.Stored {
 
     // Expiry has no caller. It may only remove overdue guests, list them and promote queued ones.
     has_no_caller = tx.user_id == ""
-    only_insiders = people.all_changes(before.people, (key, was, now) => {
+    only_insiders = people.all_changes(before.people, (key, old_row, new_row) => {
       is_insider(before, actor, key.0)
-        or (has_no_caller and (before.is_overdue(key, clock) or is_promotion(was, now)))
+        or (has_no_caller and (before.is_overdue(key, now) or is_promotion(old_row, new_row)))
     })
       and deadlines.all_changes(before.deadlines, (key, _, _) => {
         is_insider(before, actor, key.0)
-          or (has_no_caller and (before.is_overdue(key, clock) or not before.is_pending(key)))
+          or (has_no_caller and (before.is_overdue(key, now) or not before.is_pending(key)))
       })
       and expired.all_changes(
         before.expired,
@@ -48,11 +48,11 @@ pub State is saved_state.Stored {
     // An overdue guest can't be kept by any change: not as a member, and not with more time.
     deadlines_are_final = people.all_changes(
       before.people,
-      (key, _, _) => stays_over(before, after, key, clock),
+      (key, _, _) => stays_over(before, after, key, now),
     )
       and deadlines.all_changes(
         before.deadlines,
-        (key, _, _) => stays_over(before, after, key, clock),
+        (key, _, _) => stays_over(before, after, key, now),
       )
     kept_deadlines_are_final =
       tx.keeps_rule("nothing revives an expired invitation", deadlines_are_final)
@@ -60,17 +60,17 @@ pub State is saved_state.Stored {
 
     periods_are_whole = people.all_changes(
       before.people,
-      (key, _, _) => has_whole_period(before, after, key, clock),
+      (key, _, _) => has_whole_period(before, after, key, now),
     )
       and deadlines.all_changes(
         before.deadlines,
-        (key, _, _) => has_whole_period(before, after, key, clock),
+        (key, _, _) => has_whole_period(before, after, key, now),
       )
     kept_periods_are_whole = tx.keeps_rule("a guest gets their whole period", periods_are_whole)
     proved require kept_periods_are_whole
 
-    no_favors = deadlines.all_changes(before.deadlines, (key, was, now) => {
-      not is_put_off(was, now)
+    no_favors = deadlines.all_changes(before.deadlines, (key, old_row, new_row) => {
+      not is_put_off(old_row, new_row)
         or manages(before, actor, key.0)
         or not (before.is_pending(key) and after.is_pending(key))
         or before.people.count_by(it => it.waiting, key.0) == 0
@@ -79,9 +79,9 @@ pub State is saved_state.Stored {
     kept_no_favors = tx.keeps_rule("only an admin puts off a deadline while others wait", no_favors)
     proved require kept_no_favors
 
-    list_is_true = expired.all_changes(before.expired, (key, _, now) => {
-      if now is some(guest) {
-        before.is_overdue(key, clock) and before.deadlines.get(key) == guest.expired_at
+    list_is_true = expired.all_changes(before.expired, (key, _, new_row) => {
+      if new_row is some(guest) {
+        before.is_overdue(key, now) and before.deadlines.get(key) == guest.expired_at
       } else {
         people.has(key) or expired.count_under(key.0) >= max_expired
       }
@@ -101,8 +101,10 @@ pub State is saved_state.Stored {
       tx.keeps_rule("members and pending guests never outnumber the places", within_places)
     proved require kept_within_places
 
-    guests_have_offers =
-      people.all_changes(before.people, (_, was, now) => not is_stranded(now) or is_stranded(was))
+    guests_have_offers = people.all_changes(
+      before.people,
+      (_, old_row, new_row) => not is_stranded(new_row) or is_stranded(old_row),
+    )
     kept_guests_have_offers = tx.keeps_rule("a guest has an open offer", guests_have_offers)
     proved require kept_guests_have_offers
 
@@ -114,22 +116,23 @@ pub State is saved_state.Stored {
 
     in_turn = people.all_changes(
       before.people,
-      ((id, _), was, now) => is_in_turn(before, after, id, was, now),
+      ((id, _), old_row, new_row) => is_in_turn(before, after, id, old_row, new_row),
     )
     tx.guard_rule("nobody jumps the queue", in_turn)
 
-    turns_are_kept = people.all_changes(before.people, (_, was, now) => keeps_turn(was, now))
+    turns_are_kept =
+      people.all_changes(before.people, (_, old_row, new_row) => keeps_turn(old_row, new_row))
     kept_turns = tx.keeps_rule("nobody is moved in the queue, or sent back to it", turns_are_kept)
     proved require kept_turns
 
-    at_the_back = people.all_changes(before.people, ((id, _), was, now) => {
-      was is not none or joins_at_the_back(before, after, id, now)
+    at_the_back = people.all_changes(before.people, ((id, _), old_row, new_row) => {
+      old_row is not none or joins_at_the_back(before, after, id, new_row)
     })
 
     tx.guard_rule("a newcomer joins the back of the queue", at_the_back)
 
-    offers_are_genuine = people.all_changes(before.people, ((id, _), was, now) => {
-      (earlier, later) = (offers_to(was), offers_to(now))
+    offers_are_genuine = people.all_changes(before.people, ((id, _), old_row, new_row) => {
+      (earlier, later) = (offers_to(old_row), offers_to(new_row))
       later == earlier or later.all(offer => {
         earlier.has(offer) or (actor == offer.sender and before.lapse(id, offer) is none)
       })
@@ -139,14 +142,14 @@ pub State is saved_state.Stored {
       tx.keeps_rule("an offer is made by its sender, who may make it", offers_are_genuine)
     proved require kept_offers_are_genuine
 
-    offers_stay = people.all_changes(before.people, ((id, address), was, now) => {
-      (earlier, later) = (offers_to(was), offers_to(now))
-      is_over = before.is_overdue((id, address), clock)
+    offers_stay = people.all_changes(before.people, ((id, address), old_row, new_row) => {
+      (earlier, later) = (offers_to(old_row), offers_to(new_row))
+      is_over = before.is_overdue((id, address), now)
       later == earlier or is_over or manages(before, actor, id) or earlier.all(offer => {
         actor == offer.sender
           or later.has(offer)
-          or (actor == address and is_settled(before, id, offer, was, now))
-          or (actor == address and is_declined(offer, was, now))
+          or (actor == address and is_settled(before, id, offer, old_row, new_row))
+          or (actor == address and is_declined(offer, old_row, new_row))
       })
     })
 
@@ -156,23 +159,26 @@ pub State is saved_state.Stored {
     )
     proved require kept_offers_stay
 
-    codes_are_genuine =
-      people.all_changes(before.people, (_, was, now) => only_issues_own_code(actor, was, now))
+    codes_are_genuine = people.all_changes(
+      before.people,
+      (_, old_row, new_row) => only_issues_own_code(actor, old_row, new_row),
+    )
     kept_codes_are_genuine =
       tx.keeps_rule("only its sender issues or replaces a code", codes_are_genuine)
     proved require kept_codes_are_genuine
 
     codes_last = people.all_changes(
       before.people,
-      (_, was, now) => has_its_codes(now) or not has_its_codes(was),
+      (_, old_row, new_row) => has_its_codes(new_row) or not has_its_codes(old_row),
     )
     kept_codes_last = tx.keeps_rule("a code lasts just as long as its sender's offers", codes_last)
     proved require kept_codes_last
 
-    roles_are_earned = people.all_changes(before.people, ((id, address), was, now) => {
+    roles_are_earned = people.all_changes(before.people, ((id, address), old_row, new_row) => {
       manages(before, actor, id)
-        or keeps_roles(was, now)
-        or (actor == address and (now is none or is_fair_acceptance(before, id, was, now)))
+        or keeps_roles(old_row, new_row)
+        or (actor == address
+          and (new_row is none or is_fair_acceptance(before, id, old_row, new_row)))
     })
 
     kept_roles_are_earned = tx.keeps_rule(
@@ -181,8 +187,8 @@ pub State is saved_state.Stored {
     )
     proved require kept_roles_are_earned
 
-    names_stay = people.all_changes(before.people, ((id, _), was, now) => {
-      manages(before, actor, id) or keeps_member_name(was, now)
+    names_stay = people.all_changes(before.people, ((id, _), old_row, new_row) => {
+      manages(before, actor, id) or keeps_member_name(old_row, new_row)
     })
 
     kept_names_stay = tx.keeps_rule("only an admin changes a member's name", names_stay)
@@ -216,10 +222,10 @@ fn is_insider(before: State, actor: Address?, id: Str) -> Bool {
   (actor is some(address) and before.people.has((id, address))) or manages(before, actor, id)
 }
 
-fn is_promotion(was: Person?, now: Person?) -> Bool {
-  was is some(guest)
+fn is_promotion(old_row: Person?, new_row: Person?) -> Bool {
+  old_row is some(guest)
     and guest.standing is :queued(_)
-    and now == Person { ..guest, standing: :pending }
+    and new_row == Person { ..guest, standing: :pending }
 }
 
 // A proof starts from any rows at all, so it can only show that a change keeps this true. It's true
@@ -252,13 +258,13 @@ fn State.fits_deadline(self, key: (Text, Address)) -> Bool {
   not @deadlines.has(key) or @is_pending(key)
 }
 
-fn stays_over(before: State, after: State, key: (Text, Address), clock: Moment) -> Bool {
-  not before.is_overdue(key, clock) or not after.people.has(key)
+fn stays_over(before: State, after: State, key: (Text, Address), now: Moment) -> Bool {
+  not before.is_overdue(key, now) or not after.people.has(key)
 }
 
 // A deadline never comes forward. A new one, or that of a guest who has just got their place, is a
 // whole period away.
-fn has_whole_period(before: State, after: State, key: (Text, Address), clock: Moment) -> Bool {
+fn has_whole_period(before: State, after: State, key: (Text, Address), now: Moment) -> Bool {
   if not after.is_pending(key) { return true }
   deadline = after.deadlines.get(key) else return true
   if before.is_pending(key) and before.deadlines.get(key) is some(earlier) {
@@ -266,12 +272,12 @@ fn has_whole_period(before: State, after: State, key: (Text, Address), clock: Mo
   }
 
   seconds = after.workspaces.get(key.0)?.deadline_seconds else 0
-  seconds > 0 and deadline >= clock + Duration.from_seconds(seconds)
+  seconds > 0 and deadline >= now + Duration.from_seconds(seconds)
 }
 
-fn is_put_off(was: Moment?, now: Moment?) -> Bool {
-  earlier = was else return false
-  (now else return true) > earlier
+fn is_put_off(old_row: Moment?, new_row: Moment?) -> Bool {
+  earlier = old_row else return false
+  (new_row else return true) > earlier
 }
 
 // Such a guest would hold a place or a turn that they could never use, and nobody could withdraw.
@@ -302,14 +308,14 @@ spec fn State.is_behind(self, id: Str, address: Address, ticket: Int) -> Bool {
 }
 
 // Whoever gets a place leaves nobody in the queue who came before them.
-fn is_in_turn(before: State, after: State, id: Str, was: Person?, now: Person?) -> Bool {
-  if not holds_place(now) or holds_place(was) { return true }
-  ticket = was?.ticket() else return before.people.count_by(it => it.waiting, id) == 0
+fn is_in_turn(before: State, after: State, id: Str, old_row: Person?, new_row: Person?) -> Bool {
+  if not holds_place(new_row) or holds_place(old_row) { return true }
+  ticket = old_row?.ticket() else return before.people.count_by(it => it.waiting, id) == 0
   after.people.all_by(it => it.queue).under(id).before((id, ticket)).count() == 0
 }
 
-fn keeps_turn(was: Person?, now: Person?) -> Bool {
-  was is none or now?.ticket() is none or now?.ticket() == was?.ticket()
+fn keeps_turn(old_row: Person?, new_row: Person?) -> Bool {
+  old_row is none or new_row?.ticket() is none or new_row?.ticket() == old_row?.ticket()
 }
 
 // The ticket is later than those of all who were waiting, and no other newcomer shares it.
@@ -327,45 +333,47 @@ fn offers_to(row: Person?) -> [Offer] {
 }
 
 // Its guest has got the role, or has found that the offer lapsed, or is a member who is leaving.
-fn is_settled(before: State, id: Str, offer: Offer, was: Person?, now: Person?) -> Bool {
-  (now?.membership() is some(raised) and raised.rank_in(offer.team) >= offer.role.rank)
+fn is_settled(before: State, id: Str, offer: Offer, old_row: Person?, new_row: Person?) -> Bool {
+  (new_row?.membership() is some(raised) and raised.rank_in(offer.team) >= offer.role.rank)
     or before.lapse(id, offer) is not none
-    or (was?.membership() is not none and now is none)
+    or (old_row?.membership() is not none and new_row is none)
 }
 
 // All of its sender's offers end, and nobody else's, and the guest's roles stay as they were.
-fn is_declined(offer: Offer, was: Person?, now: Person?) -> Bool {
-  keeps_roles(was, now)
-    and offers_to(now) == offers_to(was).filter(other => other.sender != offer.sender)
+fn is_declined(offer: Offer, old_row: Person?, new_row: Person?) -> Bool {
+  keeps_roles(old_row, new_row)
+    and offers_to(new_row) == offers_to(old_row).filter(other => other.sender != offer.sender)
 }
 
-fn only_issues_own_code(actor: Address?, was: Person?, now: Person?) -> Bool {
-  person = now else return true
+fn only_issues_own_code(actor: Address?, old_row: Person?, new_row: Person?) -> Bool {
+  person = new_row else return true
   every sender, hash in person.invitation.codes {
-    actor == sender or was?.invitation.codes.get(sender) == hash
+    actor == sender or old_row?.invitation.codes.get(sender) == hash
   }
 }
 
 fn has_its_codes(row: Person?) -> Bool { row?.invitation.codes_match_offers() else true }
 
-fn keeps_roles(was: Person?, now: Person?) -> Bool { was?.membership() == now?.membership() }
+fn keeps_roles(old_row: Person?, new_row: Person?) -> Bool {
+  old_row?.membership() == new_row?.membership()
+}
 
-pub fn keeps_member_name(was: Person?, now: Person?) -> Bool {
-  was?.membership() is none or now is none or now?.name == was?.name
+pub fn keeps_member_name(old_row: Person?, new_row: Person?) -> Bool {
+  old_row?.membership() is none or new_row is none or new_row?.name == old_row?.name
 }
 
 // No role goes down, and each new one was offered by someone who could still offer it.
-fn is_fair_acceptance(before: State, id: Str, was: Person?, now: Person?) -> Bool {
-  held = was?.membership() else Membership {}
-  raised = now?.membership() else return false
+fn is_fair_acceptance(before: State, id: Str, old_row: Person?, new_row: Person?) -> Bool {
+  held = old_row?.membership() else Membership {}
+  raised = new_row?.membership() else return false
   raised.is_admin == held.is_admin
     and (every team, role in held.roles { raised.rank_in(team) >= role.rank })
     and (every team, role in raised.roles {
       held.roles.get(team) == role
-        or offers_to(was).any(
+        or offers_to(old_row).any(
           offer => offer.team == team and offer.role == role and before.lapse(id, offer) is none
         )
     })
-    and (was?.membership() is not none
-      or offers_to(was).any(offer => before.lapse(id, offer) is none))
+    and (old_row?.membership() is not none
+      or offers_to(old_row).any(offer => before.lapse(id, offer) is none))
 }
