@@ -2,8 +2,15 @@
 // chat. Whatever isn't understood becomes an entry too, so that the lead hears about it.
 import json { Json }
 import unicode
-import ./address { Address, visible }
+import ./address { Address }
 import ./names { Name }
+import ./paste/brackets { in_angle_brackets, unwrap }
+import ./paste/links { begins_link, is_link }
+import ./paste/quotes { display_name, opens_quotes }
+import ./paste/signs {
+  ends_link, is_closing_angle, is_comma, is_opening_angle, is_punctuation, is_quote, is_semicolon,
+  is_separator, skip_spaces,
+}
 
 pub data Contact { address: Address, name: Text }  // The name is "" if the list has none.
 
@@ -84,75 +91,6 @@ fn tokenize(line: Str) -> List<Token> {
   tokens
 }
 
-// In `"Lee, Ann" <ann@example.com>`, what's quoted is a name even if it has a comma or an @.
-// Returns it, and the text that follows.
-fn display_name(text: Str) -> (Str, Str)? {
-  (name, rest) = try (in_double_quotes(text) else in_single_quotes(text))
-  after = skip_spaces(rest)
-  if after.starts_with("<") and not spans_people(name) { (name, after) } else { none }
-}
-
-// A quote just before a letter opens a pair, even if a stray one came before it.
-fn opens_quotes(text: Str) -> Bool {
-  after_mark(text, char => is_quote(char))?.chars.first() is some(next) and unicode.is_letter(next)
-}
-
-// In `Bo" <bo@example.com>, Cy" <cy@example.com>`, the quotes aren't a pair.
-fn spans_people(name: Str) -> Bool { name.trim_suffix(">").cut('@').1?.has('>') else false }
-
-fn in_double_quotes(text: Str) -> (Str, Str)? {
-  inside = try after_mark(text, char => is_quote(char))
-  (name, rest) = unicode.split_prefix_where(inside, char => not is_quote(char))
-  (name, try after_mark(rest, char => is_quote(char)))
-}
-
-// One that's between letters is an apostrophe, as in `'Pat O'Neil'`.
-fn in_single_quotes(text: Str) -> (Str, Str)? {
-  inside = try after_mark(text, char => is_single_quote(char))
-  var follows_letter = false
-  for (at, char) in unicode.char_indices(inside) {
-    rest = inside[at + char.utf8_size()..]
-    precedes_letter = rest.chars.first() is some(next) and unicode.is_letter(next)
-    if is_single_quote(char) and not (follows_letter and precedes_letter) {
-      return (inside[..at], rest)
-    }
-
-    follows_letter = unicode.is_letter(char)
-  }
-
-  none
-}
-
-// Returns what's between a pair of angle brackets, and the text from the closing one on.
-fn in_angle_brackets(text: Str) -> (Str, Str)? {
-  inside = try after_mark(text, char => is_opening_angle(char))
-  (nearest, rest) = unicode.split_prefix_where(inside, char => not is_angle(char))
-  later = try after_mark(rest, char => is_angle(char))
-  after = unicode.split_prefix_where(later, char => not is_angle(char)).1
-  wider = inside[..inside.size - after.size]
-  if starts_with_closing_angle(after) and has_mistyped_angle(wider) { return (wider, after) }
-  if starts_with_closing_angle(rest) { (nearest, rest) } else { none }
-}
-
-// In `<ann>lee@example.com>`, the middle bracket is a slip for the dot on the same key.
-fn has_mistyped_angle(inside: Str) -> Bool {
-  address = unwrap(inside)
-  address.count("@") == 1
-    and address.chars.any(char => is_angle(char))
-    and not address.chars.any(char => char.is_space() or is_comma(char) or is_semicolon(char))
-}
-
-// Drops the spaces, signs and `mailto:` around a bracketed address. Any other word makes it a bad
-// one, since `<ann. lee@example.com>` isn't meant for Lee.
-fn unwrap(inside: Str) -> Str {
-  words = unicode.split_where(inside, char => is_separator(char)).filter(word => {
-    bare = unicode.trim_where(word, char => is_punctuation(char))
-    not (bare.is_empty() or bare.equals_no_case_ascii("mailto"))
-  })
-
-  if words is [address] { address } else { unicode.trim(inside) }
-}
-
 // Until a word has an @, it runs on past the semicolon of a reference, as in `o&#39;neil@x.com`.
 fn first_word(text: Str) -> Str {
   var size = 0
@@ -176,57 +114,8 @@ fn last_reference(text: Str) -> Str {
   if digits.is_empty() { "" } else { text[before.size..] }
 }
 
-fn skip_spaces(text: Str) -> Str {
-  unicode.split_prefix_where(text, char => char.is_space() or unicode.is_default_ignorable(char)).1
-}
-
 fn starts_with_divider(text: Str) -> Bool {
   skip_spaces(text).chars.first() is some(first) and (is_comma(first) or is_semicolon(first))
-}
-
-fn after_mark(text: Str, is_mark: fn(Char) -> Bool) -> Str? {
-  first = try text.chars.first()
-  if is_mark(first) { text[first.utf8_size()..] } else { none }
-}
-
-fn is_quote(char: Char) -> Bool { char is '"' | '“' | '”' | '„' | '«' | '»' }
-
-fn is_single_quote(char: Char) -> Bool { char is '\'' | '‘' | '’' }
-
-fn is_comma(char: Char) -> Bool { char is ',' | '，' | '、' | '\u{60c}' }
-
-fn is_semicolon(char: Char) -> Bool { char is ';' | '；' | '\u{61b}' }
-
-fn is_opening_angle(char: Char) -> Bool { char is '<' | '＜' }
-
-fn is_closing_angle(char: Char) -> Bool { char is '>' | '＞' }
-
-fn is_angle(char: Char) -> Bool { is_opening_angle(char) or is_closing_angle(char) }
-
-fn starts_with_closing_angle(text: Str) -> Bool {
-  text.chars.first() is some(first) and is_closing_angle(first)
-}
-
-fn ends_link(char: Char) -> Bool {
-  char.is_space()
-    or is_quote(char)
-    or is_comma(char)
-    or is_semicolon(char)
-    or is_angle(char)
-    or char is '|' | '｜'
-}
-
-fn is_separator(char: Char) -> Bool {
-  ends_link(char)
-    or char is ':' | '：'
-    or unicode.category(char) is :open_punctuation | :close_punctuation
-}
-
-// Whatever isn't a visible letter, accent or digit, or the @.
-fn is_punctuation(char: Char) -> Bool {
-  is_spelling = unicode.is_letter(char)
-    or unicode.category(char) is :nonspacing_mark | :spacing_mark | :decimal_number | :letter_number
-  char != '@' and (not is_spelling or unicode.is_default_ignorable(char))
 }
 
 // No address ends in punctuation, but `_ann@example.com` and `+15550100@example.com` begin with it.
@@ -235,20 +124,6 @@ fn trim_punctuation(word: Str) -> Str {
   (rest, closing) = unicode.split_suffix_where(word, char => is_punctuation(char))
   kept = "#$%&+/=^_~".chars.filter(sign => not closing.chars.has(sign))
   unicode.split_prefix_where(rest, char => is_punctuation(char) and not kept.has(char)).1
-}
-
-// `https://example.com/@ann.lee` has an address's shape after its colon.
-fn is_link(word: Str) -> Bool {
-  (begins_link(word) and word.has('/')) or visible(word).contains("/@")
-}
-
-// `https//example.com` is a link that has lost its colon, but `a//b@example.com` is an address.
-fn begins_link(word: Str) -> Bool {
-  shown = visible(word)
-  (signs, rest) = unicode.split_prefix_where(shown, char => is_punctuation(char))
-  signs.contains("//")
-    or rest.first_bytes(4).equals_no_case_ascii("www.")
-    or (rest.cut('@').0.cut_text("//").1 is some(host) and host.has('.'))
 }
 
 fn to_mark(separator: Char) -> Token? {

@@ -1,0 +1,40 @@
+// Finds an address that is in angle brackets.
+import unicode
+import ./signs {
+  after_mark, is_angle, is_closing_angle, is_comma, is_opening_angle, is_punctuation, is_semicolon,
+  is_separator,
+}
+
+// Returns what's between a pair of angle brackets, and the text from the closing one on.
+pub fn in_angle_brackets(text: Str) -> (Str, Str)? {
+  inside = try after_mark(text, char => is_opening_angle(char))
+  (nearest, rest) = unicode.split_prefix_where(inside, char => not is_angle(char))
+  later = try after_mark(rest, char => is_angle(char))
+  after = unicode.split_prefix_where(later, char => not is_angle(char)).1
+  wider = inside[..inside.size - after.size]
+  if starts_with_closing_angle(after) and has_mistyped_angle(wider) { return (wider, after) }
+  if starts_with_closing_angle(rest) { (nearest, rest) } else { none }
+}
+
+fn starts_with_closing_angle(text: Str) -> Bool {
+  text.chars.first() is some(first) and is_closing_angle(first)
+}
+
+// In `<ann>lee@example.com>`, the middle bracket is a slip for the dot on the same key.
+fn has_mistyped_angle(inside: Str) -> Bool {
+  address = unwrap(inside)
+  address.count("@") == 1
+    and address.chars.any(char => is_angle(char))
+    and not address.chars.any(char => char.is_space() or is_comma(char) or is_semicolon(char))
+}
+
+// Drops the spaces, signs and `mailto:` around a bracketed address. Any other word makes it a bad
+// one, since `<ann. lee@example.com>` isn't meant for Lee.
+pub fn unwrap(inside: Str) -> Str {
+  words = unicode.split_where(inside, char => is_separator(char)).filter(word => {
+    bare = unicode.trim_where(word, char => is_punctuation(char))
+    not (bare.is_empty() or bare.equals_no_case_ascii("mailto"))
+  })
+
+  if words is [address] { address } else { unicode.trim(inside) }
+}
