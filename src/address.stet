@@ -20,22 +20,3 @@ pub fn visible(text: Str) -> Text {
 
   shown
 }
-
-// A ligature such as `ﬁ`, or a full-width `ｘ`, passes for plain letters but makes another address.
-pub fn Address.has_styled_letter(self) -> Bool {
-  Text(self).chars.any(char => Int(char) > 127 and unicode.nfkc("{char}").is_ascii())
-}
-
-// Nobody gets mail at `ann..lee@example.com`, `ann.@example.com` or `react@18.2.0`. `Address.read`
-// allows them, since an account or an invitation may already have one.
-pub fn Address.is_junk(self) -> Bool {
-  text = Text(self)
-  before_digits = unicode.split_suffix_where(text, char => unicode.is_digit(char)).0
-  text.contains("..") or text.contains(".@") or before_digits.ends_with(".")
-}
-
-// The router and signing up both refuse an address such as `a/../b@example.com`, so an invitation
-// to it could be neither withdrawn nor accepted.
-pub fn Address.fits_in_path(self) -> Bool {
-  not Text(self).split('/').any(segment => segment is "." | "..")
-}

@@ -5,11 +5,12 @@ import unicode
 import ./address { Address }
 import ./names { Name }
 import ./paste/brackets { in_angle_brackets, unwrap }
+import ./paste/candidates { Candidate, Verdict }
 import ./paste/links { begins_link, is_link }
 import ./paste/quotes { display_name, opens_quotes }
 import ./paste/signs {
-  ends_link, is_closing_angle, is_comma, is_opening_angle, is_punctuation, is_quote, is_semicolon,
-  is_separator, skip_spaces,
+  ends_link, is_closing_angle, is_comma, is_opening_angle, is_quote, is_semicolon, is_separator,
+  skip_spaces,
 }
 
 pub data Contact { address: Address, name: Text }  // The name is "" if the list has none.
@@ -29,7 +30,7 @@ pub fn Entry.address(self) -> Address? {
 type Token =
   | word(Text)
   | quoted_name(Text)  // comes just before a `<`
-  | candidate(Text)  // a word with an @, which is meant to be an address
+  | candidate(Candidate)
   | missing_address(has_quoted_name: Bool)  // ends `Name <…>` if the brackets have no @
   | in_brackets  // comes just before an address that's in angle brackets, even a missing one
   | opening_parenthesis
@@ -82,8 +83,13 @@ fn tokenize(line: Str) -> List<Token> {
         if link.has('@') and is_link(link) { word = link }
       }
 
-      reference = last_reference(line[..at])
-      tokens.append(if word.has('@') { [to_candidate(reference + word)] } else { to_words(word) })
+      if word.has('@') {
+        typed = last_reference(line[..at]) + word
+        tokens.push(:candidate(Candidate { typed, follows_reference: typed.has(';') }))
+      } else {
+        tokens.append(to_words(word))
+      }
+
       rest = rest[word.size..]
     }
   }
@@ -118,14 +124,6 @@ fn starts_with_divider(text: Str) -> Bool {
   skip_spaces(text).chars.first() is some(first) and (is_comma(first) or is_semicolon(first))
 }
 
-// No address ends in punctuation, but `_ann@example.com` and `+15550100@example.com` begin with it.
-// So such a sign stays unless it follows the address too, as in `_ann@example.com_`.
-fn trim_punctuation(word: Str) -> Str {
-  (rest, closing) = unicode.split_suffix_where(word, char => is_punctuation(char))
-  kept = "#$%&+/=^_~".chars.filter(sign => not closing.chars.has(sign))
-  unicode.split_prefix_where(rest, char => is_punctuation(char) and not kept.has(char)).1
-}
-
 fn to_mark(separator: Char) -> Token? {
   match separator {
     '(' | '（' => :opening_parenthesis
@@ -139,7 +137,7 @@ fn to_mark(separator: Char) -> Token? {
 
 // `inside` is what's in a pair of angle brackets, and has at most one @.
 fn to_bracketed(inside: Str, previous: Token?) -> List<Token> {
-  if inside.has('@') { return [:in_brackets, to_candidate(unwrap(inside))] }
+  if inside.has('@') { return [:in_brackets, :candidate(unwrap(inside))] }
   var tokens =
     unicode.split_where(inside, char => is_separator(char)).flat_map(word => to_words(word))
   if previous is some(:word(_) | :quoted_name(_)) {
@@ -147,11 +145,6 @@ fn to_bracketed(inside: Str, previous: Token?) -> List<Token> {
   }
 
   tokens
-}
-
-// Trimming a link, or the U+FFFD that stands for a lost letter, could leave a stranger's address.
-fn to_candidate(word: Str) -> Token {
-  :candidate(if is_link(word) or word.contains("\u{fffd}") { word } else { trim_punctuation(word) })
 }
 
 // In a word with no @, the semicolon of a reference divides like any other.
@@ -253,22 +246,34 @@ fn split_between(
 }
 
 fn read_entry(line: Int, tokens: [Token]) -> Entry {
-  var words = List<Text>(), name_words = List<Text>(), candidate: Text? = none
+  var words = List<Text>(), name_words = List<Text>(), verdict: Verdict? = none
   for token in tokens {
     match token {
       :word(word) | :quoted_name(word) => {
         words.push(word)
         name_words.push(word)
       }
-      :candidate(word) => {
-        words.push(word)
-        candidate = word
+      :candidate(candidate) => {
+        (text, judged) = candidate.judge()
+        words.push(text)
+        verdict = judged
       }
       else => {}
     }
   }
 
-  Entry { line, text: words.join(" "), reading: read_contact(candidate, to_name(name_words)) }
+  Entry { line, text: words.join(" "), reading: to_reading(verdict, name_words) }
+}
+
+fn to_reading(verdict: Verdict?, name_words: [Text]) -> Reading {
+  match verdict {
+    none => :unreadable(:no_address)
+    some(:flawed(_)) => :unreadable(:bad_address)
+    some(:sound(address)) => {
+      name = Name.of(to_name(name_words)) else return :unreadable(:name_too_long)
+      :contact(Contact { address, name })
+    }
+  }
 }
 
 // Drops control characters. A quoted name may have a tab, which divides words as it does elsewhere.
@@ -280,20 +285,4 @@ fn to_name(words: [Text]) -> Text {
   }
 
   parts.join(" ")
-}
-
-fn read_contact(candidate: Text?, take name: Text) -> Reading {
-  text = candidate else return :unreadable(:no_address)
-  address = Address.read(text) else return :unreadable(:bad_address)
-  if is_link(text) or has_stray_sign(text) or address.is_junk() { return :unreadable(:bad_address) }
-  if address.has_styled_letter() or not address.fits_in_path() { return :unreadable(:bad_address) }
-  :contact(Contact { address, name: Name.of(name) else return :unreadable(:name_too_long) })
-}
-
-// `Ann—ann@example.com` has an address's shape, and would hold a second place for Ann. Cutting it
-// at the dash could invite a stranger, so the lead is told instead.
-fn has_stray_sign(candidate: Str) -> Bool {
-  candidate.chars.any(
-    char => Int(char) > 127 and is_punctuation(char) and not unicode.is_default_ignorable(char)
-  )
 }

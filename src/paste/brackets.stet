@@ -1,5 +1,6 @@
 // Finds an address that is in angle brackets.
 import unicode
+import ./candidates { Candidate }
 import ./signs {
   after_mark, is_angle, is_closing_angle, is_comma, is_opening_angle, is_punctuation, is_semicolon,
   is_separator,
@@ -22,19 +23,20 @@ fn starts_with_closing_angle(text: Str) -> Bool {
 
 // In `<ann>lee@example.com>`, the middle bracket is a slip for the dot on the same key.
 fn has_mistyped_angle(inside: Str) -> Bool {
-  address = unwrap(inside)
+  address = unwrap(inside).typed
   address.count("@") == 1
     and address.chars.any(char => is_angle(char))
     and not address.chars.any(char => char.is_space() or is_comma(char) or is_semicolon(char))
 }
 
-// Drops the spaces, signs and `mailto:` around a bracketed address. Any other word makes it a bad
-// one, since `<ann. lee@example.com>` isn't meant for Lee.
-pub fn unwrap(inside: Str) -> Str {
+// Drops the spaces, signs and `mailto:` around a bracketed address. If there's any other word, the
+// candidate is all that's in the brackets, so that no part is taken for the whole.
+pub fn unwrap(inside: Str) -> Candidate {
   words = unicode.split_where(inside, char => is_separator(char)).filter(word => {
     bare = unicode.trim_where(word, char => is_punctuation(char))
     not (bare.is_empty() or bare.equals_no_case_ascii("mailto"))
   })
 
-  if words is [address] { address } else { unicode.trim(inside) }
+  if words is [address] { return Candidate { typed: address } }
+  Candidate { typed: unicode.trim(inside), has_several_words: true }
 }
