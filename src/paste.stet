@@ -4,14 +4,8 @@ import json { Json }
 import unicode
 import ./address { Address }
 import ./names { Name }
-import ./paste/brackets { in_angle_brackets, unwrap }
-import ./paste/candidates { Candidate, Verdict }
-import ./paste/links { begins_link, is_link }
-import ./paste/quotes { display_name, opens_quotes }
-import ./paste/signs {
-  ends_link, is_closing_angle, is_comma, is_opening_angle, is_quote, is_semicolon, is_separator,
-  skip_spaces,
-}
+import ./paste/candidates { Verdict }
+import ./paste/tokens { Token, tokenize }
 
 pub data Contact { address: Address, name: Text }  // The name is "" if the list has none.
 
@@ -26,20 +20,6 @@ pub data Entry { line: Int, text: Text, reading: Reading }
 pub fn Entry.address(self) -> Address? {
   if @reading is :contact(contact) { contact.address } else { none }
 }
-
-type Token =
-  | word(Text)
-  | quoted_name(Text)  // comes just before a `<`
-  | candidate(Candidate)
-  | missing_address(has_quoted_name: Bool)  // ends `Name <…>` if the brackets have no @
-  | in_brackets  // comes just before an address that's in angle brackets, even a missing one
-  | opening_parenthesis
-  | closing_parenthesis
-  | comma
-  | semicolon
-  | end_of_person  // between a `>` and the comma or semicolon that follows it
-
-fn Token.has_text(self) -> Bool { self is :word(_) | :quoted_name(_) | :candidate(_) }
 
 pub fn read_list(list: Str) -> List<Entry> {
   var entries = List<Entry>()
@@ -56,111 +36,6 @@ pub fn read_list(list: Str) -> List<Entry> {
 // `lines` knows only LF and CR LF. Spreadsheets and word processors write these too.
 fn is_line_break(char: Char) -> Bool {
   char is '\r' | '\u{b}' | '\u{c}' | '\u{85}' | '\u{2028}' | '\u{2029}'
-}
-
-fn tokenize(line: Str) -> List<Token> {
-  var tokens = List<Token>(), rest = line, is_in_quotes = false
-  var link_end = 0  // A link is searched for an @ just once, however many words it has.
-  while rest.chars.first() is some(first) {
-    if (not is_in_quotes or opens_quotes(rest)) and display_name(rest) is some((name, after)) {
-      if not name.is_blank() { tokens.push(:quoted_name(unicode.trim(name))) }
-      rest = after
-    } else if in_angle_brackets(rest) is some((inside, after)) and inside.count("@") <= 1 {
-      tokens.append(to_bracketed(inside, tokens.last()))
-      rest = after
-    } else if is_separator(first) {
-      if is_quote(first) { is_in_quotes = not is_in_quotes }
-      if to_mark(first) is some(mark) { tokens.push(mark) }
-      rest = rest[first.utf8_size()..]
-      if is_closing_angle(first) and starts_with_divider(rest) { tokens.push(:end_of_person) }
-    } else {
-      at = line.size - rest.size
-      var word = first_word(rest)
-      if at >= link_end and begins_link(word) {
-        tail = unicode.split_prefix_where(rest[word.size..], char => not ends_link(char)).0
-        link = rest[..word.size + tail.size]
-        link_end = at + link.size
-        if link.has('@') and is_link(link) { word = link }
-      }
-
-      if word.has('@') {
-        typed = last_reference(line[..at]) + word
-        tokens.push(:candidate(Candidate { typed, follows_reference: typed.has(';') }))
-      } else {
-        tokens.append(to_words(word))
-      }
-
-      rest = rest[word.size..]
-    }
-  }
-
-  tokens
-}
-
-// Until a word has an @, it runs on past the semicolon of a reference, as in `o&#39;neil@x.com`.
-fn first_word(text: Str) -> Str {
-  var size = 0
-  loop {
-    (part, after) = unicode.split_prefix_where(text[size..], char => not is_separator(char))
-    size += part.size
-    if part.has('@') or not after.starts_with(";") or last_reference(text[..size + 1]).is_empty() {
-      return text[..size]
-    }
-
-    size += 1
-  }
-}
-
-// Returns the numeric character reference that ends `text`, such as `&#39;` or `&#x27;`, or "".
-fn last_reference(text: Str) -> Str {
-  body = text.strip_suffix(";") else return ""
-  (start, digits) = unicode.split_suffix_where(body, char => char.to_digit(16) is not none)
-  decimal = if digits.bytes.all(byte => byte.is_digit()) { start.strip_suffix("&#") } else { none }
-  before = decimal else start.strip_suffix("&#x") else start.strip_suffix("&#X") else return ""
-  if digits.is_empty() { "" } else { text[before.size..] }
-}
-
-fn starts_with_divider(text: Str) -> Bool {
-  skip_spaces(text).chars.first() is some(first) and (is_comma(first) or is_semicolon(first))
-}
-
-fn to_mark(separator: Char) -> Token? {
-  match separator {
-    '(' | '（' => :opening_parenthesis
-    ')' | '）' => :closing_parenthesis
-    _ if is_opening_angle(separator) => :in_brackets
-    _ if is_comma(separator) => :comma
-    _ if is_semicolon(separator) => :semicolon
-    else => none
-  }
-}
-
-// `inside` is what's in a pair of angle brackets, and has at most one @.
-fn to_bracketed(inside: Str, previous: Token?) -> List<Token> {
-  if inside.has('@') { return [:in_brackets, :candidate(unwrap(inside))] }
-  var tokens =
-    unicode.split_where(inside, char => is_separator(char)).flat_map(word => to_words(word))
-  if previous is some(:word(_) | :quoted_name(_)) {
-    tokens.append([:in_brackets, :missing_address(previous is some(:quoted_name(_)))])
-  }
-
-  tokens
-}
-
-// In a word with no @, the semicolon of a reference divides like any other.
-fn to_words(word: Str) -> List<Token> {
-  var tokens = List<Token>()
-  for index, part in word.split(';').list() {
-    if index > 0 { tokens.push(:semicolon) }
-    if not is_decoration(part) { tokens.push(:word(part)) }
-  }
-
-  tokens
-}
-
-// Such as a bullet or an item's number.
-fn is_decoration(word: Str) -> Bool {
-  word.equals_no_case_ascii("mailto") or not word.chars.any(char => unicode.is_letter(char))
 }
 
 fn count_candidates(tokens: [Token]) -> Int { tokens.count(token => token is :candidate(_)) }
@@ -199,7 +74,7 @@ fn split_at_addresses(tokens: [Token]) -> List<List<Token>> {
   names_follow = tokens.first_where(token => token.has_text()) is some(:candidate(_))
   split_between(
     tokens,
-    token => token is :candidate(_) | :missing_address(true),
+    token => token is :candidate(_) | :missing_address(:after_quoted_name),
     between => {
       is_bracketed = between.last() is some(:in_brackets)
       if names_follow and not is_bracketed { between.size } else { count_in_parentheses(between) }
