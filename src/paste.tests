@@ -1,14 +1,14 @@
 import ./address { chars_with }
 
 // Each entry as "name=address", or as its problem, which `with_text` follows with its words.
-fn results(list: Str, with_text: Bool = false) -> List<Text> {
+pub fn results(list: Str, with_text: Bool = false) -> List<Text> {
   read_list(list).map<Text>(entry => match entry.reading {
     :contact(contact) => "{contact.name}={contact.address}"
     :unreadable(problem) => if with_text { "{problem.name}: {entry.text}" } else { problem.name }
   })
 }
 
-fn addresses(list: Str) -> List<Text> {
+pub fn addresses(list: Str) -> List<Text> {
   read_list(list).filter_map(entry => entry.address().map(address => Text(address)))
 }
 
@@ -97,24 +97,6 @@ test "an address keeps its own signs, accents and digits" {
   expect addresses("'{text}'.") == [text]
 }
 
-test "a link to someone's profile isn't a second person" {
-  expect results("Ann Lee, ann@x.com, https://medium.com/@ann.lee", with_text: true)
-    == ["no_address: Ann Lee", "=ann@x.com", "bad_address: https //medium.com/@ann.lee"]
-}
-
-test "no part of a link takes a place, however it's set off" {
-  link = each(
-    "https://medium.com/@ann.lee",
-    "www.tiktok.com/@ann.lee",
-    "https://x.com/people/ann@old.com",
-    "https://x.com/find?email=ann@old.com",
-    "ssh://git@x.com",
-  )
-  (opening, closing) =
-    each(("", ""), ("", "/"), ("", "/."), ("<", ">"), ("[Ann](", ")"), ("_", "_"))
-  expect addresses("ann@x.com {opening}{link}{closing}") == ["ann@x.com"]
-}
-
 test "a line can have several people" {
   expect results(
     each(
@@ -126,51 +108,6 @@ test "a line can have several people" {
   ) == ["Ann Lee=ann@x.com", "Bo=bo@x.com"]
 
   expect results("a@x.com,b@x.com c@x.com") == ["=a@x.com", "=b@x.com", "=c@x.com"]
-}
-
-test "a quoted name is neither split nor invited" {
-  expect results(`"Lee, Ann" <ann@x.com>, "bo@old.com" <bo@x.com>`)
-    == ["Lee, Ann=ann@x.com", "bo@old.com=bo@x.com"]
-  expect results(`"a@x.com", b@x.com, "<c@x.com>"`) == ["=a@x.com", "=b@x.com", "=c@x.com"]
-  expect results(each("“bo@old.com” <bo@x.com>", "\"bo@old.com\"\u{a0}\u{200e}<bo@x.com>"))
-    == ["bo@old.com=bo@x.com"]
-}
-
-test "a name in single quotes, as Outlook writes it, isn't invited" {
-  expect results("'bo@old.com' <bo@x.com>; 'Ann Lee' <ann@x.com>")
-    == ["bo@old.com=bo@x.com", "Ann Lee=ann@x.com"]
-}
-
-test "any name in any quotes stays a name, and takes in no neighbor" {
-  (opening, closing) =
-    each(("\"", "\""), ("“", "”"), ("„", "“"), ("«", "»"), ("'", "'"), ("‘", "’"), ("’", "’"))
-  name = each("Bo", "Kim, Bo; Sales", "bo@old.com", "o'neil@old.com", "Bo O’Neil (bo@old.com)")
-  gap = each("", " ", "\u{a0}\u{200e}")
-  bo = "{opening}{name}{closing}{gap}<bo@x.com>"
-  expect results(bo) == ["{name}=bo@x.com"]
-
-  for neighbor in ["'a@x.com'", "'t Hooft <a@x.com>", "James' <a@x.com>", "'Ann' <a@x.com>"] {
-    expect addresses("{neighbor}, {bo}") == ["a@x.com", "bo@x.com"]
-    expect addresses("{bo}, {neighbor}") == ["bo@x.com", "a@x.com"]
-  }
-}
-
-test "stray quotes don't hide a person inside a name" {
-  quote = each("\"", "”", "'", "’")
-  list = each(
-    "Bo{quote} <b@x.com>, Cy{quote} <c@x.com>",
-    "{quote}t Hooft <b@x.com>, James{quote} <c@x.com>",
-  )
-  expect addresses(list) == ["b@x.com", "c@x.com"]
-}
-
-test "two stray quotes can pass for a quoted name, and hide someone whose address has no @" {
-  expect results("'t Hooft <hooft.x.com>, James' <james@x.com>")
-    == ["t Hooft <hooft.x.com>, James=james@x.com"]
-}
-
-test "an apostrophe inside an address stays" {
-  expect results("Pat O'Neil <o'neil@x.com>") == ["Pat O'Neil=o'neil@x.com"]
 }
 
 test "what can't be read is reported, with its line" {
@@ -231,7 +168,7 @@ test "a name has at most 200 characters" {
 
 type Style = bare | angled | quoted | commented | columns | curly | french | japanese | bulleted
 
-table Gap        | typed: Str {
+pub table Gap    | typed: Str {
   newline        | "\n"
   comma          | ","
   semicolon      | "; "
@@ -278,21 +215,6 @@ test "an @ outside quotes is never passed over" (list: Text) {
   expect read_list(list).all(entry => not entry.text.is_empty())
 }
 
-test "a mistyped address isn't cut down to someone else's" {
-  expect results(
-    each(
-      "Gil Roy <gil. roy@x.com>",
-      "Gil Roy <gil,roy@x.com>",
-      "Gil Roy <gil roy@x.com>",
-      "Gil <gil@x.co m>",
-      "pat.o&#39;neil@x.com",
-      "\u{fffd}mile@x.com",
-    )
-  ) == ["bad_address"]
-
-  expect results("Gil Roy <gil,roy@x.com>, Hal <hal@x.com>") == ["bad_address", "Hal=hal@x.com"]
-}
-
 test "a refused entry shows its words, with the mistake in them" {
   list = "Gil Roy <gil. roy@x.com>\npat.o&#39;neil@x.com\nIda Wu <ida.x.com>"
   expect results(list, with_text: true) == [
@@ -300,68 +222,6 @@ test "a refused entry shows its words, with the mistake in them" {
     "bad_address: pat.o&#39;neil@x.com",
     "no_address: Ida Wu ida.x.com",
   ]
-}
-
-test "a sign that divides words, but that an address can have, doesn't split a bracketed one" {
-  typed = each("gil|roy@x.com", "gil\{r}oy@x.com")
-  expect results("Gil <{typed}>") == ["Gil={typed}"]
-}
-
-test "untidy brackets and columns don't spoil a whole address" {
-  found = addresses(
-    each(
-      "Gil < gil@x.com >",
-      "Gil <mailto:gil@x.com>",
-      "Gil <gil@x.com",
-      "Gil <gil@x.com<mailto:gil@x.com>>",
-      "R&D;gil@x.com",
-      "Gil,https://x.com/gil,gil@x.com",
-      "Gil <3 <gil@x.com>",
-      "<b>gil@x.com</b>",
-      "<gil@x.com> -> lead",
-    )
-  )
-  expect Set.of(found).keys() == ["gil@x.com"]
-
-  expect addresses("<gil@x.com, hal@x.com>") == ["gil@x.com", "hal@x.com"]
-  expect results("Roy, Gil <gil@x.com>; Ito, Hal <hal@x.com>")
-    == ["Roy Gil=gil@x.com", "Ito Hal=hal@x.com"]
-}
-
-test "whatever gets into an address in angle brackets, it's invited whole or not at all" {
-  (opening, closing) = each(("<", ">"), ("＜", "＞"), ("< mailto:", ". >"))
-  signs = chars_with("Punctuation") + chars_with("Math_Symbol") + " \t\u{a0}`$^\u{0}".char_list()
-  for sign in signs {
-    if sign == '@' { continue }
-    for typed in ["gil{sign}roy@x.com", "1{sign}2@x.com", "gil@x.co{sign}m"] {
-      found = results("Gil {opening}{typed}{closing}")
-      expect found == ["bad_address"] or found == ["Gil={typed}"]
-    }
-  }
-}
-
-table Slip      | typed: Str {
-  space         | " "
-  dot_and_space | ". "
-  comma         | ","
-  semicolon     | ";"
-  colon         | ":"
-  quote         | "\""
-  parenthesis   | "("
-  tab           | "\t"
-  reference     | "&#39;"
-  lost_letter   | "\u{fffd}"
-}
-
-test "each mistyped address is one entry, and spoils no other" (people: List<(List<Slip>, Gap)>) {
-  var list = "", expected = List<Text>()
-  for number, (slips, gap) in people {
-    address = "p{slips.map<Text>(slip => "{slip.typed}q").join("")}{number}@x.com"
-    list.add("Kim{number} <{address}>{gap.typed}")
-    expected.push(if slips.is_empty() { "Kim{number}={address}" } else { "bad_address" })
-  }
-
-  expect results(list) == expected
 }
 
 test "an address that a wrong encoding has damaged is one entry, with or without brackets" {
@@ -446,62 +306,6 @@ test "a comma or semicolon after a bracket ends a person, but for one in a quote
   expect results("Gil, gil@x.com, <none>") == ["Gil none=gil@x.com"]
 }
 
-test "a link with an @ is one bad address, as far as its column goes" {
-  expect results(
-    each(
-      "https://docs.example.com/:x:/g/abc?email=gil@x.com",
-      "https://teams.example.com/l/channel/19:abc123@thread.tacv2",
-      "ftp://deploy:word@files.example.com",
-      "https://x.com/a_(b)?email=gil@x.com",
-      "www.x.com/people?email=gil@x.com",
-      "a/\u{200b}/.b@x.com",
-    )
-  ) == ["bad_address"]
-
-  expect results("https://x.com/chat?users=gil@x.com,hal@x.com") == ["bad_address", "=hal@x.com"]
-}
-
-table LinkStart | typed: Str {
-  secure        | "https://x.com"
-  no_scheme     | "//x.com"
-  no_colon      | "https//x.com"
-  hidden_space  | "https:/\u{200b}/x.com"
-  no_dot        | "ftp://files"
-  web           | "www.x.com"
-  shouted       | "WWW.X.COM"
-  quoted        | "'//x.com"
-  markdown      | "[Gil](https://x.com"
-}
-
-table LinkPiece | typed: Str {
-  port_number   | ":8443"
-  path          | "/a"
-  query         | "?b="
-  parentheses   | "(c)"
-  brackets      | "[d]"
-  braces        | "\{e}"
-  apostrophe    | "'"
-  address       | "hal@x.com"
-  wide_colon    | "："
-}
-
-test "whatever is in a link, no part of it is invited" (start: LinkStart, pieces: List<LinkPiece>) {
-  middle = pieces.map<Text>(piece => piece.typed).join("")
-  link = "{start.typed}{middle}/f{middle}gil@x.com"
-  expect results(link) == ["bad_address"]
-  expect results("Gil <{link}>") == ["bad_address"]
-  for end in [" ", "\t", ",", ";", "|", "\"", "<", ">"] {
-    expect results("{link}{end}ida@x.com") == ["bad_address", "=ida@x.com"]
-  }
-}
-
-test "an address that only looks like a link, or is beside one, is invited" {
-  text = each("www.gil@x.com", "gil@www.x.com", "a//b@x.com", "wwwx/y@x.com")
-  expect addresses(text) == [text]
-  list = each("https://x.com:8443/gil gil@x.com", "www.x.com/gil|gil@x.com", "www.x.com:gil@x.com")
-  expect addresses(list) == ["gil@x.com"]
-}
-
 test "people keep their own names on a line with no commas" {
   expect results(
     each(
@@ -569,12 +373,6 @@ test "parentheses that hold the next address, or come later, aren't the first on
   expect results("gil@x.com Hal (Sales) <hal@x.com>") == ["=gil@x.com", "Hal Sales=hal@x.com"]
   expect results("(gil@x.com) (Gil) Roy (hal@x.com) Hal") == ["Gil Roy=gil@x.com", "Hal=hal@x.com"]
   expect results("<gil@x.com> Gil hal@x.com Hal") == ["Gil=gil@x.com", "Hal=hal@x.com"]
-}
-
-test "a stray quote earlier on the line doesn't give a quoted name away" {
-  gil = each(`Gil" <gil@x.com>`, `"Gil gil@x.com`, `gil@x.com (Gil")`)
-  expect results("{gil}{each(Gap.all).typed}\"Ito, Hal; Jr\" <hal@x.com>")
-    == ["Gil=gil@x.com", "Ito, Hal; Jr=hal@x.com"]
 }
 
 test "junk that has an address's shape isn't invited" {
