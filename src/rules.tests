@@ -58,6 +58,31 @@ fn broken_between(before: State, user_id: Str, now: Moment, make_edit: fn(edit S
   "{(tx.broken_rule else return "").text()}"
 }
 
+// ---- Accounts and access
+
+test "a workspace keeps an admin, who alone can change it, and an account keeps its address" {
+  expect broken_rule("ann", state => state.set("ann", :member(holding([]))))
+    .contains("needs an admin")
+  expect broken_rule("bo", state => make_room_for(edit state, "dee")).contains("only an admin")
+  expect broken_rule("bo", state => state.addresses.put("bo", Address("ann")))
+    .contains("its address")
+}
+
+test "someone who is outside the workspace, or isn't signed in, can't even change a name" {
+  for user_id in ["ann", "outsider", ""] {
+    broken = broken_rule(user_id, state => {
+      expect state.people.update(("w", Address("cy")), person => { person.name = "Cy" })
+    })
+
+    expect if user_id == "ann" { broken == "" } else { broken.contains("only members and guests") }
+  }
+
+  expect broken_by_invitation("", "cy", open => open.retain(kept => kept.team == "sales"))
+    .contains("only members and guests")
+}
+
+// ---- Places and the queue
+
 fn make_room_for(edit state: State, name: Str) {
   state.resize(4)
   state.move(name, :pending)
@@ -71,6 +96,12 @@ test "places are neither overbooked nor left empty, and go in turn" {
   expect broken_rule("ann", state => state.drop_person("cy")).contains("nobody waits")
   name = each("eve", "newcomer")
   expect broken_rule("ann", state => make_room_for(edit state, name)).contains("jumps")
+}
+
+test "nobody holds a place or a turn without an offer" {
+  (name, standing) =
+    each(("cy", Standing.pending), ("dee", :queued(2)), ("bo", :pending), ("newcomer", :queued(5)))
+  expect broken_rule("ann", state => state.set(name, standing)).contains("has an open offer")
 }
 
 test "a newcomer's ticket is later than all the others" {
@@ -102,11 +133,7 @@ test "not even an admin changes a ticket, or sends a guest or a member back to t
   }
 }
 
-test "nobody holds a place or a turn without an offer" {
-  (name, standing) =
-    each(("cy", Standing.pending), ("dee", :queued(2)), ("bo", :pending), ("newcomer", :queued(5)))
-  expect broken_rule("ann", state => state.set(name, standing)).contains("has an open offer")
-}
+// ---- Offers and codes
 
 fn broken_by_invitation(user_id: Str, guest: Str, change: fn(edit Invitation)) -> Text {
   broken_rule(user_id, state => state.change_invitation(guest, change))
@@ -191,6 +218,8 @@ test "only its guest declines an offer, along with just the same sender's others
   expect if is_allowed { broken == "" } else { broken.contains("an offer stays") }
 }
 
+// ---- Members' roles and names
+
 test "a guest gets only what a standing offer gives, and loses nothing" {
   editor = Standing.member(holding([("design", :editor)]))
   expect broken_rule("cy", state => state.set("cy", editor)) == ""
@@ -206,27 +235,6 @@ test "a guest gets only what a standing offer gives, and loses nothing" {
   expect broken_rule("cy", state => state.move("cy", unearned)).contains("roles change")
 }
 
-test "a workspace keeps an admin, who alone can change it, and an account keeps its address" {
-  expect broken_rule("ann", state => state.set("ann", :member(holding([]))))
-    .contains("needs an admin")
-  expect broken_rule("bo", state => make_room_for(edit state, "dee")).contains("only an admin")
-  expect broken_rule("bo", state => state.addresses.put("bo", Address("ann")))
-    .contains("its address")
-}
-
-test "someone who is outside the workspace, or isn't signed in, can't even change a name" {
-  for user_id in ["ann", "outsider", ""] {
-    broken = broken_rule(user_id, state => {
-      expect state.people.update(("w", Address("cy")), person => { person.name = "Cy" })
-    })
-
-    expect if user_id == "ann" { broken == "" } else { broken.contains("only members and guests") }
-  }
-
-  expect broken_by_invitation("", "cy", open => open.retain(kept => kept.team == "sales"))
-    .contains("only members and guests")
-}
-
 test "only an admin changes a member's name, even their own" {
   (user_id, named) = (each("ann", "bo", "cy"), each("ann", "bo", "cy", "dee"))
   broken = broken_rule(user_id, state => {
@@ -236,6 +244,8 @@ test "only an admin changes a member's name, even their own" {
   is_allowed = user_id == "ann" or named is "cy" | "dee"
   expect if is_allowed { broken == "" } else { broken.contains("a member's name") }
 }
+
+// ---- Deadlines
 
 fn State.set_deadline(edit self, name: Str, second: Int) {
   @deadlines.put(("w", Address(name)), Moment.from_seconds(second))
