@@ -43,7 +43,7 @@ fn is_line_break(char: Char) -> Bool {
 }
 
 fn read_entry(line: Int, tokens: [Token]) -> Entry {
-  var words = List<Text>(), name_words = List<Text>(), verdict: Verdict? = none
+  var words = List<Str>(), name_words = List<Str>(), verdict: Verdict? = none
   for token in tokens {
     match token {
       :word(word) | :quoted_name(word) => {
@@ -62,7 +62,7 @@ fn read_entry(line: Int, tokens: [Token]) -> Entry {
   Entry { line, text: words.join(" "), reading: to_reading(verdict, name_words) }
 }
 
-fn to_reading(verdict: Verdict?, name_words: [Text]) -> Reading {
+fn to_reading(verdict: Verdict?, name_words: [Str]) -> Reading {
   match verdict {
     none => :unreadable(:no_address)
     some(:flawed(_)) => :unreadable(:bad_address)
@@ -74,7 +74,7 @@ fn to_reading(verdict: Verdict?, name_words: [Text]) -> Reading {
 }
 
 // Drops control characters. A quoted name may have a tab, which divides words as it does elsewhere.
-fn to_name(words: [Text]) -> Text {
+fn to_name(words: [Str]) -> Text {
   var parts = List<Text>()
   for part in words.join("\t").split('\t') {
     printed = unicode.split_where(part, char => unicode.category(char) is :control).join("")

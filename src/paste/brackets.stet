@@ -32,11 +32,16 @@ fn has_mistyped_angle(inside: Str) -> Bool {
 // Drops the spaces, signs and `mailto:` around a bracketed address. If there's any other word, the
 // candidate is all that's in the brackets, so that no part is taken for the whole.
 pub fn unwrap(inside: Str) -> Candidate {
-  words = unicode.split_where(inside, char => is_separator(char)).filter(word => {
-    bare = unicode.trim_where(word, char => is_punctuation(char))
-    not (bare.is_empty() or bare.equals_no_case_ascii("mailto"))
-  })
+  words = unicode.split_where(inside, char => is_separator(char))
+  if words.find_where(word => not is_wrapping(word)) is some(at)
+      and words[at + 1..].all(word => is_wrapping(word)) {
+    return Candidate { typed: words[at] }
+  }
 
-  if words is [address] { return Candidate { typed: address } }
   Candidate { typed: unicode.trim(inside), has_several_words: true }
+}
+
+fn is_wrapping(word: Str) -> Bool {
+  bare = unicode.trim_where(word, char => is_punctuation(char))
+  bare.is_empty() or bare.equals_no_case_ascii("mailto")
 }

@@ -1,12 +1,12 @@
 // Judges whether a pasted word is an address to invite. Every reason for `bad_address` is here.
 import unicode
-import ../address { Address, visible }
+import ../address { Address }
 import ./links { is_link }
-import ./signs { is_punctuation, is_separator }
+import ./signs { is_punctuation }
 
 // Some text with an @, which is meant to be an address, and what was noticed around it.
 pub data Candidate {
-  typed: Text,
+  typed: Str,
   follows_reference: Bool = false,  // as `neil` does in `o&#39;neil@example.com`
   has_several_words: Bool = false,  // in its angle brackets
 }
@@ -54,10 +54,13 @@ fn trim_punctuation(word: Str) -> Str {
   unicode.split_prefix_where(rest, char => is_punctuation(char) and not kept.has(char)).1
 }
 
-// `<ann. lee@example.com>` isn't meant for Lee. But `<ann|lee@example.com>` is whole, since an
-// address can have a bar or braces. The text is composed first, as an address is.
+// A bar or a brace divides words too, but an address can have it. Any sign beyond ASCII is stray.
+const gap_signs = ascii_set(" \t\",:;<>()[]")
+
+// `<ann. lee@example.com>` isn't meant for Lee. The accent U+0338 turns `>` into `≯`, so text that
+// has it can only be judged once it's composed into an address.
 fn has_gap(text: Str) -> Bool {
-  unicode.nfc(visible(text)).chars.any(char => is_separator(char) and char is not '|' | '{' | '}')
+  text.find_in(gap_signs) is not none and not text.contains("\u{338}")
 }
 
 // `Ann—ann@example.com` has an address's shape, and would hold a second place for Ann. Cutting it

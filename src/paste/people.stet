@@ -12,7 +12,7 @@ import ./tokens { Token }
 // 4. Missing addresses, which the first two passes don't count, are split off at a divider. There
 //    may be several to choose from, so this waits until the surer cuts have been made.
 // 5. What's left has addresses with no divider between them, so this last pass has to guess.
-pub fn split_people(line: [Token]) -> List<List<Token>> {
+pub fn split_people(line: [Token]) -> List<[Token]> {
   split_if_several(line, :semicolon)
     .flat_map(part => split_if_several(part, :comma))
     .flat_map(part => split_at(part, :end_of_person))
@@ -20,17 +20,17 @@ pub fn split_people(line: [Token]) -> List<List<Token>> {
     .flat_map(part => split_at_addresses(part))
 }
 
-fn split_if_several(tokens: [Token], separator: Token) -> List<List<Token>> {
+fn split_if_several(tokens: [Token], separator: Token) -> List<[Token]> {
   count = tokens.count(token => token is :candidate(_))
-  if count <= 1 { [copy tokens] } else { split_at(tokens, separator) }
+  if count <= 1 { [tokens] } else { split_at(tokens, separator) }
 }
 
-fn split_at(tokens: [Token], separator: Token) -> List<List<Token>> {
-  tokens.split_where(token => token == separator).map(part => copy part)
+fn split_at(tokens: [Token], separator: Token) -> List<[Token]> {
+  tokens.split_where(token => token == separator)
 }
 
 // `ann@example.com, Bo <bo.example.com>` is two people, but `Ann <Sales> ann@example.com` is one.
-fn split_off_missing_addresses(tokens: [Token]) -> List<List<Token>> {
+fn split_off_missing_addresses(tokens: [Token]) -> List<[Token]> {
   split_between(
     tokens,
     token => token is :candidate(_) | :missing_address(_),
@@ -41,7 +41,7 @@ fn split_off_missing_addresses(tokens: [Token]) -> List<List<Token>> {
 // An address in angle brackets comes after its name. Other names follow their addresses if an
 // address comes first, and otherwise precede them. Words in parentheses stay with the address
 // before them. A quoted name with a missing address is a person even where nothing divides them.
-fn split_at_addresses(tokens: [Token]) -> List<List<Token>> {
+fn split_at_addresses(tokens: [Token]) -> List<[Token]> {
   names_follow = tokens.first_where(token => token.has_text()) is some(:candidate(_))
   split_between(
     tokens,
@@ -75,18 +75,18 @@ fn split_between(
   tokens: [Token],
   is_address: fn(Token) -> Bool,
   find_end: fn([Token]) -> Int?,
-) -> List<List<Token>> {
-  var parts = List<List<Token>>(), start = 0, after_previous: Int? = none
+) -> List<[Token]> {
+  var parts = List<[Token]>(), start = 0, after_previous: Int? = none
   for at, token in tokens {
     if not is_address(token) { continue }
     if after_previous is some(from) and find_end(tokens[from..at]) is some(count) {
-      parts.push(copy tokens[start..from + count])
+      parts.push(tokens[start..from + count])
       start = from + count
     }
 
     after_previous = at + 1
   }
 
-  parts.push(copy tokens[start..])
+  parts.push(tokens[start..])
   parts
 }

@@ -10,8 +10,8 @@ import ./signs {
 }
 
 pub type Token =
-  | word(Text)
-  | quoted_name(Text)  // comes just before a `<`
+  | word(Str)
+  | quoted_name(Str)  // comes just before a `<`
   | candidate(Candidate)
   | missing_address(NameStyle)  // ends `Name <…>` if the brackets have no @
   | in_brackets  // comes just before an address that's in angle brackets, even a missing one
@@ -71,6 +71,8 @@ fn Scanner.read_brackets(edit self) -> Bool {
 
 // After a name, as in `Bo <bo.example.com>`, the brackets were meant to hold an address.
 fn Scanner.add_brackets_without_address(edit self, inside: Str) {
+  from inside
+
   style: NameStyle? = match @tokens.last() {
     some(:word(_)) => :after_plain_name
     some(:quoted_name(_)) => :after_quoted_name
@@ -94,9 +96,10 @@ fn Scanner.read_word(edit self) {
   size = @link_size(word) else word.size
   if @rest[..size].has('@') {
     // A reference that comes just before belongs to this address, even if it ended another.
-    reference = last_reference(@line[..@position()])
+    at = @position()
+    reference = last_reference(@line[..at])
     @tokens.push(:candidate(Candidate {
-      typed: reference + @rest[..size],
+      typed: @line[at - reference.size..at + size],
       follows_reference: pieces.size > 1 or not reference.is_empty(),
     }))
   } else {
@@ -121,6 +124,8 @@ fn Scanner.link_size(edit self, word: Str) -> Int? {
 }
 
 fn Scanner.add_word(edit self, word: Str) {
+  from word
+
   if not is_decoration(word) { @tokens.push(:word(word)) }
 }
 
