@@ -1,44 +1,46 @@
 # Workspace Invitations
 
-An HTTP service with which team leads invite people into a workspace that has a limited number of
-places. A lead pastes an untidy list, chooses teams and roles, and gets codes to hand out. The service
-spots duplicates, combines the offers to one person, holds a place for each guest and queues the
-overflow. When a guest accepts, it checks each sender's authority again, and reports on every offer.
-A guest can decline, and a workspace can give its guests a deadline, so that silent ones hand their
-places on.
+This is an HTTP service with which team leads invite people into a workspace that has a limited number
+of places. A lead pastes an untidy list, chooses teams and roles, and gets codes to hand out. The
+service spots duplicates, combines the offers to one person, holds a place for each guest and queues
+the overflow. When a guest accepts, it checks that each sender could still make their offer, and
+reports on every one. A guest can decline, and a workspace can give its guests a deadline, so that
+silent ones hand their places on.
 
-It sends no mail, so it doesn't confirm addresses, and someone else can sign up first with a guest's
-address. They get nothing without a code, but a lead can get one by inviting that address, and can
-then join under it in the teams that they lead. Either way, the real guest needs an invitation to
-another address. Whoever signs up with a guest's address, joins and leaves also ends every team's
-offers to it.
-
-A few rare spellings of an address count as different people, and each takes a place: `ß` and `ss`,
-Turkish `ı` and `I` or `İ` and `i`, the two cases of some Greek letters with an iota below, the two
-widths of katakana, and a domain and its `xn--` form. NOTES.md has the finer rules.
-
-## Running it
+## Inviting someone
+Build the service and start it:
 
     stet build
     tmp/main
 
-It listens on `HOST`:`PORT` (127.0.0.1:8080), and keeps its data in the folder `DATA` (data). In
-another shell, with curl and jq:
+It listens on `HOST`:`PORT` (127.0.0.1:8080), and keeps its data in the folder `DATA` (data). Run the
+rest in another shell, with curl and jq:
 
     api=127.0.0.1:8080
     join() { curl -s $api/join --json "{\"email\":\"$1\",\"password\":\"a long password\"}" | jq -r .token; }
+
+    # Ann creates a workspace with two places and a team. She takes the first place.
     ann="Authorization: Bearer $(join ann@example.com)"
     acme=$api/workspaces/$(curl -s $api/workspaces -H "$ann" --json '{"name":"Acme","places":2}' | jq -r .id)
-    curl -s $acme/teams -H "$ann" --json '{"name":"design"}'
+    curl -s $acme/teams -H "$ann" --json '{"name":"design"}' | jq -c .teams
 
-    # Bo gets the last place, his second entry is a duplicate, and Cy is queued.
+    # She pastes a list. Bo gets the last place, his second entry is a duplicate, and Cy is queued.
     pasted=$(curl -s $acme/invitations -H "$ann" --json '{
       "list": "Bo Kim <bo@example.com>; BO@example.com\ncy@example.com (Cy)",
       "roles": {"design": "editor"}}')
-    echo "$pasted" | jq .
+    echo "$pasted" | jq -c '.entries[] | [.email, .result, .status]'
 
+    # She hands Bo his code, and he signs up and accepts.
     bo="Authorization: Bearer $(join bo@example.com)"
-    curl -s $api/accept -H "$bo" --json "$(echo "$pasted" | jq '{code: .entries[0].code}')"
+    curl -s $api/accept -H "$bo" --json "$(echo "$pasted" | jq '{code: .entries[0].code}')" | jq -c .roles
+
+With a new data folder, that prints:
+
+    ["design"]
+    ["bo@example.com","invited","pending"]
+    ["bo@example.com","duplicate",null]
+    ["cy@example.com","invited","queued"]
+    {"design":"editor"}
 
 **Set `FOUNDER_KEY` whenever strangers can reach the service.** Without it, anyone can sign up,
 create workspaces and paste until the server is full, and then everybody's pastes get 507. With it,
@@ -74,21 +76,57 @@ in their own team, even `lead`, and an admin in any team. `roles` is an object s
 | `POST /accept` | `code` | The account with the invited address |
 | `POST /decline` | `code` | The account with the invited address. Ends the offers that the code's sender made to it |
 
-A list takes `?limit=` (up to 200) and `?from=`, and returns `items` and the `next` value of `from`.
-A refusal is `{"error": CODE, "message": …}`. `GET /healthz` says whether the service is up.
+A list takes `?limit=` (50 by default, and up to 200) and `?from=`, and returns `items` and the `next`
+value of `from`. A refusal is `{"error": CODE, "message": …}`. `GET /healthz` says whether the
+service is up.
 
-**Each entry of a paste** has a `result`:
+An account can create 20 workspaces. A workspace has up to 10,000 places and 200 teams, and its name
+has up to 100 characters. A team's name is 1 to 40 of `a-z`, `0-9` and `-`.
+
+## Addresses
+A person is an email address. Case, Unicode composition and invisible characters don't count, but
+dots and `+tags` do, since only some mail providers ignore them.
+
+A few rare spellings count as different people, and each takes a place. They are `ß` and `ss`, Turkish
+`ı` and `I` or `İ` and `i`, the two cases of some Greek letters with an iota below, the two widths of
+katakana, and a domain and its `xn--` form.
+
+**The service sends no mail, so it doesn't confirm addresses,** and someone else can sign up first with
+a guest's address. They get nothing without a code, but a lead can get one by inviting that address,
+and can then join under it in the teams that they lead. Either way, the real guest needs an invitation
+to another address. Whoever signs up with a guest's address, joins and leaves also ends every team's
+offers to it.
+
+## Pasting
+The surest way to write a list is `"Name" <address>`, with a line, comma or semicolon for each person.
+A paste has up to 1 MiB, 1,000 entries and 20 teams. Each entry in the reply has a `result`:
 
 | Result | Meaning |
 |-|-|
 | `invited`, `combined` | The offers began an invitation, or joined an open one. `status` is `pending`, `queued` (with a `queue_position`) or `member` |
 | `duplicate` | The address was already on `first_line` of this list |
-| `no_address`, `bad_address`, `name_too_long` | The entry couldn't be read |
-| `queue_full`, `too_many_offers` | A quota was reached, and this person got no offers |
+| `no_address` | The entry has no @, as in `Ida Wu <ida.x.com>` |
+| `bad_address` | It's mistyped or damaged, as in `<gil. roy@x.com>`, or it's a link or junk. NOTES.md has the exact rules |
+| `name_too_long` | The name has over 200 characters |
+| `queue_full` | The queue already has 2,000 guests, so this person got no offers |
+| `too_many_offers` | This person would have had over 50 open offers, so they got none of these |
 
+**Some of the reading is guesswork,** so check each entry's `email` before you hand out its code:
+- Without brackets, `gil. roy@x.com` invites `roy@x.com`.
+- Someone with neither an @ nor brackets can become part of a neighbor's name, and loose words between
+  addresses can go to the wrong one.
+- What follows a comma or semicolon in a link is read as another column.
+- Anything else with an address's shape is invited, such as `gil@x.comです`.
+- Two stray quotes can pass for a quoted name, and hide someone whose address has no @. So
+  `'t Hooft <hooft.x.com>, James' <james@x.com>` is one person.
+
+## Codes and accepting
 A sender gets one `code` for each person, and is shown it once. It goes on working as they add
 offers. To replace lost codes, paste those people again with `"new_codes": true`. That also ends the
 sender's codes for them that were already handed out.
+
+A queued guest gets their code at once, but accepting gets 409 `queued` until they have a place.
+Nobody is notified when they get one.
 
 **A code opens** the offers that its sender could make at that moment, whoever sent them: all of them
 for an admin, and for a lead those in the teams that they lead. It opens none unless one of its
@@ -110,26 +148,6 @@ should withdraw those too.
 
 **Removing a sender frees no place, turn or quota.** Their offers would lapse, but stay open until
 they're withdrawn, answered or expired.
-
-## Pasting
-The surest way to write a list is `"Name" <address>`, with a line, comma or semicolon for each person.
-
-- A lone address in angle brackets is invited whole or not at all, so `<gil. roy@x.com>` is a
-  `bad_address`.
-- Everyone written as `Name <…>`, and divided by commas or semicolons, gets an entry of their own. It's
-  `no_address` if the brackets have no @.
-- A name written as `"Name" <address>` never goes to anyone else.
-- A link with an @ is a `bad_address`. So is an address that touches U+FFFD or directly follows a
-  reference such as `&#39;`, and one like `gil..roy@x.com`, `gil.@x.com` or `react@18.2.0`.
-
-**Some of the reading is guesswork,** so check each entry's `email` before you hand out its code:
-- Without brackets, `gil. roy@x.com` invites `roy@x.com`.
-- Someone with neither an @ nor brackets can become part of a neighbor's name, and loose words between
-  addresses can go to the wrong one.
-- What follows a comma or semicolon in a link is read as another column.
-- Anything else with an address's shape is invited, such as `gil@x.comです`.
-- Two stray quotes can pass for a quoted name, and hide someone whose address has no @. So
-  `'t Hooft <hooft.x.com>, James' <james@x.com>` is one person.
 
 ## Declining
 `POST /decline` ends the code, and the offers that its sender made to that person, whether they stand
@@ -157,8 +175,8 @@ move it. Queued guests and members have none, and a member's open offers never e
 run out before they know of it. So senders should watch the list of invitations and tell them, and
 admins should choose a period that leaves time for that.
 
-**A period runs on while the service is full or can't save,** though a guest may then be unable to sign
-up or accept. `GET /healthz` doesn't report failed saves.
+**A period runs on while the service is stopped, is full or can't save,** though a guest may then be
+unable to sign up or accept. `GET /healthz` doesn't report failed saves.
 
 | Changing the period | Does this to pending guests |
 |-|-|
@@ -182,94 +200,81 @@ and returns `email` and `expires_at`. It gets 404 unless the person has an open 
 caller may renew it, then 409 `no_deadline` if they have none, and then 409 `others_waiting` if
 anyone is queued and the caller isn't an admin.
 
-## How the rules are checked
+## What is proved, and what is only tested
+SPEC.md makes four promises.
+
+- **Members and pending guests never outnumber the places.** It's proved that no route, and no expiry,
+  takes a workspace over its places.
+- **One person takes only one place.** An address has one row in a workspace, so it can't hold two.
+  That its different spellings become one address is only tested.
+- **An offer is honored only if its sender could still make it,** and **accepting never lowers a
+  role.** Both are proved of the function that accepts. For anyone but an admin, who may set roles
+  anyway, they're also proved of every route.
+
 The proofs trust the store and its indexes, the machine's clock, and the library that says who is
-signed in.
+signed in. `stet prove` checks them, and `stet test --scripts` runs the tests.
 
-**Proved for every route, and for expiry** (src/rules.stet):
-- No change takes a workspace's members and pending guests over its places. Exactly those people are
-  counted.
-- No change leaves a guest pending or queued without an open offer. That offer may be one that would
-  lapse.
-- While a guest waits, nobody who was behind them, or who came in a later paste, gets a place or
-  moves ahead of them. Nobody who has a place is sent back to the queue.
-- A new offer is in the name of whoever is signed in, and they're an admin or that team's lead.
-- Only expiry, an offer's sender, an admin or its guest can end the offer. The guest can do so only
-  if it has lapsed, if they then have at least its role, by leaving as a member, or by declining.
-  Declining ends all of one sender's offers to them, ends nobody else's, and changes no role.
-- Once a pending guest's deadline has come, the only change to them is their removal. So that
-  invitation gives no role, and gets no more time or offers.
-- A guest's deadline is at least a whole period away when they're given it. It's never brought
-  forward, though an admin can remove it and then set a shorter period.
-- While anyone is queued, only an admin puts off or removes a pending guest's deadline.
-- Only its sender can issue or replace a code. A sender has a code for a person just as long as they
-  have an offer open to them.
-- Only an admin changes someone else's membership or roles. Anyone else can only leave, or take up an
-  offer whose sender is still an admin or that team's lead, which lowers none of their roles.
-- Only an admin changes a member's name.
-- Only an admin changes a workspace's places, period or teams, and only its members and guests
-  change anything else in it. The exception is expiry, which has no caller. It only removes overdue
-  guests, gives places and deadlines to the queue, and edits the expired list.
+### Proved for every route, and for expiry
+These are in src/rules.stet. They say whose account can make a change, so they don't prove that
+accepting or declining needs a code.
 
-Those rules say whose account can make a change, and not whether it has to show a code. So they
-don't prove that accepting or declining needs one.
+- **Access.** Only an admin changes a workspace's places, period or teams, a member's name, or someone
+  else's membership. Only its members and guests change anything else in it. Expiry has no caller, and
+  only removes overdue guests, gives places and deadlines to the queue, and edits the expired list.
+- **The queue.** No change leaves a guest pending or queued without an open offer, though it may be one
+  that would lapse. While a guest waits, nobody who was behind them or came in a later paste gets ahead
+  of them. Nobody who has a place is sent back.
+- **Offers.** A new offer is in the name of whoever is signed in, who is an admin or that team's lead.
+  Only expiry, its sender, an admin or its guest can end it. The guest can do so only if it has lapsed,
+  if they then have at least its role, by leaving as a member, or by declining. That ends all of one
+  sender's offers and nobody else's, and changes no role.
+- **Codes.** Only its sender issues or replaces a code, and they have one for a person just as long as
+  they have an offer open to them.
+- **Deadlines.** A new deadline is at least a whole period away. It's never brought forward, though an
+  admin can remove it and then set a shorter period. While anyone is queued, only an admin puts it off
+  or removes it. Once it has come, the only change to that guest is their removal.
 
-**Proved of single functions.** That the routes call them with the right values is only tested. That
-includes `POST /accept` checking its code.
-- Accepting, for admins too:
-  - No role goes down. None is gained without an offer that stands, or in a team where the code's
-    sender couldn't offer it.
-  - If that sender has an offer that stands, the guest gets at least the role of every offer that
-    stands in the sender's teams, and those offers end.
-  - Lapsed offers end too, and so does the code. Every other offer stays, with its sender's code.
-  - A guest who is still pending keeps their deadline, and a member has none.
-  - The guest has each role that's reported as `granted`. The other outcomes are only tested.
-- Declining:
-  - It can only be called for an account and a code that have passed "Checking a code" below.
-  - The sender's code and their offers to that person are removed, so no code can open those offers.
-  - Every other offer stays, with its code. While one does, the guest keeps their place or turn, and
-    their deadline. A guest who has none left is gone.
-  - No role changes, and nor does the expired list.
-- Withdrawing: a sender's own offers to that person end, and an admin ends all of them.
-- Checking a code: it passes only if its hash is stored for the account's own address. That a wrong
-  code has another hash is only tested, and codes are as hard to guess as the library's random bytes.
-- Filling free places: they go to the front of the queue, and none stays free while someone waits.
-- Filling places and pasting: whoever gets a place gets a deadline just if there's a period, and no
-  other deadline moves.
-- Showing a workspace, its members, its invitations or its expired list: someone who isn't a member
-  gets the same answer whatever it holds, and whether or not it exists (src/privacy.stet). That says
-  nothing of timing. `GET /workspaces`, and the refusals of writes, are only tested for leaks.
+### Proved of single functions
+That the routes call these functions with the right values is only tested. That includes
+`POST /accept` checking its code.
 
-**Checked after every change,** which isn't saved if it fails: nobody waits while a place is free, no
-two guests get the same turn, a workspace has an admin, and an account creates at most 20 workspaces.
-Only a pending guest has a deadline. Only an overdue guest joins the expired list, and nobody leaves
-it unless they're invited again or it's full.
+- **Checking a code** passes only if its hash is stored for the account's own address. Declining can
+  only be called after that check.
+- **Accepting** gives no role that the code's sender couldn't offer. If one of that sender's offers
+  stands, the guest gets at least the role of each offer that stands in the sender's teams. Those
+  offers, the lapsed ones and the code end, and every other offer stays with its code. The guest has
+  each role that's reported as `granted`. A guest who is still pending keeps their deadline, and a
+  member has none.
+- **Declining** ends just that sender's offers and code, and changes neither a role nor the expired
+  list. A guest keeps their place or turn and their deadline while another offer stays, and is gone
+  if none does.
+- **Withdrawing** ends a sender's own offers to that person, or all of them for an admin.
+- **Filling places** gives them to the front of the queue, and leaves none free while someone waits.
+  Whoever gets a place that way or by a paste gets a deadline just if there's a period, and no other
+  deadline moves.
+- **Showing a workspace or its three lists** gives someone who isn't a member the same answer whatever
+  it holds, and whether or not it exists (src/privacy.stet). That says nothing of timing.
 
-**Only tested:**
-- Reading pasted lists, and that one paste's guests are queued in its order. Every punctuation mark
-  and symbol in Unicode is tried around an address, every punctuation mark inside a bracketed one, and
-  every control character in a name. Lists are drawn from mixes of styles, slips and links, and each
-  person's entry and name are compared with what was meant.
-- That an address which a paste now refuses as junk, but which is already stored, can still log in,
-  accept, decline, and be withdrawn or removed.
-- That an address's spellings become one address, which as a row's key can't hold two places. Every
-  pair of cases, letter that has parts, and invisible character is tried. The rare spellings that
-  stay apart are listed above.
-- That an invited address can sign up, accept, and be named in a path to withdraw or remove it. Each
-  ASCII sign is tried inside one, and short mixes of slashes, dots and escapes.
-- That a wrong password is refused, that logging out ends a token, and that nobody else sees a
-  sender's code.
-- That among members, only admins and leads see the invitations and the expired list.
-- That a new offer or code ends the one that it replaces. The proofs say who may replace these, and
-  not that they do end.
-- That only `FOUNDER_KEY`'s exact text creates a workspace, and that it isn't stored, logged or
-  shown.
-- That a deadline is no later than it should be, that changing the period reaches every pending
-  guest, and who may renew while nobody is queued.
-- That expiry does happen within 10 seconds, that the expired list keeps the latest 10,000, and which
-  codes get 410.
-- That a code that's sent to decline isn't stored, logged or shown.
-- That crashes and simultaneous requests lose nothing.
-- That valid requests succeed, with the right replies. Over random histories, each paste's entries,
-  the report of each acceptance and decline, and the lists of members, invitations and expired guests
-  are compared whole with a plain model. test/run.stet runs the built server at its largest sizes.
+### Checked after every change
+A change isn't saved if it would leave someone waiting while a place is free, give two guests the same
+turn, leave a workspace without an admin, or give an account more than 20 workspaces. Nor is one saved
+that gives a deadline to anyone but a pending guest, or puts anyone but an overdue guest on the expired
+list. Nobody leaves that list unless they're invited again or it's full.
+
+### Only tested
+Everything else is only tested, including that valid requests succeed and get the right replies.
+Random histories are compared with a plain model (src/model.tests), other tests have crashes and
+simultaneous requests, and test/run.stet runs the built server at its largest sizes.
+
+- **Pasting.** Reading a list is only tested, and so is queueing its guests in its order. So is that an
+  invited address, or a junk one that's already stored, can sign up, accept, and be withdrawn or removed.
+- **Secrets.** Passwords, logging out and `FOUNDER_KEY` are only tested. So is that a wrong code has
+  another hash, and that codes and the key aren't stored, logged or shown to others. Codes are as hard
+  to guess as the library's random bytes.
+- **Privacy.** `GET /workspaces` and the refusals of writes are only tested for leaks. So is that among
+  members, only admins and leads see the invitations and the expired list.
+- **Offers.** It's only tested that a new offer or code ends the one that it replaces, and that the
+  outcomes other than `granted` are right.
+- **Deadlines.** It's only tested that a deadline is no later than it should be, that a change of the
+  period reaches every pending guest, and who may renew while nobody is queued. So is that expiry happens
+  within 10 seconds, that the expired list keeps the latest 10,000, and which codes get 410.
