@@ -1,7 +1,8 @@
 // The rules that run after every change, whichever route made it. If one is broken, nothing is
 // saved. Those with a `proved require` are also proved never to be broken.
 //
-// They're grouped as in NOTES.md, and each group is followed by the functions that it uses.
+// They're grouped by subject, in the order of NOTES.md, and each group is followed by the
+// functions that it uses.
 part of state
 
 pub State is saved_state.Stored {
