@@ -23,8 +23,9 @@ pub State is saved_state.Stored {
     // Only the first broken rule is reported, so these come last, where their 409 can't hide a bug.
     refusal_rules(change, edit tx)
 
-    // The queue's guards ask its index. This is proved of the rows themselves, and never runs. It
-    // stands here because only a function with such a line hands the groups' on to the routes.
+    // The queue's guards ask its index. This is proved of the rows themselves, and never runs.
+    // Keep it here: without a `proved require` of its own, `rules` would have to prove the groups'
+    // rules of any two states, instead of leaving them to each route.
     if not tx.skips_proof {
       proved require nobody_overtakes(before, after)
     }
